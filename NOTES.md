@@ -1,0 +1,20 @@
+# Notes
+
+## Open questions
+- The spec doesn't name the reference algorithm. I took Algorithms D and M of Knuth's *The Art of
+  Computer Programming*, volume 2, section 4.3.1, which most libraries follow. A library that uses
+  reciprocals or Karatsuba can still use the answers, but has other rare paths.
+- The spec gives no range for the word width. I took 1 to 64 bits, so wider words and decimal bases
+  such as 10^9 aren't offered.
+
+## Rules that must always hold
+1. Every case really triggers the events listed beside it, in the reference algorithm.
+2. Every answer is exact. The quotient times the divisor, plus the remainder, is the dividend, and
+   the remainder is less than the divisor. A product is the product of its factors.
+3. Trimming the set never loses an event, and leaves no case that could be dropped.
+4. Every event is either listed beside a case or named as not reached, and never both.
+5. An event is only called impossible if no operands of that width and those lengths trigger it.
+6. The operands have exactly the lengths that I asked for, with no zero word at the top.
+
+## Other rules
+- The same command line always prints the same cases.
