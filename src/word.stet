@@ -1,0 +1,67 @@
+// Arithmetic on words of any width up to 64 bits. A word is kept in the low bits of a u64, and a
+// number is a list of words with the lowest first. B, the base, is 2 to the power of the width.
+import big { Nat }
+
+pub type Width = Int where 1 <= it <= 64, "must be 1 to 64"
+
+// Returns B.
+pub fn base(width: Width) -> i128 { i128(all_ones(width)) + 1 }
+
+// Returns B - 1.
+pub fn all_ones(width: Width) -> u64 { u64.max_value() >> (64 - width) }
+
+// Returns B / 2.
+pub fn top_bit(width: Width) -> u64 { u64(1) << (width - 1) }
+
+// Returns the low word of the sum, and whether it carried.
+pub fn add(width: Width, a: u64, b: u64) -> (u64, Bool) {
+  sum = (a +% b) & all_ones(width)
+  (sum, sum < a)
+}
+
+// Returns the difference modulo B, and whether it borrowed.
+pub fn subtract(width: Width, a: u64, b: u64) -> (u64, Bool) { ((a -% b) & all_ones(width), a < b) }
+
+// Returns the high and low words of the product.
+pub fn multiply(width: Width, a: u64, b: u64) -> (u64, u64) {
+  // With one factor at the top of its u64, the machine splits the product in the right place.
+  ((a << (64 - width)).mul_high(b), (a *% b) & all_ones(width))
+}
+
+// Divides a number of two words by one word, and returns the quotient and the remainder.
+pub fn divide(width: Width, high: u64, low: u64, divisor: u64) -> (u64, u64) {
+  require high < divisor
+
+  if width == 64 { return high.div_wide(low, divisor) }
+  (high >> (64 - width)).div_wide((high <<% width) | low, divisor)
+}
+
+pub fn to_number(width: Width, words: [u64]) -> Nat {
+  var limbs = List.filled((words.size * width).ceil_div(64), u64(0))
+  for index, word in words {
+    (limb, offset) = (index * width / 64, index * width % 64)
+    limbs[limb] |= word <<% offset
+    if offset + width > 64 { limbs[limb + 1] |= word >> (64 - offset) }
+  }
+
+  Nat.from_limbs(limbs)
+}
+
+// Returns how many words the number takes, which is 0 for zero.
+pub fn count(width: Width, number: Nat) -> Size { number.bit_length().ceil_div(width) }
+
+// Returns the number's words, with zeros at the top to make `size` of them.
+pub fn from_number(width: Width, number: Nat, size: Size) -> List<u64> {
+  require count(width, number) <= size
+
+  limbs = number.low_limbs((size * width).ceil_div(64))
+  List.filled_by(size, index => {
+    (limb, offset) = (index * width / 64, index * width % 64)
+    var bits = limbs[limb] >> offset
+    if offset + width > 64 { bits |= limbs[limb + 1] <<% (64 - offset) }
+    bits & all_ones(width)
+  })
+}
+
+// Writes a word in hexadecimal, with as many digits as the largest word has.
+pub fn hex(width: Width, word: u64) -> Text { word.hex(width.ceil_div(4)) }
