@@ -1,0 +1,149 @@
+// Reads the events out of a division's trace.
+import ./division { Step, Trace }
+import ./events { Event, Finding }
+import ./word { Width }
+
+// An event that happens at several digits is explained at the first of them.
+pub fn find(width: Width, trace: Trace) -> List<Finding> {
+  Event.all.filter_map(event => Finding { event, detail: try explain(width, trace, event) })
+}
+
+// Returns none if the event didn't happen.
+fn explain(width: Width, trace: Trace, event: Event) -> Text? {
+  (size, ones, base) = (trace.divisor.size, word.all_ones(width), word.base(width))
+  match event {
+    :no_shift => when(trace.shift == 0, "the divisor is already normalized")
+    :full_shift => when(
+      trace.shift == width - 1 and trace.shift > 0,
+      "the divisor's top word is 1, so both operands shift by {trace.shift.with_noun("bit", "bits")}",
+    )
+    :shift_spills =>
+      when(trace.spill != 0, "the dividend gains the top word {literal(width, trace.spill)}")
+
+    :estimate_base => story(width, trace, step => step.estimate.first == base)
+    :estimate_above_base => story(width, trace, step => step.estimate.first > base)
+    :one_correction => story(width, trace, step => corrections_below(base, step) == 1)
+    :two_corrections => story(width, trace, step => corrections_below(base, step) == 2)
+    :base_corrected_twice =>
+      story(width, trace, step => step.estimate.first == base and step.estimate.corrections() == 2)
+    :rest_overflows => {
+      step = try trace.steps.first_where(step => step.estimate.rest_misleads)
+      at(step, "r-hat passes B - 1, so D3 has to stop at {literal(width, step.digit)}")
+    }
+    :test_ties => {
+      step = try trace.steps.first_where(step => {
+        step.estimate.tied and step.add_back is none and step.digit != 0
+      })
+
+      at(step, "D3's test is a tie, and {literal(width, step.digit)} has to be kept")
+    }
+
+    :largest_product => {
+      index = try trace.divisor.find(ones)
+      step = try trace.steps.first_where(step => step.estimate.corrected == ones)
+      at(step, "B - 1 is multiplied by word {index} of the normalized divisor, which is B - 1 too")
+    }
+    :borrow_ripples => {
+      step = try trace.steps.first_where(step => size >= 2 and step.subtraction.ripple == size - 1)
+      at(step, "word 0 borrows, and that ripples through {words_up_to(size - 1)}")
+    }
+    :subtrahend_wraps => {
+      step = try trace.steps.first_where(step => wrap_below_top(step.subtraction, size) is not none)
+      index = try step.subtraction.first_wrap
+      at(step, "word {index} of the product is B - 1, and with the borrow that makes B")
+    }
+
+    :add_back => story(width, trace, step => step.add_back is not none)
+    :add_back_first => add_back_story(width, trace, step => step.position == trace.steps.size - 1)
+    :add_back_last => add_back_story(width, trace, step => step.position == 0)
+    :add_back_to_zero => add_back_story(width, trace, step => step.digit == 0)
+    :add_back_corrected => add_back_story(width, trace, step => corrections_below(base, step) > 0)
+    :add_back_from_base => add_back_story(width, trace, step => step.estimate.first == base)
+    :add_back_twice => {
+      for index in 1..trace.steps.size {
+        (higher, lower) = (trace.steps[index - 1], trace.steps[index])
+        if higher.add_back is not none and lower.add_back is not none {
+          return "digits {higher.position} and {lower.position} both need an add-back"
+        }
+      }
+
+      none
+    }
+    :add_back_ripples => {
+      step = try trace.steps.first_where(step => {
+        size >= 3 and step.add_back is some(chain) and chain.ripple >= size - 2
+      })
+
+      at(step, "in the add-back, word 0 carries, and that ripples through {words_up_to(size - 2)}")
+    }
+    :addend_wraps => {
+      step = try trace.steps.first_where(step => {
+        step.add_back is some(chain) and wrap_below_top(chain, size) is not none
+      })
+
+      index = try (try step.add_back).first_wrap
+      at(step, "word {index} of the normalized divisor is B - 1, and with the carry that makes B")
+    }
+
+    :zero_digit => {
+      leading = try trace.steps.find_where(step => step.digit != 0)
+      step = try trace.steps[leading..].first_where(step => step.digit == 0)
+      at(step, "the digit is 0, and still has to be stored")
+    }
+    :zero_remainder => when(trace.remainder.all(next => next == 0), "nothing is left over")
+    :largest_remainder => {
+      remainder = word.to_number(width, trace.remainder)
+      next = remainder.add(word.to_number(width, [1])).shl(trace.shift)
+      is_largest = not remainder.is_zero() and next == word.to_number(width, trace.divisor)
+      when(is_largest, "a dividend that's 1 larger would divide exactly")
+    }
+  }
+}
+
+// Returns how often D3 lowered the estimate, or 0 if it began at B or above.
+fn corrections_below(base: i128, step: Step) -> i128 {
+  if step.estimate.first < base { step.estimate.corrections() } else { 0 }
+}
+
+// Losing a carry out of the top word often does no harm, so a wrap there makes a poor test.
+fn wrap_below_top(chain: division.Chain, size: Size) -> Size? {
+  index = try chain.first_wrap
+  if index < size - 1 { index } else { none }
+}
+
+// Tells how the first step that matches got from its first estimate to its digit.
+fn story(width: Width, trace: Trace, matches: fn(Step) -> Bool) -> Text? {
+  step = try trace.steps.first_where(matches)
+  estimate = step.estimate
+  var text = match estimate.first - word.base(width) {
+    0 => "estimated B"
+    1 => "estimated B + 1"
+    else => "estimated {literal(width, u64(estimate.first))}"
+  }
+
+  if estimate.corrections() > 0 {
+    text.add(", lowered to {literal(width, estimate.corrected)}")
+  }
+
+  if step.add_back is not none {
+    text.add(", added back to give {literal(width, step.digit)}")
+  }
+
+  at(step, text)
+}
+
+fn add_back_story(width: Width, trace: Trace, matches: fn(Step) -> Bool) -> Text? {
+  story(width, trace, step => step.add_back is not none and matches(step))
+}
+
+fn at(step: Step, detail: Str) -> Text { "digit {step.position}: {detail}" }
+
+fn when(happened: Bool, take detail: Text) -> Text? {
+  if happened { detail } else { none }
+}
+
+fn literal(width: Width, value: u64) -> Text { "0x{word.hex(width, value)}" }
+
+fn words_up_to(last: Int) -> Text {
+  if last == 1 { "word 1" } else { "words 1 to {last}" }
+}
