@@ -1,0 +1,162 @@
+// Builds divisions backward: it chooses a divisor, a quotient and a remainder, and works out the
+// dividend from them.
+import big { Nat }
+import random { Rng }
+import ./cases { Case }
+import ./events { Event }
+import ./patterns { Pattern, pick }
+import ./shape { Shape }
+import ./word { Width }
+
+pub data Plan {
+  divisor: Pattern = :mixed,  // as it is after D1
+  shift: Amount = :least,
+  top_digit: Amount = :random,
+  lower_digits: Digits = :mixed,
+  remainder: Amount = :random,
+}
+
+// A choice among the values that the operands' lengths allow.
+pub type Amount = least | random | most
+
+pub table Digits | description: Str {
+  mixed          | "random digits"
+  extreme        | "digits near 0, B/2 and B"
+  zeros          | "zeros"
+  ones           | "digits of B - 1"
+  almost_ones    | "digits of B - 2"
+}
+
+// Returns a plan that's likely to trigger the event.
+//
+// An estimate ignores the divisor's low words, so it's too high when the window is just short of
+// the next multiple of the divisor. The largest remainder arranges that for the last digit, and
+// digits of B - 1 below any other digit arrange it for that one.
+pub fn aim(event: Event, shape: Shape) -> Plan {
+  // The top digit is 0 or 1 unless there's a shift, so a lone digit needs one to be large.
+  shift: Amount = if shape.first == shape.second { :most } else { :least }
+  just_short = Plan { shift, remainder: :most }
+  steep = Plan { divisor: :steep, shift, top_digit: :most, lower_digits: :almost_ones }
+  notched = Plan { divisor: :notched, shift: :most, top_digit: :most, lower_digits: :ones }
+
+  match event {
+    :no_shift => Plan {}
+    :full_shift | :shift_spills => Plan { shift: :most }
+
+    // With a digit of B - 1, the window's top two words are about those of the divisor. So the
+    // estimate is B + 1 if the divisor's second word is at least its first, and otherwise B.
+    :estimate_base | :estimate_above_base => Plan { ..just_short, lower_digits: :ones }
+
+    // The smallest top word and the largest second word make an estimate as high as it can be.
+    :one_correction | :two_corrections => Plan { divisor: :steep, shift }
+    :base_corrected_twice => steep
+    :add_back_from_base => Plan { ..steep, remainder: :most }
+    :add_back_corrected => Plan { ..just_short, divisor: :steep }
+    :rest_overflows => Plan { divisor: :ones, shift }
+    :test_ties => Plan { divisor: :tailless, shift, remainder: :least }
+
+    :largest_product => if shift is :most {
+      notched
+    } else {
+      Plan { divisor: :ones, lower_digits: :ones }
+    }
+    :borrow_ripples => Plan { divisor: :ones, shift: :random, remainder: :most }
+    :subtrahend_wraps | :addend_wraps => Plan { divisor: :ones, remainder: :most }
+
+    :add_back | :add_back_last => just_short
+    :add_back_first => Plan { shift: :random, lower_digits: :ones, remainder: :most }
+    :add_back_to_zero => Plan { top_digit: :least, lower_digits: :zeros, remainder: :most }
+    :add_back_twice => Plan {
+      ..notched,
+      shift: if shape.first == shape.second + 1 { :most } else { :least },
+      lower_digits: :almost_ones,
+      remainder: :most,
+    }
+    :add_back_ripples => Plan { ..just_short, divisor: :hollow }
+
+    :zero_digit => Plan { top_digit: :most, lower_digits: :zeros }
+    :zero_remainder => Plan { shift, remainder: :least }
+    :largest_remainder => Plan { remainder: :most }
+  }
+}
+
+pub fn any_plan(edit rng: Rng) -> Plan {
+  Plan {
+    divisor: pick(Pattern.all, edit rng),
+    shift: pick(Amount.all, edit rng),
+    top_digit: pick(Amount.all, edit rng),
+    lower_digits: pick(Digits.all, edit rng),
+    remainder: pick(Amount.all, edit rng),
+  }
+}
+
+// Returns none if no top digit gives the dividend its length.
+pub fn Plan.build(self, shape: Shape, edit rng: Rng) -> Case? {
+  require shape.first >= shape.second
+
+  width = shape.width
+  shift = match @shift {
+    :least => 0
+    :random => rng.below(width)
+    :most => width - 1
+  }
+
+  divisor = @divisor.draw(width, shape.second, edit rng).shr(shift)
+  remainder = @remainder.between(Nat.zero(), less_one(divisor), edit rng)
+  lower_count = shape.first - shape.second
+  lower_digits = List.filled_by(lower_count, _ => @lower_digits.draw(width, edit rng))
+
+  // The dividend is `top_digit * unit + tail`. The tail is less than the unit, so it always fits.
+  tail = word.to_number(width, lower_digits).mul(divisor).add(remainder)
+  unit = divisor.shl(lower_count * width)
+  limit = less_one(Nat.from_u64(1).shl(shape.first * width))
+  room = limit.checked_sub(tail) else panic("the tail is longer than the dividend")
+  most = (room.div_rem(unit) else panic("the divisor is zero")).quotient
+  least = Nat.from_u64(if word.count(width, tail) == shape.first { 0 } else { 1 })
+  if least.compare(most) > 0 { return none }
+
+  dividend = @top_digit.between(least, most, edit rng).mul(unit).add(tail)
+  cases.divide(width, dividend, divisor, @describe(shift, lower_count))
+}
+
+fn Plan.describe(self, shift: Int, lower_count: Int) -> Text {
+  top_digit = match @top_digit {
+    :least => "the smallest top digit that fits"
+    :random => "a random top digit"
+    :most => "the largest top digit that fits"
+  }
+
+  remainder = match @remainder {
+    :least => "no remainder"
+    :random => "a random remainder"
+    :most => "the largest remainder"
+  }
+
+  shifted = if shift > 0 { ", shifted right by {shift.with_noun("bit", "bits")}" } else { "" }
+  lower = if lower_count > 0 { ", then {@lower_digits.description}" } else { "" }
+  "The divisor is {@divisor.description}{shifted}. "
+    + "The dividend was worked out from a quotient with {top_digit}{lower}, and {remainder}."
+}
+
+fn Amount.between(self, low: Nat, high: Nat, edit rng: Rng) -> Nat {
+  match self {
+    :least => low
+    :random => {
+      span = high.checked_sub(low) else panic("the range is empty")
+      low.add(patterns.below(span.add(Nat.from_u64(1)), edit rng))
+    }
+    :most => high
+  }
+}
+
+fn Digits.draw(self, width: Width, edit rng: Rng) -> u64 {
+  match self {
+    :mixed => patterns.any_word(width, edit rng)
+    :extreme => patterns.extreme_word(width, edit rng)
+    :zeros => 0
+    :ones => word.all_ones(width)
+    :almost_ones => word.all_ones(width) - 1
+  }
+}
+
+fn less_one(number: Nat) -> Nat { number.checked_sub(Nat.from_u64(1)) else panic("it's zero") }

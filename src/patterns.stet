@@ -1,0 +1,66 @@
+// The patterns of words that operands are built from.
+import big { Nat }
+import random { Rng }
+import ./word { Width }
+
+// Each is described from its top word down. A short operand has only as much as fits.
+pub table Pattern | description: Str {
+  mixed           | "random words"
+  extreme         | "words near 0, B/2 and B"
+  ones            | "all ones"
+  hollow          | "zeros between two random words"
+  tailless        | "two random words, then zeros"
+  steep           | "B/2, then all ones"
+  notched         | "B/2, 0, then all ones"
+}
+
+// Returns a number of `size` words that follows the pattern, and has its top bit set.
+pub fn Pattern.draw(self, width: Width, size: Size, edit rng: Rng) -> Nat {
+  require size >= 1
+
+  (ones, half) = (word.all_ones(width), word.top_bit(width))
+  var words = List<u64>()
+  for index in 0..size {
+    depth = size - 1 - index
+    words.push(match self {
+      :mixed => any_word(width, edit rng)
+      :extreme => extreme_word(width, edit rng)
+      :ones => ones
+      // The lowest word's top bit keeps it from becoming zero in a shift.
+      :hollow => if index == 0 or depth == 0 { any_word(width, edit rng) | half } else { 0 }
+      :tailless => if depth < 2 { any_word(width, edit rng) } else { 0 }
+      :steep => if depth < 1 { 0 } else { ones }
+      :notched => if depth < 2 { 0 } else { ones }
+    })
+  }
+
+  words[size - 1] |= half
+  word.to_number(width, words)
+}
+
+pub fn any_word(width: Width, edit rng: Rng) -> u64 { rng.next() & word.all_ones(width) }
+
+pub fn extreme_word(width: Width, edit rng: Rng) -> u64 {
+  (ones, half) = (word.all_ones(width), word.top_bit(width))
+  pick([0, 0, 1, half - 1, half, ones - 1, ones, ones], edit rng)
+}
+
+// Returns a number from 0 to `bound - 1`. The 64 extra bits make the bias too small to matter.
+pub fn below(bound: Nat, edit rng: Rng) -> Nat {
+  bits = Nat.from_bytes(rng.bytes(bound.bit_length() / 8 + 9))
+  (bits.div_rem(bound) else panic("the bound is zero")).remainder
+}
+
+pub fn pick<T: Copy>(choices: [T], edit rng: Rng) -> T { choices[rng.below(choices.size)] }
+
+test "a pattern fills its words, up to the top bit" (pattern: Pattern, width: Width, size: u8) {
+  var rng = random.new(size)
+  expect pattern.draw(width, Int(size) + 1, edit rng).bit_length() == width * (Int(size) + 1)
+}
+
+test "the fixed patterns" {
+  var rng = random.new(0)
+  expect Pattern.steep.draw(4, 4, edit rng) == Nat.from_u64(0x8fff)
+  expect Pattern.notched.draw(4, 4, edit rng) == Nat.from_u64(0x80ff)
+  expect Pattern.ones.draw(4, 4, edit rng) == Nat.from_u64(0xffff)
+}
