@@ -1,0 +1,56 @@
+// Looks for a small set of cases that triggers every event.
+import random { Rng }
+import ./cases { Case }
+import ./cover
+import ./division_plans
+import ./events { Event }
+import ./obstacles
+import ./shape { Shape }
+
+// The effort is counted in word multiplications and never in time, so that a run repeats exactly.
+const work_budget = 50_000_000
+const max_tries = 4000
+
+// At the usual widths an aimed plan hits at least one time in ten, so this many rarely all miss.
+const min_aimed_tries = 200
+
+pub data Outcome { cases: List<Case>, unreached: List<Event> }
+
+pub fn run(shape: Shape, seed: Int) -> Outcome {
+  claim every event: Event {
+    result.unreached.has(event) == not cover.reaches(result.cases, event)
+  }
+
+  kept = cover.trim(gather(shape, seed))
+  unreached = cover.unreached(kept, Event.all)
+  Outcome { cases: kept, unreached }
+}
+
+fn gather(shape: Shape, seed: Int) -> List<Case> {
+  var rng = random.new(seed), pool = List<Case>()
+  affordable = min(work_budget / work_per_case(shape), max_tries)
+
+  for event in Event.all {
+    if obstacles.lacking(event, shape) is not none or cover.reaches(pool, event) { continue }
+    for _ in 0..max(affordable, min_aimed_tries) {
+      if division_plans.aim(event, shape).build(shape, edit rng) is some(case)
+          and case.triggers(event) {
+        pool.push(case)
+        break
+      }
+    }
+  }
+
+  // Plans that mix the patterns find cases with many events each, which makes the set smaller. They
+  // also reach events at widths that are too narrow for the aimed plans' reasoning.
+  for _ in 0..affordable {
+    if division_plans.any_plan(edit rng).build(shape, edit rng) is some(case) { pool.push(case) }
+  }
+
+  pool
+}
+
+// Choosing, converting and checking a word costs about as much as 40 steps of the inner loop.
+fn work_per_case(shape: Shape) -> Int {
+  (shape.first - shape.second + 1) * shape.second + 40 * (shape.first + shape.second)
+}
