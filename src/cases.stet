@@ -20,7 +20,7 @@ pub type Problem = division(Division)
 pub type Case {
   pub readonly problem: Problem,
   pub readonly findings: List<Finding>,
-  pub readonly origin: Text,  // how the operands were built
+  pub readonly origin: Text,  // how the operands were built, with a sentence on each line
 }
 
 pub fn Case.triggers(self, event: Event) -> Bool {

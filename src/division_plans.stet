@@ -134,8 +134,9 @@ fn Plan.describe(self, shift: Int, lower_count: Int) -> Text {
 
   shifted = if shift > 0 { ", shifted right by {shift.with_noun("bit", "bits")}" } else { "" }
   lower = if lower_count > 0 { ", then {@lower_digits.description}" } else { "" }
-  "The divisor is {@divisor.description}{shifted}. "
-    + "The dividend was worked out from a quotient with {top_digit}{lower}, and {remainder}."
+  "The divisor has {@divisor.description}{shifted}.\n"
+    + "The quotient has {top_digit}{lower}.\n"
+    + "The dividend was worked out from those, with {remainder}."
 }
 
 fn Amount.between(self, low: Nat, high: Nat, edit rng: Rng) -> Nat {

@@ -1,0 +1,75 @@
+// Writes a search's outcome for a person to read.
+import big { Nat }
+import unicode
+import ./cases { Case }
+import ./events { Event }
+import ./obstacles
+import ./search { Outcome }
+import ./shape { Shape }
+import ./word
+
+// An operand or an answer, and how many words a library would keep it in.
+pub data Number { name: Str, value: Nat, size: Size }
+
+pub fn numbers(case: Case, shape: Shape) -> List<Number> {
+  match case.problem {
+    :division(problem) => [
+      Number { name: "dividend", value: problem.dividend, size: shape.first },
+      Number { name: "divisor", value: problem.divisor, size: shape.second },
+      Number { name: "quotient", value: problem.quotient, size: shape.first - shape.second + 1 },
+      Number { name: "remainder", value: problem.remainder, size: shape.second },
+    ]
+  }
+}
+
+pub fn why_unreached(event: Event, shape: Shape) -> Text {
+  need = obstacles.lacking(event, shape) else return "not found, though it may be possible"
+  "impossible, since it needs {need}"
+}
+
+pub fn text(shape: Shape, seed: Int, outcome: Outcome) -> Text {
+  reached = Event.all.filter(event => not outcome.unreached.has(event))
+  case_count = outcome.cases.size.with_noun("case", "cases")
+  var out = """
+    {title(shape)}, in base B = 2^{shape.width} (seed {seed})
+    Reached {reached.size} of {reached.size + outcome.unreached.size} events with {case_count}.
+    Numbers are in hexadecimal, top word first. Word 0 and digit 0 are the lowest.
+
+    """
+
+  for index, case in outcome.cases {
+    out.add("\nCase {index + 1}\n")
+    add_table(edit out, numbers(case, shape).map(number => [number.name, spaced(number, shape)]))
+    for line in case.origin.lines() { out.add("  {line}\n") }
+    add_table(edit out, case.findings.map(finding => ["* {finding.event.name}", finding.detail]))
+  }
+
+  out.add("\nReached\n")
+  add_table(edit out, reached.map(event => [event.name, event.meaning]))
+
+  if not outcome.unreached.is_empty() {
+    out.add("\nNot reached\n")
+    var rows = List<List<Text>>()
+    for event in outcome.unreached {
+      rows.push([event.name, event.meaning])
+      rows.push(["", "({why_unreached(event, shape)})"])
+    }
+
+    add_table(edit out, rows)
+  }
+
+  out
+}
+
+fn title(shape: Shape) -> Text {
+  "Dividing {shape.first.with_noun("word", "words")} by {shape.second} with Knuth's Algorithm D"
+}
+
+fn spaced(number: Number, shape: Shape) -> Text {
+  words = word.from_number(shape.width, number.value, number.size)
+  words.reversed().map(next => word.hex(shape.width, next)).join(" ")
+}
+
+fn add_table(edit out: Text, rows: [List<Text>]) {
+  for line in unicode.format_table(rows, []).lines() { out.add("  {line}\n") }
+}
