@@ -1,11 +1,12 @@
 // Reads the events out of a division's trace.
 import ./division { Step, Trace }
-import ./events { Event, Finding }
+import ./events { Event, Finding, Operation, literal, when, words_up_to }
 import ./word { Width }
 
 // An event that happens at several digits is explained at the first of them.
 pub fn find(width: Width, trace: Trace) -> List<Finding> {
-  Event.all.filter_map(event => Finding { event, detail: try explain(width, trace, event) })
+  Operation.divide.events()
+    .filter_map(event => Finding { event, detail: try explain(width, trace, event) })
 }
 
 // Returns none if the event didn't happen.
@@ -97,6 +98,8 @@ fn explain(width: Width, trace: Trace, event: Event) -> Text? {
       is_largest = not remainder.is_zero() and next == word.to_number(width, trace.divisor)
       when(is_largest, "a dividend that's 1 larger would divide exactly")
     }
+
+    else => panic("{event.name} isn't an event of division")
   }
 }
 
@@ -137,13 +140,3 @@ fn add_back_story(width: Width, trace: Trace, matches: fn(Step) -> Bool) -> Text
 }
 
 fn at(step: Step, detail: Str) -> Text { "digit {step.position}: {detail}" }
-
-fn when(happened: Bool, take detail: Text) -> Text? {
-  if happened { detail } else { none }
-}
-
-fn literal(width: Width, value: u64) -> Text { "0x{word.hex(width, value)}" }
-
-fn words_up_to(last: Int) -> Text {
-  if last == 1 { "word 1" } else { "words 1 to {last}" }
-}

@@ -77,6 +77,8 @@ pub fn aim(event: Event, shape: Shape) -> Plan {
     :zero_digit => Plan { top_digit: :most, lower_digits: :zeros }
     :zero_remainder => Plan { shift, remainder: :least }
     :largest_remainder => Plan { remainder: :most }
+
+    else => panic("{event.name} isn't an event of division")
   }
 }
 
@@ -92,7 +94,7 @@ pub fn any_plan(edit rng: Rng) -> Plan {
 
 // Returns none if no top digit gives the dividend its length.
 pub fn Plan.build(self, shape: Shape, edit rng: Rng) -> Case? {
-  require shape.first >= shape.second
+  require shape.operation is :divide
 
   width = shape.width
   shift = match @shift {

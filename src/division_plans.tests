@@ -7,10 +7,10 @@ test "a plan builds what it says, at the right lengths" (
   b: Few,
   seed: Int,
 ) {
-  shape = Shape { width, first: a + b + 1, second: b + 1 }
+  shape = Shape { operation: :divide, width, first: a + b + 1, second: b + 1 }
   var rng = random.new(seed)
   case = plan.build(shape, edit rng) else return
-  :division(problem) = case.problem
+  :division(problem) = case.problem else panic("it isn't a division")
   expect word.count(width, problem.dividend) == shape.first
   expect word.count(width, problem.divisor) == shape.second
 
@@ -23,9 +23,9 @@ test "a plan builds what it says, at the right lengths" (
 
 // Long operands only get a few tries, so the aim has to be good.
 test "each aimed plan triggers its event often" {
-  shape = Shape { width: each(16, 32, 64), first: 9, second: each(3, 4, 7) }
+  shape = Shape { operation: :divide, width: each(16, 32, 64), first: 9, second: each(3, 4, 7) }
   var rng = random.new(1)
-  for event in Event.all {
+  for event in shape.operation.events() {
     var hits = 0
     for _ in 0..100 {
       if aim(event, shape).build(shape, edit rng) is some(case) and case.triggers(event) {

@@ -26,7 +26,7 @@ fn main() -> u8 {
     return cli.report(cli.invalid("rarecarry", "the dividend can't be shorter than the divisor"))
   }
 
-  shape = Shape { width: options.width, first, second }
+  shape = Shape { operation: :divide, width: options.width, first, second }
   output = report.text(shape, options.seed, search.run(shape, options.seed))
   io.with_stdout(add => add(output)) catch e {
     return io.report(3, "rarecarry: the output is incomplete: {e}")

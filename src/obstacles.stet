@@ -10,6 +10,8 @@ pub fn lacking(event: Event, shape: Shape) -> Str? {
   two_words = "a divisor of 2 or more words"
   three_words = "a divisor of 3 or more words"
   longer = "a dividend that's longer than the divisor"
+  long_rows = "a multiplicand of 2 or more words"
+  two_rows = "a multiplier of 2 or more words"
 
   match event {
     :no_shift | :zero_remainder => none
@@ -41,6 +43,18 @@ pub fn lacking(event: Event, shape: Shape) -> Str? {
       m == n and n < 4 and shape.width > 1,
       "a longer dividend, or operands of 4 or more words",
     )
+
+    :short_product => none
+    :zero_word => when(n < 2, two_rows)
+    :first_row_ripples | :row_nearly_ripples => when(m < 2, long_rows)
+
+    // The first row has no running total to add, and a row's lowest word takes no carry.
+    :double_carry | :last_row_ripples | :largest_carry =>
+      when(m < 2, long_rows) else when(n < 2, two_rows)
+
+    // Two words of the running total have to be B - 1. Its top two can't be, since they're less
+    // than the multiplicand.
+    :largest_step => when(m < 3, "a multiplicand of 3 or more words") else when(n < 2, two_rows)
   }
 }
 

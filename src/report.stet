@@ -19,6 +19,11 @@ pub fn numbers(case: Case, shape: Shape) -> List<Number> {
       Number { name: "quotient", value: problem.quotient, size: shape.first - shape.second + 1 },
       Number { name: "remainder", value: problem.remainder, size: shape.second },
     ]
+    :multiplication(problem) => [
+      Number { name: "multiplicand", value: problem.multiplicand, size: shape.first },
+      Number { name: "multiplier", value: problem.multiplier, size: shape.second },
+      Number { name: "product", value: problem.product, size: shape.first + shape.second },
+    ]
   }
 }
 
@@ -28,7 +33,7 @@ pub fn why_unreached(event: Event, shape: Shape) -> Text {
 }
 
 pub fn text(shape: Shape, seed: Int, outcome: Outcome) -> Text {
-  reached = Event.all.filter(event => not outcome.unreached.has(event))
+  reached = shape.operation.events().filter(event => not outcome.unreached.has(event))
   case_count = outcome.cases.size.with_noun("case", "cases")
   var out = """
     {title(shape)}, in base B = 2^{shape.width} (seed {seed})

@@ -18,11 +18,12 @@ pub data Outcome { cases: List<Case>, unreached: List<Event> }
 
 pub fn run(shape: Shape, seed: Int) -> Outcome {
   claim every event: Event {
-    result.unreached.has(event) == not cover.reaches(result.cases, event)
+    result.unreached.has(event)
+      == (event.operation == shape.operation and not cover.reaches(result.cases, event))
   }
 
   kept = cover.trim(gather(shape, seed))
-  unreached = cover.unreached(kept, Event.all)
+  unreached = cover.unreached(kept, shape.operation.events())
   Outcome { cases: kept, unreached }
 }
 
@@ -30,7 +31,7 @@ fn gather(shape: Shape, seed: Int) -> List<Case> {
   var rng = random.new(seed), pool = List<Case>()
   affordable = min(work_budget / work_per_case(shape), max_tries)
 
-  for event in Event.all {
+  for event in shape.operation.events() {
     if obstacles.lacking(event, shape) is not none or cover.reaches(pool, event) { continue }
     for _ in 0..max(affordable, min_aimed_tries) {
       if division_plans.aim(event, shape).build(shape, edit rng) is some(case)

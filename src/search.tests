@@ -3,7 +3,7 @@ import ./cases
 
 // Returns the events that no operands of this shape trigger, by trying them all.
 fn impossible_events(shape: Shape) -> List<Event> {
-  var left = copy Event.all[..]
+  var left = shape.operation.events()
   for a in all_numbers(shape.width, shape.first) {
     for b in all_numbers(shape.width, shape.second) {
       case = cases.divide(shape.width, a, b, "")
@@ -20,7 +20,7 @@ fn all_numbers(width: Int, size: Int) -> List<Nat> {
 }
 
 fn ruled_out(shape: Shape) -> List<Event> {
-  Event.all.filter(event => obstacles.lacking(event, shape) is not none)
+  shape.operation.events().filter(event => obstacles.lacking(event, shape) is not none)
 }
 
 test "with small operands, the search finds all that trying everything does" {
@@ -28,7 +28,7 @@ test "with small operands, the search finds all that trying everything does" {
   (width, first, second) = (each(1..=4), each(1..=5), each(1..=4))
   if first < second or width * (first + second) > 16 { return }
 
-  shape = Shape { width, first, second }
+  shape = Shape { operation: :divide, width, first, second }
   impossible = impossible_events(shape)
   expect run(shape, 0).unreached == impossible
   expect ruled_out(shape).filter(event => not impossible.has(event)) == []
@@ -39,12 +39,12 @@ test "at the usual widths, just the events with an obstacle are missed" {
   (first, second) = (each(1..=6), each(1..=5))
   if first < second { return }
 
-  shape = Shape { width: each(8, 30, 64), first, second }
+  shape = Shape { operation: :divide, width: each(8, 30, 64), first, second }
   expect run(shape, 0).unreached == ruled_out(shape)
 }
 
 test "the set is small, and depends only on the seed" {
-  shape = Shape { width: 32, first: 8, second: 4 }
+  shape = Shape { operation: :divide, width: 32, first: 8, second: 4 }
   outcome = run(shape, 7)
   expect outcome.unreached.is_empty() and outcome.cases.size <= 6
   expect run(shape, 7).cases.map(case => case.origin) == outcome.cases.map(case => case.origin)
