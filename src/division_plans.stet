@@ -4,7 +4,7 @@ import big { Nat }
 import random { Rng }
 import ./cases { Case }
 import ./events { Event }
-import ./patterns { Pattern, pick }
+import ./patterns { Amount, Pattern, pick, shift_text }
 import ./shape { Shape }
 import ./word { Width }
 
@@ -15,9 +15,6 @@ pub data Plan {
   lower_digits: Digits = :mixed,
   remainder: Amount = :random,
 }
-
-// A choice among the values that the operands' lengths allow.
-pub type Amount = least | random | most
 
 pub table Digits | description: Str {
   mixed          | "random digits"
@@ -97,12 +94,7 @@ pub fn Plan.build(self, shape: Shape, edit rng: Rng) -> Case? {
   require shape.operation is :divide
 
   width = shape.width
-  shift = match @shift {
-    :least => 0
-    :random => rng.below(width)
-    :most => width - 1
-  }
-
+  shift = @shift.shift(width, edit rng)
   divisor = @divisor.draw(width, shape.second, edit rng).shr(shift)
   remainder = @remainder.between(Nat.zero(), less_one(divisor), edit rng)
   lower_count = shape.first - shape.second
@@ -134,22 +126,10 @@ fn Plan.describe(self, shift: Int, lower_count: Int) -> Text {
     :most => "the largest remainder"
   }
 
-  shifted = if shift > 0 { ", shifted right by {shift.with_noun("bit", "bits")}" } else { "" }
   lower = if lower_count > 0 { ", then {@lower_digits.description}" } else { "" }
-  "The divisor has {@divisor.description}{shifted}.\n"
+  "The divisor has {@divisor.description}{shift_text(shift)}.\n"
     + "The quotient has {top_digit}{lower}.\n"
     + "The dividend was worked out from those, with {remainder}."
-}
-
-fn Amount.between(self, low: Nat, high: Nat, edit rng: Rng) -> Nat {
-  match self {
-    :least => low
-    :random => {
-      span = high.checked_sub(low) else panic("the range is empty")
-      low.add(patterns.below(span.add(Nat.from_u64(1)), edit rng))
-    }
-    :most => high
-  }
 }
 
 fn Digits.draw(self, width: Width, edit rng: Rng) -> u64 {

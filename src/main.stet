@@ -5,7 +5,7 @@ import ./search
 import ./shape { Length, Shape }
 import ./word { Width }
 
-// Finds operands that drive long division through its rarest corrections. Lengths are in words.
+// Finds operands that drive long division and multiplication through their rarest corrections.
 data Options {
   command: Command,
   width: Width = 64,  // bits in a word, from 1 to 64
@@ -13,20 +13,29 @@ data Options {
 }
 
 type Command =
-  | divide(dividend_words: Length, divisor_words: Length)  // find cases for long division
+  | divide(dividend_words: Length, divisor_words: Length)           // find cases for division
+  | multiply(multiplicand_words: Length, multiplier_words: Length)  // find cases for multiplication
 
 Options is cli.Cli {
   command as "COMMAND", width as "-w --width BITS", seed as "--seed N"
 }
 
+fn Options.shape(self) -> Shape {
+  match @command {
+    :divide(first, second) => {
+      if first < second {
+        fail cli.invalid("rarecarry", "the dividend can't be shorter than the divisor")
+      }
+
+      Shape { operation: :divide, width: @width, first, second }
+    }
+    :multiply(first, second) => Shape { operation: :multiply, width: @width, first, second }
+  }
+}
+
 fn main() -> u8 {
   options = cli.read<Options>("rarecarry") catch e { return cli.report(e) }
-  :divide(first, second) = options.command
-  if first < second {
-    return cli.report(cli.invalid("rarecarry", "the dividend can't be shorter than the divisor"))
-  }
-
-  shape = Shape { operation: :divide, width: options.width, first, second }
+  shape = options.shape() catch e { return cli.report(e) }
   output = report.text(shape, options.seed, search.run(shape, options.seed))
   io.with_stdout(add => add(output)) catch e {
     return io.report(3, "rarecarry: the output is incomplete: {e}")

@@ -14,7 +14,7 @@ test "the only division of one bit by another" with scenarios {
     expect result.stdout.starts_with("""
       Dividing 1 word by 1 with Knuth's Algorithm D, in base B = 2^1 (seed 0)
       Reached 3 of 25 events with 1 case.
-      Numbers are in hexadecimal, top word first. Word 0 and digit 0 are the lowest.
+      Numbers are in hexadecimal, top word first. Words, digits and rows count up from 0.
 
       Case 1
         dividend   1
@@ -36,6 +36,16 @@ test "events that weren't reached are named, with the reason" with scenarios {
 
     expect run_command("divide 5 3 -w 1").stdout.contains("(not found, though it may be possible)")
     expect not run_command("divide 5 3").stdout.contains("Not reached")
+  })
+}
+
+test "a multiplier may be the longer operand" with scenarios {
+  with_tool(() => {
+    lines = run_command("multiply 3 5 -w 16 --seed 4").stdout.lines().map(line => "{line}")
+    expect lines[0]
+      == "Multiplying 3 words by 5 with Knuth's Algorithm M, in base B = 2^16 (seed 4)"
+    expect lines[1].starts_with("Reached 8 of 8 events")
+    expect lines[5..8].map(line => line.words().count() - 1) == [3, 5, 8]
   })
 }
 

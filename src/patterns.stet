@@ -9,6 +9,7 @@ pub table Pattern | description: Str {
   extreme         | "words near 0, B/2 and B"
   ones            | "all ones"
   hollow          | "zeros between two random words"
+  round           | "one random word, then zeros"
   tailless        | "two random words, then zeros"
   steep           | "B/2, then all ones"
   notched         | "B/2, 0, then all ones"
@@ -28,6 +29,7 @@ pub fn Pattern.draw(self, width: Width, size: Size, edit rng: Rng) -> Nat {
       :ones => ones
       // The lowest word's top bit keeps it from becoming zero in a shift.
       :hollow => if index == 0 or depth == 0 { any_word(width, edit rng) | half } else { 0 }
+      :round => if depth < 1 { any_word(width, edit rng) } else { 0 }
       :tailless => if depth < 2 { any_word(width, edit rng) } else { 0 }
       :steep => if depth < 1 { 0 } else { ones }
       :notched => if depth < 2 { 0 } else { ones }
@@ -38,6 +40,33 @@ pub fn Pattern.draw(self, width: Width, size: Size, edit rng: Rng) -> Nat {
   word.to_number(width, words)
 }
 
+// A choice among the values that the operands' lengths allow.
+pub type Amount = least | random | most
+
+pub fn Amount.between(self, low: Nat, high: Nat, edit rng: Rng) -> Nat {
+  match self {
+    :least => low
+    :random => {
+      span = high.checked_sub(low) else panic("the range is empty")
+      low.add(below(span.add(Nat.from_u64(1)), edit rng))
+    }
+    :most => high
+  }
+}
+
+// Returns how far to shift an operand right. Its top word never becomes zero.
+pub fn Amount.shift(self, width: Width, edit rng: Rng) -> Size {
+  match self {
+    :least => 0
+    :random => rng.below(width)
+    :most => width - 1
+  }
+}
+
+pub fn shift_text(shift: Size) -> Text {
+  if shift > 0 { ", shifted right by {shift.with_noun("bit", "bits")}" } else { "" }
+}
+
 pub fn any_word(width: Width, edit rng: Rng) -> u64 { rng.next() & word.all_ones(width) }
 
 pub fn extreme_word(width: Width, edit rng: Rng) -> u64 {
@@ -46,7 +75,7 @@ pub fn extreme_word(width: Width, edit rng: Rng) -> u64 {
 }
 
 // Returns a number from 0 to `bound - 1`. The 64 extra bits make the bias too small to matter.
-pub fn below(bound: Nat, edit rng: Rng) -> Nat {
+fn below(bound: Nat, edit rng: Rng) -> Nat {
   bits = Nat.from_bytes(rng.bytes(bound.bit_length() / 8 + 9))
   (bits.div_rem(bound) else panic("the bound is zero")).remainder
 }

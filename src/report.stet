@@ -38,7 +38,7 @@ pub fn text(shape: Shape, seed: Int, outcome: Outcome) -> Text {
   var out = """
     {title(shape)}, in base B = 2^{shape.width} (seed {seed})
     Reached {reached.size} of {reached.size + outcome.unreached.size} events with {case_count}.
-    Numbers are in hexadecimal, top word first. Word 0 and digit 0 are the lowest.
+    Numbers are in hexadecimal, top word first. Words, digits and rows count up from 0.
 
     """
 
@@ -67,7 +67,11 @@ pub fn text(shape: Shape, seed: Int, outcome: Outcome) -> Text {
 }
 
 fn title(shape: Shape) -> Text {
-  "Dividing {shape.first.with_noun("word", "words")} by {shape.second} with Knuth's Algorithm D"
+  lengths = "{shape.first.with_noun("word", "words")} by {shape.second}"
+  match shape.operation {
+    :divide => "Dividing {lengths} with Knuth's Algorithm D"
+    :multiply => "Multiplying {lengths} with Knuth's Algorithm M"
+  }
 }
 
 fn spaced(number: Number, shape: Shape) -> Text {

@@ -4,6 +4,7 @@ import ./cases { Case }
 import ./cover
 import ./division_plans
 import ./events { Event }
+import ./multiplication_plans
 import ./obstacles
 import ./shape { Shape }
 
@@ -34,8 +35,7 @@ fn gather(shape: Shape, seed: Int) -> List<Case> {
   for event in shape.operation.events() {
     if obstacles.lacking(event, shape) is not none or cover.reaches(pool, event) { continue }
     for _ in 0..max(affordable, min_aimed_tries) {
-      if division_plans.aim(event, shape).build(shape, edit rng) is some(case)
-          and case.triggers(event) {
+      if build_aimed(shape, event, edit rng) is some(case) and case.triggers(event) {
         pool.push(case)
         break
       }
@@ -45,13 +45,32 @@ fn gather(shape: Shape, seed: Int) -> List<Case> {
   // Plans that mix the patterns find cases with many events each, which makes the set smaller. They
   // also reach events at widths that are too narrow for the aimed plans' reasoning.
   for _ in 0..affordable {
-    if division_plans.any_plan(edit rng).build(shape, edit rng) is some(case) { pool.push(case) }
+    if build_any(shape, edit rng) is some(case) { pool.push(case) }
   }
 
   pool
 }
 
+fn build_aimed(shape: Shape, event: Event, edit rng: Rng) -> Case? {
+  match shape.operation {
+    :divide => division_plans.aim(event, shape).build(shape, edit rng)
+    :multiply => multiplication_plans.aim(event).build(shape, edit rng)
+  }
+}
+
+fn build_any(shape: Shape, edit rng: Rng) -> Case? {
+  match shape.operation {
+    :divide => division_plans.any_plan(edit rng).build(shape, edit rng)
+    :multiply => multiplication_plans.any_plan(edit rng).build(shape, edit rng)
+  }
+}
+
 // Choosing, converting and checking a word costs about as much as 40 steps of the inner loop.
 fn work_per_case(shape: Shape) -> Int {
-  (shape.first - shape.second + 1) * shape.second + 40 * (shape.first + shape.second)
+  passes = match shape.operation {
+    :divide => shape.first - shape.second + 1
+    :multiply => shape.first
+  }
+
+  passes * shape.second + 40 * (shape.first + shape.second)
 }
