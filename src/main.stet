@@ -1,5 +1,6 @@
 import cli
 import io
+import ./json_report
 import ./report
 import ./search
 import ./shape { Length, Shape }
@@ -10,6 +11,7 @@ data Options {
   command: Command,
   width: Width = 64,  // bits in a word, from 1 to 64
   seed: Int = 0,      // another seed gives other cases
+  json: Bool,         // print JSON for a test harness
 }
 
 type Command =
@@ -36,7 +38,13 @@ fn Options.shape(self) -> Shape {
 fn main() -> u8 {
   options = cli.read<Options>("rarecarry") catch e { return cli.report(e) }
   shape = options.shape() catch e { return cli.report(e) }
-  output = report.text(shape, options.seed, search.run(shape, options.seed))
+  outcome = search.run(shape, options.seed)
+  output = if options.json {
+    json_report.text(shape, options.seed, outcome)
+  } else {
+    report.text(shape, options.seed, outcome)
+  }
+
   io.with_stdout(add => add(output)) catch e {
     return io.report(3, "rarecarry: the output is incomplete: {e}")
   }

@@ -1,4 +1,5 @@
 // These tests run the real main on a simulated machine.
+import json
 import server/scenarios { CommandResult, run_command, start_command }
 
 fn with_tool(scene: fn()) { scenarios.run(main, autostart: false, scene) }
@@ -46,6 +47,18 @@ test "a multiplier may be the longer operand" with scenarios {
       == "Multiplying 3 words by 5 with Knuth's Algorithm M, in base B = 2^16 (seed 4)"
     expect lines[1].starts_with("Reached 8 of 8 events")
     expect lines[5..8].map(line => line.words().count() - 1) == [3, 5, 8]
+  })
+}
+
+test "JSON has each number whole and in words" with scenarios {
+  with_tool(() => {
+    document = json.parse(run_command("multiply 1 1 -w 1 --json").stdout)
+    case = document.at("cases").item(0)
+    expect case.at("numbers").at("product").json() == `{"hex":"0x1","words":["0x1","0x0"]}`
+    expect case.at("events").item(0).at("event").text() == "short_product"
+
+    missed = document.at("unreached").item(0)
+    expect missed.at("event").text() == "zero_word" and missed.at("impossible").bool()
   })
 }
 

@@ -1,0 +1,67 @@
+// Writes a search's outcome for a test harness to read. Numbers are hexadecimal strings, because
+// many JSON readers round anything over 2^53.
+import json { Json }
+import ./cases { Case }
+import ./events { Event, Operation, literal }
+import ./obstacles
+import ./report
+import ./search { Outcome }
+import ./shape { Shape }
+import ./word
+
+data Document is Json {
+  operation: Operation,
+  width: Int,
+  lengths: List<Int>,
+  seed: Int,
+  cases: List<Entry>,
+  unreached: List<Unreached>,
+}
+
+data Entry is Json { numbers: Map<Text, Number>, construction: Text, events: List<Reached> }
+
+// The words are lowest first, as a library stores them.
+data Number is Json { hex: Text, words: List<Text> }
+
+data Reached is Json { event: Event, meaning: Text, detail: Text }
+data Unreached is Json { event: Event, meaning: Text, impossible: Bool, reason: Text }
+
+pub fn text(shape: Shape, seed: Int, outcome: Outcome) -> Text {
+  document = Document {
+    operation: shape.operation,
+    width: shape.width,
+    lengths: [shape.first, shape.second],
+    seed,
+    cases: outcome.cases.map(case => entry(case, shape)),
+    unreached: outcome.unreached.map(event => unreached(event, shape)),
+  }
+
+  json.encode(document) + "\n"
+}
+
+fn entry(case: Case, shape: Shape) -> Entry {
+  var numbers = Map<Text, Number>()
+  for number in report.numbers(case, shape) {
+    words = word.from_number(shape.width, number.value, number.size)
+    numbers[number.name] = Number {
+      hex: "0x{number.value.to_radix(16)}",
+      words: words.map(next => literal(shape.width, next)),
+    }
+  }
+
+  events = case.findings.map(found => {
+    Reached { event: found.event, meaning: found.event.meaning, detail: found.detail }
+  })
+
+  Entry { numbers, construction: case.origin.replace("\n", " "), events }
+}
+
+fn unreached(event: Event, shape: Shape) -> Unreached {
+  impossible = obstacles.lacking(event, shape) is not none
+  Unreached {
+    event,
+    meaning: event.meaning,
+    impossible,
+    reason: report.why_unreached(event, shape),
+  }
+}
