@@ -1,0 +1,139 @@
+#!/usr/bin/env python3
+"""Plants classic bugs in a small big-integer library, and checks that the cases catch each one."""
+import json
+import os
+import subprocess
+
+
+def divide(u, v, width, bug):
+    b, n = 2**width, len(v)
+    shift = width - v[-1].bit_length()
+
+    def shifted(words):
+        back = (width - shift) % width if bug == "shifts by the whole width" else width - shift
+        return [(high << shift) % b | low >> back for low, high in zip([0] + words, words + [0])]
+
+    u, v, q = shifted(u), shifted(v)[:n], []
+    if bug == "drops the bits shifted out":
+        u[-1] = 0
+
+    added_back = False
+    for j in reversed(range(len(u) - n)):
+        guess, rest = divmod(u[j + n] * b + u[j + n - 1], v[-1])
+        if bug == "truncates the estimate":
+            guess %= b
+        trusted = bug == "trusts B - 1" and guess >= b
+        if trusted:
+            guess = b - 1
+
+        def is_too_high():
+            too_large = guess == b if bug == "only expects an estimate of B" else guess >= b
+            tie = 1 if bug == "lowers on a tie" and guess > 0 else 0
+            return too_large or guess % b * v[-2] + tie > rest * b + u[j + n - 2]
+
+        for _ in range(3):  # Two rounds are enough, and some of the bugs would go on for ever.
+            if trusted or rest >= b or not is_too_high():
+                break
+            guess, rest = guess - 1, rest + v[-1]
+            if bug == "truncates r-hat":
+                rest %= b
+        guess %= b
+
+        carry = borrow = 0
+        for i, factor in enumerate(v + [0]):
+            carry, low = divmod(guess * factor + carry, b)
+            if bug == "adds the borrow in one word":
+                borrows = u[j + i] < (low + borrow) % b
+            elif bug == "doesn't pass a borrow on":
+                borrows = u[j + i] < low
+            else:
+                borrows = u[j + i] < low + borrow
+            u[j + i], borrow = (u[j + i] - low - borrow) % b, int(borrows)
+
+        skips = (
+            bug == "never adds back"
+            or (bug == "doesn't add back at the last digit" and j == 0)
+            or (bug == "doesn't add back twice running" and added_back)
+        )
+        added_back = borrow and not skips
+        if added_back and not trusted:
+            guess, carry = guess - (bug != "adds back, but keeps the digit"), 0
+            for i, addend in enumerate(v + [0]):
+                if bug == "adds the carry in one word":
+                    carries = u[j + i] + (addend + carry) % b >= b
+                elif bug == "doesn't pass a carry on":
+                    carries = u[j + i] + addend >= b
+                else:
+                    carries = u[j + i] + addend + carry >= b
+                u[j + i], carry = (u[j + i] + addend + carry) % b, int(carries)
+        q.insert(0, guess)
+
+    remainder = [(low + high * b >> shift) % b for low, high in zip(u[:n], u[1:n] + [0])]
+    return [q, remainder]
+
+
+def multiply(u, v, width, bug):
+    b, total = 2**width, [0] * len(u) + [1] * len(v)  # The top starts as leftovers, as in M1.
+    for j, digit in enumerate(v):
+        if digit == 0 and bug == "skips a row without clearing its top":
+            continue
+        carry = 0
+        for i, factor in enumerate(u):
+            high, low = divmod(digit * factor, b)
+            extra, word = divmod(low + total[i + j] + carry, b)
+            if bug == "keeps one carry of two":
+                extra = min(extra, 1)
+            if bug == "misses a sum of exactly B" and word == 0 and extra > 0:
+                extra -= 1
+            if bug == "carries from B - 1" and word == b - 1:
+                extra += 1
+            total[i + j], carry = word, high + extra
+            if bug == "expects carries below B - 1":
+                carry = min(carry, b - 2)
+        total[j + len(u)] = carry
+    return [total]
+
+
+BUGS = {
+    divide: [
+        "shifts by the whole width",
+        "drops the bits shifted out",
+        "truncates the estimate",
+        "trusts B - 1",
+        "only expects an estimate of B",
+        "lowers on a tie",
+        "truncates r-hat",
+        "adds the borrow in one word",
+        "doesn't pass a borrow on",
+        "never adds back",
+        "doesn't add back at the last digit",
+        "doesn't add back twice running",
+        "adds back, but keeps the digit",
+        "adds the carry in one word",
+        "doesn't pass a carry on",
+    ],
+    multiply: [
+        "skips a row without clearing its top",
+        "keeps one carry of two",
+        "misses a sum of exactly B",
+        "carries from B - 1",
+        "expects carries below B - 1",
+    ],
+}
+
+for library, bugs in BUGS.items():
+    for width, m, n in ((16, 5, 3), (30, 6, 3), (32, 8, 4), (64, 5, 4), (64, 12, 7)):
+        for seed in range(4):
+            arguments = f"{library.__name__} {m} {n} --width {width} --seed {seed} --json"
+            output = subprocess.check_output([os.environ["PROGRAM"], *arguments.split()])
+            cases = [
+                [[int(word, 16) for word in number["words"]] for number in case["numbers"].values()]
+                for case in json.loads(output)["cases"]
+            ]
+
+            def passes(bug):
+                return all(library(u, v, width, bug) == answer for u, v, *answer in cases)
+
+            assert passes(None), arguments
+            missed = [bug for bug in bugs if passes(bug)]
+            assert not missed, (arguments, missed)
