@@ -35,7 +35,7 @@ test "events that weren't reached are named, with the reason" with scenarios {
       "                  (impossible, since it needs a dividend of 5 or more words)",
     ]
 
-    expect run_command("divide 5 3 -w 1").stdout.contains("(not found, though it may be possible)")
+    expect run_command("divide 3 3 -w 1").stdout.contains("(not found, though it may be possible)")
     expect not run_command("divide 5 3").stdout.contains("Not reached")
   })
 }

@@ -1,12 +1,37 @@
-// Why some events can't happen with some shapes. At the narrowest widths a few more events are
-// impossible than this module knows of, and the report only calls those not found.
+// Why some events can't happen with some shapes. With words that are both narrow and few, some more
+// are impossible than this module knows of, and the report only calls those not found.
 import ./events { Event }
 import ./shape { Shape }
+import ./word { Width }
 
 // Returns what the event needs that the shape lacks, or none if there's no known obstacle.
 pub fn lacking(event: Event, shape: Shape) -> Str? {
+  lacking_length(event, shape) else lacking_width(event, shape.width)
+}
+
+fn lacking_width(event: Event, width: Width) -> Str? {
+  wider = when(width < 2, "words of 2 or more bits")
+  match event {
+    :full_shift | :shift_spills => wider
+
+    // Once an estimate has been lowered, r-hat is at least B / 2. So it can only still be too high
+    // if it's above B / 2 itself, and by then it's at most B - 2, or B - 1 if it began as B.
+    :two_corrections | :add_back_corrected => when(width < 3, "words of 3 or more bits")
+    :base_corrected_twice | :add_back_from_base => wider
+
+    // The digit after an add-back is at least B / 2, and an add-back leaves at most B - 2.
+    :add_back_twice => wider
+
+    // In base 2 a product has no high word, and a step's sum is at most 3. A row that nearly
+    // rippled would need a running total as large as the multiplicand.
+    :double_carry | :first_row_ripples | :row_nearly_ripples => wider
+
+    else => none
+  }
+}
+
+fn lacking_length(event: Event, shape: Shape) -> Str? {
   (m, n) = (shape.first, shape.second)
-  wider = "words of 2 or more bits"
   two_words = "a divisor of 2 or more words"
   three_words = "a divisor of 3 or more words"
   longer = "a dividend that's longer than the divisor"
@@ -14,9 +39,8 @@ pub fn lacking(event: Event, shape: Shape) -> Str? {
   two_rows = "a multiplier of 2 or more words"
 
   match event {
-    :no_shift | :zero_remainder => none
-    :full_shift | :shift_spills => when(shape.width == 1, wider)
-    :largest_remainder => when(shape.width == 1 and n == 1, wider)
+    :no_shift | :full_shift | :shift_spills | :zero_remainder => none
+    :largest_remainder => when(shape.width == 1 and n == 1, "a divisor that's more than 1")
     :zero_digit => when(m == n, longer)
 
     // With a divisor of one word, every estimate is exact.

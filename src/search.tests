@@ -2,6 +2,9 @@ import big { Nat }
 import ./cases
 import ./events { Operation }
 
+type Bits = Int where 1 <= it <= 8
+type Few = Int where 1 <= it <= 6
+
 // Returns the events that no operands of this shape trigger, by trying them all.
 fn impossible_events(shape: Shape) -> List<Event> {
   var left = shape.operation.events()
@@ -46,6 +49,27 @@ test "at the usual widths, just the events with an obstacle are missed" {
 
   shape = Shape { operation, width: each(8, 30, 64), first, second }
   expect run(shape, 0).unreached == ruled_out(shape)
+}
+
+test "with long operands of narrow words, every missed event has an obstacle" {
+  shape = Shape { operation: each(Operation.all), width: each(1..=3), first: 30, second: 9 }
+  expect run(shape, 0).unreached == ruled_out(shape)
+}
+
+// The search skips an event that's ruled out, so this checks the obstacles on other operands.
+test "no operands trigger an event that's ruled out" (
+  operation: Operation,
+  bits: Bits,
+  a: Few,
+  b: Few,
+  seed: Int,
+) {
+  shape = Shape { operation, width: bits, first: max(a, b), second: min(a, b) }
+  var rng = random.new(seed)
+  for _ in 0..20 {
+    case = build_any(shape, edit rng) else continue
+    expect ruled_out(shape).filter(event => case.triggers(event)) == []
+  }
 }
 
 test "the set is small, and depends only on the seed" {
