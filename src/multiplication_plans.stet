@@ -30,7 +30,8 @@ pub fn aim(event: Event) -> Plan {
     :first_row_ripples => Plan { target: :first_row_above }
     // A word that's left as 0 had a sum of B or 2B, so a ripple is a good place for a double carry.
     :last_row_ripples | :double_carry => Plan { target: :product_above }
-    :row_nearly_ripples => Plan { target: :product_below }
+    // Below a round product, a long row of narrow words nearly always has one that takes no carry.
+    :row_nearly_ripples => Plan { multiplicand: :ones }
     :short_product => Plan { shift: :most }
 
     else => panic("{event.name} isn't an event of multiplication")

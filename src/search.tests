@@ -52,7 +52,9 @@ test "at the usual widths, just the events with an obstacle are missed" {
 }
 
 test "with long operands of narrow words, every missed event has an obstacle" {
-  shape = Shape { operation: each(Operation.all), width: each(1..=3), first: 30, second: 9 }
+  set_time_limit(120s)
+  (first, second) = each((30, 9), (900, 300))
+  shape = Shape { operation: each(Operation.all), width: each(1..=3), first, second }
   expect run(shape, 0).unreached == ruled_out(shape)
 }
 
