@@ -1,0 +1,24 @@
+#!/usr/bin/env python3
+"""Runs long operands through the built program, and checks that every event is still reached."""
+import json
+import os
+import subprocess
+
+for operation, m, n, width in (
+    ("divide", 8000, 4000, 64),
+    ("divide", 200_000, 3, 64),
+    ("divide", 4000, 2000, 3),
+    ("multiply", 5000, 5000, 64),
+    ("multiply", 3, 200_000, 32),
+    ("multiply", 4000, 2000, 2),
+):
+    arguments = f"{operation} {m} {n} --width {width} --json"
+    document = json.loads(subprocess.check_output([os.environ["PROGRAM"], *arguments.split()]))
+    assert document["unreached"] == [], arguments
+    for case in document["cases"]:
+        u, v, *answer = (int(number["hex"], 16) for number in case["numbers"].values())
+        assert [-(-number.bit_length() // width) for number in (u, v)] == [m, n], arguments
+        if operation == "divide":
+            assert answer[0] * v + answer[1] == u and answer[1] < v, arguments
+        else:
+            assert answer == [u * v], arguments
