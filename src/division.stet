@@ -1,6 +1,5 @@
 // The reference division: Knuth's Algorithm D (The Art of Computer Programming, 4.3.1), with a
 // record of what each quotient digit took. D1 to D8 are the names of Knuth's steps.
-import hint
 import ./word { Width }
 
 pub data Trace {
@@ -152,9 +151,6 @@ fn add_divisor(width: Width, edit window: [u64], divisor: [u64]) -> Chain {
 
 // A word passes a carry on if it only carries because one came in.
 fn Chain.note(edit self, index: Size, passes: Bool, wraps: Bool) {
-  if not (passes | wraps) { return }
-
-  hint.cold_path()  // This keeps the bookkeeping out of the inner loops' straight path.
   if passes and @ripple == index - 1 { @ripple = index }
   if wraps and @first_wrap is none { @first_wrap = index }
 }
