@@ -17,4 +17,11 @@
 6. The operands have exactly the lengths that I asked for, with no zero word at the top.
 
 ## Other rules
-- The same command line always prints the same cases.
+- The same command line always prints the same cases. The seed is 0 unless it's given.
+- A length is 1 to 1,000,000,000 words, though time and memory run out well before that.
+- A dividend that's shorter than its divisor is refused, since Algorithm D doesn't run on it.
+- A divisor of one word goes through Algorithm D too, without the test in D3.
+- An answer is shown with all the words that the algorithm fills, so it may have zeros at the top.
+- An event that happens several times in a case is explained once, where it first happens.
+- In a row of a multiplication, words are counted from the start of the row.
+- A missed event is called impossible, with what it needs, or else "not found".
