@@ -52,11 +52,11 @@ library, and stops the program if it fails. It's proved that no case can be made
 
 ## What's only tested
 - **A case triggers just the events listed beside it.** They're read from a run of the reference
-  algorithm, and compared with a plain version on all small operands, and with one in Python on the
-  cases printed at 11 widths up to 64 bits.
+  algorithm, and compared with a plain version on all operands of 13 small shapes, and with one in
+  Python on the cases printed at 11 widths up to 64 bits.
 - **The search finds what can be found, and "impossible" is true.** Both are compared with trying all
-  operands of up to 16 bits in total. For larger ones, "impossible" rests on the arguments in
-  src/obstacles.stet, and on generated operands.
+  operands, for words of up to 4 bits and lengths up to 5 and 4, with 16 bits in total. For larger
+  ones, "impossible" rests on the arguments in src/obstacles.stet, and on generated operands.
 - **The operands have the lengths asked for,** and the text and the JSON show the numbers that were
   checked.
 - **The cases find bugs.** They catch all 20 that test/planted_bugs.py plants in a small library.
