@@ -1,34 +1,57 @@
-// A plain version, written from the events' meanings. It works on whole numbers and has no carries
-// of its own, so it only suits operands that fit in an Int.
-fn model(width: Width, u: Int, m: Int, v: Int, n: Int) -> Set<Event> {
-  b = 1 << width
-  var seen = Set<Event>(), scale = 1
-  while v * scale < b.pow(n) / 2 { scale *= 2 }
-  (dividend, divisor) = (u * scale, v * scale)
+// The explanation of each event, from the first place where it happened.
+type Told { details: Map<Event, Text> = Map() }
 
-  if scale == 1 { seen.add(:no_shift) }
-  if scale > 1 and v / b.pow(n - 1) == 1 { seen.add(:full_shift) }
-  if dividend >= b.pow(m) { seen.add(:shift_spills) }
-  if u % v == 0 { seen.add(:zero_remainder) }
-  if v > 1 and u % v == v - 1 { seen.add(:largest_remainder) }
+fn Told.add(edit self, event: Event, take detail: Text) {
+  if not @details.has(event) { @details[event] = detail }
+}
+
+// A plain version, written from the events' meanings. It works on whole numbers and has no carries
+// of its own, so it only suits operands that fit in an Int, and words of one hexadecimal digit.
+fn model(width: Width, u: Int, m: Int, v: Int, n: Int) -> Map<Event, Text> {
+  b = 1 << width
+  var told = Told {}, shift = 0
+  while v << shift < b.pow(n) / 2 { shift += 1 }
+  (dividend, divisor) = (u << shift, v << shift)
+
+  if shift == 0 { told.add(:no_shift, "the divisor is already normalized") }
+  if shift > 0 and v / b.pow(n - 1) == 1 {
+    bits = if shift == 1 { "1 bit" } else { "{shift} bits" }
+    told.add(:full_shift, "the divisor's top word is 1, so both operands shift by {bits}")
+  }
+
+  if dividend >= b.pow(m) {
+    told.add(:shift_spills, "the dividend gains the top word {hex(dividend / b.pow(m))}")
+  }
+
+  if u % v == 0 { told.add(:zero_remainder, "nothing is left over") }
+  if v > 1 and u % v == v - 1 {
+    told.add(:largest_remainder, "a dividend that's 1 larger would divide exactly")
+  }
 
   var previous_added_back = false
   for j in reverse 0..m - n + 1 {
     here = model_digit(b, dividend / b.pow(j) % (divisor * b), divisor, n)
-    seen.add_all(here)
-    added_back = here.has(:add_back)
-    if added_back and j == m - n { seen.add(:add_back_first) }
-    if added_back and j == 0 { seen.add(:add_back_last) }
-    if added_back and previous_added_back { seen.add(:add_back_twice) }
-    if u / v / b.pow(j) % b == 0 and u / v / b.pow(j) > 0 { seen.add(:zero_digit) }
-    previous_added_back = added_back
+    for event, detail in here { told.add(event, "digit {j}: {detail}") }
+    if here.get(:add_back) is some(story) {
+      if j == m - n { told.add(:add_back_first, "digit {j}: {story}") }
+      if j == 0 { told.add(:add_back_last, "digit 0: {story}") }
+      if previous_added_back {
+        told.add(:add_back_twice, "digits {j + 1} and {j} both need an add-back")
+      }
+    }
+
+    if u / v / b.pow(j) % b == 0 and u / v / b.pow(j) > 0 {
+      told.add(:zero_digit, "digit {j}: the digit is 0, and still has to be stored")
+    }
+
+    previous_added_back = here.has(:add_back)
   }
 
-  seen
+  told.details
 }
 
-fn model_digit(b: Int, window: Int, v: Int, n: Int) -> Set<Event> {
-  var seen = Set<Event>()
+fn model_digit(b: Int, window: Int, v: Int, n: Int) -> Map<Event, Text> {
+  var told = Told {}
   (digit, v1) = (window / v, v / b.pow(n - 1))
   first = window / b.pow(n - 1) / v1
   var tried = digit
@@ -37,36 +60,51 @@ fn model_digit(b: Int, window: Int, v: Int, n: Int) -> Set<Event> {
     tried = min(u3 / v2, b - 1)
     rest = u3 / b - tried * v1
     if tried < first and rest >= b and tried * (v2 % b) > rest % b * b + u3 % b {
-      seen.add(:rest_overflows)
+      told.add(:rest_overflows, "r-hat passes B - 1, so D3 has to stop at {hex(tried)}")
     }
 
-    if tried == digit and digit > 0 and digit * v2 == u3 { seen.add(:test_ties) }
+    if tried == digit and digit > 0 and digit * v2 == u3 {
+      told.add(:test_ties, "D3's test is a tie, and {hex(digit)} has to be kept")
+    }
   }
 
-  if first == b { seen.add(:estimate_base) }
-  if first == b + 1 { seen.add(:estimate_above_base) }
-  if first < b and first - tried == 1 { seen.add(:one_correction) }
-  if first < b and first - tried == 2 { seen.add(:two_corrections) }
-  if first == b and tried == b - 2 { seen.add(:base_corrected_twice) }
+  story = model_story(b, first, tried, digit)
+  if first == b { told.add(:estimate_base, story) }
+  if first == b + 1 { told.add(:estimate_above_base, story) }
+  if first < b and first - tried == 1 { told.add(:one_correction, story) }
+  if first < b and first - tried == 2 { told.add(:two_corrections, story) }
+  if first == b and tried == b - 2 { told.add(:base_corrected_twice, story) }
 
   product = tried * v
   var borrow_ripples = n >= 2 and window % b < product % b
   for i in 0..n {
     place = b.pow(i)
-    if tried == b - 1 and v / place % b == b - 1 { seen.add(:largest_product) }
+    if tried == b - 1 and v / place % b == b - 1 {
+      told.add(
+        :largest_product,
+        "B - 1 is multiplied by word {i} of the normalized divisor, which is B - 1 too",
+      )
+    }
+
     if i > 0 and window / place % b != product / place % b { borrow_ripples = false }
     if i < n - 1 and product / place % b == b - 1 and window % place < product % place {
-      seen.add(:subtrahend_wraps)
+      told.add(
+        :subtrahend_wraps,
+        "word {i} of the product is B - 1, and with the borrow that makes B",
+      )
     }
   }
 
-  if borrow_ripples { seen.add(:borrow_ripples) }
-  if tried == digit { return seen }
+  if borrow_ripples {
+    told.add(:borrow_ripples, "word 0 borrows, and {ripples(n - 1)}")
+  }
 
-  seen.add(:add_back)
-  if digit == 0 { seen.add(:add_back_to_zero) }
+  if tried == digit { return told.details }
+
+  told.add(:add_back, story)
+  if digit == 0 { told.add(:add_back_to_zero, story) }
   if first > tried {
-    seen.add(if first < b { :add_back_corrected } else { :add_back_from_base })
+    told.add(if first < b { :add_back_corrected } else { :add_back_from_base }, story)
   }
 
   negative = window - product + b.pow(n + 1)
@@ -74,24 +112,58 @@ fn model_digit(b: Int, window: Int, v: Int, n: Int) -> Set<Event> {
   for i in 1..n - 1 {
     place = b.pow(i)
     if negative / place % b + v / place % b != b - 1 { carry_ripples = false }
-    if v / place % b == b - 1 and negative % place + v % place >= place { seen.add(:addend_wraps) }
+    if v / place % b == b - 1 and negative % place + v % place >= place {
+      told.add(
+        :addend_wraps,
+        "word {i} of the normalized divisor is B - 1, and with the carry that makes B",
+      )
+    }
   }
 
-  if carry_ripples { seen.add(:add_back_ripples) }
-  seen
+  if carry_ripples {
+    told.add(:add_back_ripples, "in the add-back, word 0 carries, and {ripples(n - 2)}")
+  }
+
+  told.details
 }
+
+fn model_story(b: Int, first: Int, tried: Int, digit: Int) -> Text {
+  start = if first < b { hex(first) } else if first == b { "B" } else { "B + {first - b}" }
+  lowered = if tried < first { ", lowered to {hex(tried)}" } else { "" }
+  added_back = if digit < tried { ", added back to give {hex(digit)}" } else { "" }
+  "estimated {start}{lowered}{added_back}"
+}
+
+fn ripples(last: Int) -> Text {
+  if last == 1 { "that ripples through word 1" } else { "that ripples through words 1 to {last}" }
+}
+
+fn hex(number: Int) -> Text { "0x{number.hex(1)}" }
 
 fn words(width: Width, number: Int, size: Size) -> List<u64> {
   List.filled_by(size, index => u64((number >> (index * width)) % (1 << width)))
 }
 
-test "the events are the plain version's, for all small operands" {
+fn expect_as_model(width: Width, u: Int, m: Int, v: Int, n: Int) {
+  findings = find(width, division.divide(width, words(width, u, m), words(width, v, n)))
+  found = Map.of(findings, finding => (finding.event, finding.detail))
+  expect (u, v, found) == (u, v, model(width, u, m, v, n))
+}
+
+test "the events and their explanations are the plain version's, for all small operands" {
+  set_time_limit(120s)
   (width, m, n) = each((1, 7, 5), (2, 3, 1), (2, 4, 2), (2, 3, 3), (2, 5, 3), (2, 4, 4), (3, 3, 2))
   for v in 1 << (width * (n - 1))..1 << (width * n) {
-    for u in 1 << (width * (m - 1))..1 << (width * m) {
-      trace = division.divide(width, words(width, u, m), words(width, v, n))
-      found = Set.of(find(width, trace).map(finding => finding.event))
-      expect (u, v, found) == (u, v, model(width, u, m, v, n))
+    for u in 1 << (width * (m - 1))..1 << (width * m) { expect_as_model(width, u, m, v, n) }
+  }
+}
+
+// Only words of three or more bits have every event, and there are too many of those to try all.
+test "they're also the plain version's just below each multiple of a longer divisor" {
+  set_time_limit(120s)
+  for v in 0x40..0x200 by 3 {
+    for u in v - 1..0x8000 by v {
+      if u >= 0x1000 { expect_as_model(3, u, 5, v, 3) }
     }
   }
 }

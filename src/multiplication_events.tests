@@ -1,50 +1,84 @@
-// A plain version, written from the events' meanings. It works out each carry from whole numbers,
-// so it only suits operands whose product fits in an Int.
-fn model(width: Width, u: Int, m: Int, v: Int, n: Int) -> Set<Event> {
-  b = 1 << width
-  var seen = Set<Event>()
-  if u * v < b.pow(m + n - 1) { seen.add(:short_product) }
+// The explanation of each event, from the first place where it happened.
+type Told { details: Map<Event, Text> = Map() }
 
+fn Told.add(edit self, event: Event, row: Int, detail: Str) {
+  if not @details.has(event) { @details[event] = "row {row}: {detail}" }
+}
+
+// A plain version, written from the events' meanings. It works out each carry from whole numbers,
+// so it only suits operands whose product fits in an Int, and words of one hexadecimal digit.
+fn model(width: Width, u: Int, m: Int, v: Int, n: Int) -> Map<Event, Text> {
+  b = 1 << width
+  var told = Told {}
+  if u * v < b.pow(m + n - 1) {
+    told.details[:short_product] = "the product is a word shorter than its room"
+  }
+
+  upper_words = if m == 2 { "word 1" } else { "words 1 to {m - 1}" }
   for j in 0..n {
     digit = v / b.pow(j) % b
     if digit == 0 {
-      seen.add(:zero_word)
+      told.add(
+        :zero_word,
+        j,
+        "there's nothing to add, but the total's new top word still has to be 0",
+      )
       continue
     }
 
     total = u * (v % b.pow(j)) / b.pow(j)
     after = total + u * digit
-    if after / b.pow(m) == b - 1 { seen.add(:largest_carry) }
+    top = "0x{(after / b.pow(m)).hex(1)}"
+    if after / b.pow(m) == b - 1 {
+      told.add(:largest_carry, j, "the carry {top} becomes the total's top word")
+    }
 
     var ripples = m >= 2, nearly_ripples = m >= 2
     for i in 1..m {
       place = b.pow(i)
       carry = (total % place + u % place * digit) / place
       (product, added) = (u / place % b * digit, total / place % b)
-      if product % b + added + carry >= 2 * b { seen.add(:double_carry) }
-      if product + added + carry == b * b - 1 { seen.add(:largest_step) }
+      if product % b + added + carry >= 2 * b {
+        told.add(:double_carry, j, "at word {i}, the product's high word gains 2")
+      }
+
+      if product + added + carry == b * b - 1 {
+        told.add(:largest_step, j, "at word {i}, both factors, the total and the carry are B - 1")
+      }
+
       if carry == 0 or after / place % b != 0 { ripples = false }
       if carry == 0 or after / place % b != b - 1 { nearly_ripples = false }
     }
 
-    if ripples and j == 0 { seen.add(:first_row_ripples) }
-    if ripples and j == n - 1 and j > 0 { seen.add(:last_row_ripples) }
-    if nearly_ripples { seen.add(:row_nearly_ripples) }
+    if ripples {
+      detail = "word 0's carry ripples through {upper_words}, and {top} comes out of the top"
+      if j == 0 { told.add(:first_row_ripples, j, detail) }
+      if j == n - 1 and j > 0 { told.add(:last_row_ripples, j, detail) }
+    }
+
+    if nearly_ripples {
+      told.add(
+        :row_nearly_ripples,
+        j,
+        "one more carry out of word 0 would ripple through {upper_words}",
+      )
+    }
   }
 
-  seen
+  told.details
 }
 
 fn words(width: Width, number: Int, size: Size) -> List<u64> {
   List.filled_by(size, index => u64((number >> (index * width)) % (1 << width)))
 }
 
-test "the events are the plain version's, for all small operands" {
+test "the events and their explanations are the plain version's, for all small operands" {
+  set_time_limit(120s)
   (width, m, n) = each((1, 6, 5), (2, 1, 3), (2, 4, 1), (2, 4, 3), (3, 2, 2), (3, 3, 2))
   for v in 1 << (width * (n - 1))..1 << (width * n) {
     for u in 1 << (width * (m - 1))..1 << (width * m) {
       trace = multiplication.multiply(width, words(width, u, m), words(width, v, n))
-      found = Set.of(find(width, trace).map(finding => finding.event))
+      found = Map.of(find(width, trace), finding => (finding.event, finding.detail))
       expect (u, v, found) == (u, v, model(width, u, m, v, n))
     }
   }

@@ -1,5 +1,5 @@
 #!/usr/bin/env python3
-"""Works out every printed case again with Python's integers, and compares answers and events.
+"""Works out every printed case again with Python's integers: its answer, events and explanations.
 
 The tests in src/ do this for all small operands. This covers real word widths, and what's printed.
 """
@@ -15,14 +15,28 @@ def run(*arguments):
     return subprocess.run(command, check=True, capture_output=True, text=True).stdout
 
 
-def true_names(**conditions):
-    return {name for name, holds in conditions.items() if holds}
+def explained(**details):
+    """Keeps the events that happened. The others have False or None in place of an explanation."""
+    return {name: detail for name, detail in details.items() if detail}
 
 
-def digit_events(b, n, window, v):
+def first_of(details):
+    return next(details, None)
+
+
+def literal(width, word):
+    return f"0x{word:0{-(-width // 4)}x}"
+
+
+def words_up_to(last):
+    return "word 1" if last == 1 else f"words 1 to {last}"
+
+
+def digit_events(width, n, window, v):
     def word(number, i):
         return number // b**i % b
 
+    b = 2**width
     top = word(v, n - 1)
     first, rest = divmod(window // b ** (n - 1), top)
     guess, tied, misleads = first, False, False
@@ -40,30 +54,52 @@ def digit_events(b, n, window, v):
     back = product > window
     negative = (window - product) % b ** (n + 1)
     middle = range(1, n - 1)
-    return true_names(
-        estimate_base=first == b,
-        estimate_above_base=first == b + 1,
-        one_correction=first < b and guess == first - 1,
-        two_corrections=first < b and guess == first - 2,
-        base_corrected_twice=first == b and guess == b - 2,
-        rest_overflows=misleads,
-        test_ties=tied and guess > 0 and not back,
-        largest_product=guess == b - 1 and any(word(v, i) == b - 1 for i in range(n)),
+
+    story = "estimated " + {b: "B", b + 1: "B + 1"}.get(first, literal(width, first))
+    if guess < first:
+        story += f", lowered to {literal(width, guess)}"
+    if back:
+        story += f", added back to give {literal(width, window // v)}"
+
+    return explained(
+        estimate_base=first == b and story,
+        estimate_above_base=first == b + 1 and story,
+        one_correction=first < b and guess == first - 1 and story,
+        two_corrections=first < b and guess == first - 2 and story,
+        base_corrected_twice=first == b and guess == b - 2 and story,
+        rest_overflows=misleads
+        and f"r-hat passes B - 1, so D3 has to stop at {literal(width, guess)}",
+        test_ties=tied
+        and guess > 0
+        and not back
+        and f"D3's test is a tie, and {literal(width, guess)} has to be kept",
+        largest_product=first_of(
+            f"B - 1 is multiplied by word {i} of the normalized divisor, which is B - 1 too"
+            for i in range(n)
+            if guess == word(v, i) == b - 1
+        ),
         borrow_ripples=n > 1
         and window % b < product % b
-        and all(word(window, i) == word(product, i) for i in range(1, n)),
-        subtrahend_wraps=any(
-            word(product, i) == b - 1 and window % b**i < product % b**i for i in middle
+        and all(word(window, i) == word(product, i) for i in range(1, n))
+        and f"word 0 borrows, and that ripples through {words_up_to(n - 1)}",
+        subtrahend_wraps=first_of(
+            f"word {i} of the product is B - 1, and with the borrow that makes B"
+            for i in middle
+            if word(product, i) == b - 1 and window % b**i < product % b**i
         ),
-        add_back=back,
-        add_back_to_zero=back and guess == 1,
-        add_back_corrected=back and guess < first < b,
-        add_back_from_base=back and first == b,
+        add_back=back and story,
+        add_back_to_zero=back and guess == 1 and story,
+        add_back_corrected=back and guess < first < b and story,
+        add_back_from_base=back and first == b and story,
         add_back_ripples=back
         and negative % b + v % b >= b
-        and all(word(negative, i) + word(v, i) == b - 1 for i in middle),
-        addend_wraps=back
-        and any(word(v, i) == b - 1 and negative % b**i + v % b**i >= b**i for i in middle),
+        and all(word(negative, i) + word(v, i) == b - 1 for i in middle)
+        and f"in the add-back, word 0 carries, and that ripples through {words_up_to(n - 2)}",
+        addend_wraps=first_of(
+            f"word {i} of the normalized divisor is B - 1, and with the carry that makes B"
+            for i in middle
+            if back and word(v, i) == b - 1 and negative % b**i + v % b**i >= b**i
+        ),
     )
 
 
@@ -71,43 +107,68 @@ def division_events(width, m, n, u, v, q, r):
     assert q * v + r == u and 0 <= r < v
     b, shift = 2**width, n * width - v.bit_length()
     windows = [(u << shift) // b**j % (b * v << shift) for j in range(m - n + 1)]
-    digits = [digit_events(b, n, window, v << shift) for window in windows]
-    backs = ["add_back" in events for events in digits]
-    return true_names(
-        no_shift=shift == 0,
-        full_shift=0 < shift == width - 1,
-        shift_spills=u << shift >= b**m,
+    digits = [digit_events(width, n, window, v << shift) for window in windows]
+    digits = [{name: f"digit {j}: {at[name]}" for name in at} for j, at in enumerate(digits)]
+    backs = [events.get("add_back") for events in digits]
+    spill = (u << shift) // b**m
+    events = explained(
+        no_shift=shift == 0 and "the divisor is already normalized",
+        full_shift=0 < shift == width - 1
+        and f"the divisor's top word is 1, so both operands shift by {shift} bit{'s' * (shift > 1)}",
+        shift_spills=spill > 0 and f"the dividend gains the top word {literal(width, spill)}",
         add_back_first=backs[-1],
         add_back_last=backs[0],
-        add_back_twice=any(map(all, zip(backs, backs[1:]))),
-        zero_digit=any(q // b**j % b == 0 < q // b**j for j in range(m - n + 1)),
-        zero_remainder=r == 0,
-        largest_remainder=0 < r == v - 1,
-    ).union(*digits)
+        add_back_twice=first_of(
+            f"digits {j + 1} and {j} both need an add-back"
+            for j in reversed(range(m - n))
+            if backs[j + 1] and backs[j]
+        ),
+        zero_digit=first_of(
+            f"digit {j}: the digit is 0, and still has to be stored"
+            for j in reversed(range(m - n + 1))
+            if q // b**j % b == 0 < q // b**j
+        ),
+        zero_remainder=r == 0 and "nothing is left over",
+        largest_remainder=0 < r == v - 1 and "a dividend that's 1 larger would divide exactly",
+    )
+    for at in digits:  # The top digit is worked out first, so its explanations are kept.
+        events |= at
+    return events
 
 
 def multiplication_events(width, m, n, u, v, product):
     assert u * v == product
     b, total = 2**width, [0] * (m + n)
-    events = true_names(short_product=product < b ** (m + n - 1))
+    events = explained(
+        short_product=product < b ** (m + n - 1) and "the product is a word shorter than its room"
+    )
     for j in range(n):
-        carry, left = 0, set()
+        carry, left, row = 0, set(), {}
         for i in range(m):
             term, added = (u // b**i % b) * (v // b**j % b), total[i + j] + carry
-            events |= true_names(
-                double_carry=term % b + added >= 2 * b, largest_step=term + added == b * b - 1
+            step = explained(
+                double_carry=term % b + added >= 2 * b
+                and f"at word {i}, the product's high word gains 2",
+                largest_step=term + added == b * b - 1
+                and f"at word {i}, both factors, the total and the carry are B - 1",
             )
+            row = step | row
             if i > 0:
                 left.add((term + added) % b if carry else None)
             carry, total[i + j] = divmod(term + added, b)
         total[j + m] = carry
-        events |= true_names(
-            zero_word=v // b**j % b == 0,
-            largest_carry=carry == b - 1,
-            first_row_ripples=j == 0 and left == {0},
-            last_row_ripples=0 < j == n - 1 and left == {0},
-            row_nearly_ripples=left == {b - 1},
+        top, upper = literal(width, carry), words_up_to(m - 1)
+        ripple = f"word 0's carry ripples through {upper}, and {top} comes out of the top"
+        row |= explained(
+            zero_word=v // b**j % b == 0
+            and "there's nothing to add, but the total's new top word still has to be 0",
+            largest_carry=carry == b - 1 and f"the carry {top} becomes the total's top word",
+            first_row_ripples=j == 0 and left == {0} and ripple,
+            last_row_ripples=0 < j == n - 1 and left == {0} and ripple,
+            row_nearly_ripples=left == {b - 1}
+            and f"one more carry out of word 0 would ripple through {upper}",
         )
+        events = {name: f"row {j}: {detail}" for name, detail in row.items()} | events
     return events
 
 
@@ -126,8 +187,9 @@ def check(operation, width, m, n, seed):
             expected_lines.append([name] + [word[2:] for word in reversed(number["words"])])
 
         assert [-(-value.bit_length() // width) for value in values[:2]] == [m, n]
-        listed.append({event["event"] for event in case["events"]})
-        assert listed[-1] == model(width, m, n, *values), (arguments, case)
+        details = [(event["event"], event["detail"]) for event in case["events"]]
+        assert sorted(details) == sorted(model(width, m, n, *values).items()), (arguments, case)
+        listed.append({name for name, _ in details})
         expected_lines += [["*", e["event"], *e["detail"].split()] for e in case["events"]]
 
     reached = set().union(*listed)
