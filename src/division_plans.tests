@@ -1,3 +1,5 @@
+import ./sentences { between, expect_operand, is_extreme, may_be_random }
+
 type Few = Int where 0 <= it <= 5
 
 test "a plan builds what it says, at the right lengths" (
@@ -19,6 +21,76 @@ test "a plan builds what it says, at the right lengths" (
   if plan.lower_digits is :ones {
     expect problem.quotient.low_bits(a * width).count_ones() == a * width
   }
+}
+
+// These read the sentences as a user would, and don't look at the plan that they came from.
+fn expect_true_sentences(case: Case, shape: Shape) {
+  :division(problem) = case.problem else panic("it isn't a division")
+  [divisor, quotient, remainder] = case.origin.lines() else panic("it isn't three sentences")
+  (width, lower_count) = (shape.width, shape.first - shape.second)
+  expect_operand(between("The divisor has ", divisor, "."), width, problem.divisor)
+
+  (top_digit, lower) = between("The quotient has ", quotient, ".").cut_text(", then ")
+  digits = word.from_number(width, problem.quotient, lower_count + 1)
+  expect (lower is none) == (lower_count == 0)
+  if lower is some(phrase) {
+    for digit in digits[..lower_count] { expect_digit(phrase, width, digit) }
+  }
+
+  // A top digit fits if it gives the dividend its length.
+  unit = problem.divisor.shl(lower_count * width)
+  is_largest = word.count(width, problem.dividend.add(unit)) > shape.first
+  is_smallest = word.count(width, problem.dividend.checked_sub(unit) else Nat.zero()) < shape.first
+  match top_digit {
+    "the smallest top digit that fits" => expect is_smallest
+    "the largest top digit that fits" => expect is_largest
+    "a random top digit" => if digits[lower_count] > 1 << 32 { expect not is_largest }
+    else => panic("unknown top digit")
+  }
+
+  is_exact = problem.remainder.is_zero()
+  is_just_short = problem.remainder.add(Nat.from_u64(1)) == problem.divisor
+  match between("The dividend was worked out from those, with ", remainder, ".") {
+    "no remainder" => expect is_exact
+    "the largest remainder" => expect is_just_short
+    "a random remainder" => if problem.divisor.bit_length() > 32 {
+      expect not is_exact and not is_just_short
+    }
+    else => panic("unknown remainder")
+  }
+}
+
+fn expect_digit(phrase: Str, width: Width, digit: u64) {
+  ones = word.all_ones(width)
+  expect match phrase {
+    "random digits" => may_be_random(width, digit, 0)
+    "digits near 0, B/2 and B" => is_extreme(width, digit, 0)
+    "zeros" => digit == 0
+    "digits of B - 1" => digit == ones
+    "digits of B - 2" => digit == ones - 1
+    else => panic("unknown digits")
+  }
+}
+
+test "the sentences on how a division was built are true of its numbers, for every plan" {
+  set_time_limit(120s)
+  (first, second) = each((1, 1), (3, 1), (2, 2), (4, 3), (7, 4))
+  shape = Shape { operation: :divide, width: each(1, 3, 64), first, second }
+  var rng = random.new(0), built = 0
+  for divisor in Pattern.all {
+    for lower_digits in Digits.all {
+      for choice in 0..27 {
+        [shift, top_digit, remainder] =
+          [1, 3, 9].map(place => Amount.all[choice / place % 3]) else panic("there are three")
+        plan = Plan { divisor, shift, top_digit, lower_digits, remainder }
+        case = plan.build(shape, edit rng) else continue
+        expect_true_sentences(case, shape)
+        built += 1
+      }
+    }
+  }
+
+  expect built > 500
 }
 
 // Long operands only get a few tries, so the aim has to be good.
