@@ -62,6 +62,27 @@ test "JSON has each number whole and in words" with scenarios {
   })
 }
 
+test "JSON doesn't call an event impossible if it was only not found" with scenarios {
+  with_tool(() => {
+    missed = json.parse(run_command("divide 3 3 -w 1 --json").stdout).at("unreached")
+    (ruled_out, not_found) = (missed.item(0), missed.item(6))
+    expect ruled_out.at("event").text() == "full_shift" and ruled_out.at("impossible").bool()
+    expect not_found.at("event").text() == "rest_overflows"
+      and not not_found.at("impossible").bool()
+  })
+}
+
+test "each case of the search for that seed is printed, with how it was built" with scenarios {
+  with_tool(() => {
+    outcome = search.run(Shape { operation: :divide, width: 16, first: 5, second: 3 }, 9)
+    printed = run_command("divide 5 3 -w 16 --seed 9").stdout
+      .lines()
+      .filter(line => line.starts_with("  The "))
+      .map(line => line.trim())
+    expect printed.join("\n") == outcome.cases.map(case => case.origin).join("\n")
+  })
+}
+
 test "a wrong command line is refused" with scenarios {
   with_tool(() => {
     expect run_command("divide 2 3") == refusal("the dividend can't be shorter than the divisor")

@@ -9,6 +9,26 @@ import subprocess
 
 EVENT_COUNTS = {"divide": 25, "multiply": 8}
 
+# The definitions that the versions below were written from. If one changes, they have to follow.
+with open(os.path.join(os.path.dirname(__file__), "meanings.txt")) as file:
+    MEANINGS = dict(line.strip().split(maxsplit=1) for line in file)
+
+# What a reader takes each need to mean, for words of w bits, and operands of m and n words.
+NEEDS = {
+    "words of 2 or more bits": lambda w, m, n: w >= 2,
+    "words of 3 or more bits": lambda w, m, n: w >= 3,
+    "a divisor that's more than 1": lambda w, m, n: w * n > 1,
+    "a divisor of 2 or more words": lambda w, m, n: n >= 2,
+    "a divisor of 3 or more words": lambda w, m, n: n >= 3,
+    "a dividend of 3 or more words": lambda w, m, n: m >= 3,
+    "a dividend of 5 or more words": lambda w, m, n: m >= 5,
+    "a dividend that's longer than the divisor": lambda w, m, n: m > n,
+    "a longer dividend, or operands of 4 or more words": lambda w, m, n: m > n or n >= 4,
+    "a multiplicand of 2 or more words": lambda w, m, n: m >= 2,
+    "a multiplicand of 3 or more words": lambda w, m, n: m >= 3,
+    "a multiplier of 2 or more words": lambda w, m, n: n >= 2,
+}
+
 
 def run(*arguments):
     command = [os.environ["PROGRAM"], *map(str, arguments)]
@@ -176,21 +196,19 @@ def check(operation, width, m, n, seed):
     arguments = (operation, m, n, "--width", width, "--seed", seed)
     document = json.loads(run(*arguments, "--json"))
     model = division_events if operation == "divide" else multiplication_events
-    expected_lines, listed = [], []
+    listed = []
     for case in document["cases"]:
         values = []
-        for name, number in case["numbers"].items():
+        for number in case["numbers"].values():
             words = [int(word, 16) for word in number["words"]]
             values.append(int(number["hex"], 16))
             assert all(word < 2**width for word in words)
             assert sum(word << width * i for i, word in enumerate(words)) == values[-1]
-            expected_lines.append([name] + [word[2:] for word in reversed(number["words"])])
 
         assert [-(-value.bit_length() // width) for value in values[:2]] == [m, n]
         details = [(event["event"], event["detail"]) for event in case["events"]]
         assert sorted(details) == sorted(model(width, m, n, *values).items()), (arguments, case)
         listed.append({name for name, _ in details})
-        expected_lines += [["*", e["event"], *e["detail"].split()] for e in case["events"]]
 
     reached = set().union(*listed)
     missed = {event["event"] for event in document["unreached"]}
@@ -200,14 +218,72 @@ def check(operation, width, m, n, seed):
     if width >= 8:
         assert all(event["impossible"] for event in document["unreached"]), arguments
 
-    # The text has the same numbers and events, in the same order.
-    starts = {line[0] for line in expected_lines}
-    lines = [line.split() for line in run(*arguments).splitlines()]
-    assert [line for line in lines if line and line[0] in starts] == expected_lines, arguments
+    header = [document[key] for key in ("operation", "width", "lengths", "seed")]
+    assert header == [operation, width, [m, n], seed], arguments
+    sizes = {
+        "divide": [("dividend", m), ("divisor", n), ("quotient", m - n + 1), ("remainder", n)],
+        "multiply": [("multiplicand", m), ("multiplier", n), ("product", m + n)],
+    }
+    for case in document["cases"]:
+        numbers = case["numbers"]
+        assert [(name, len(numbers[name]["words"])) for name in numbers] == sizes[operation]
+
+    for event in document["unreached"]:
+        need = event["reason"].removeprefix("impossible, since it needs ")
+        if event["impossible"]:
+            assert not NEEDS[need](width, m, n), (arguments, event)
+            stated_needs.add((event["event"], need, width))
+        else:
+            assert event["reason"] == "not found, though it may be possible", (arguments, event)
+            not_found.add(event["event"])
+    for name in reached:
+        shapes_that_reach.setdefault(name, []).append((width, m, n))
+
+    lines = [" ".join(line.split()) for line in run(*arguments).splitlines()]
+    assert lines == text_lines(document), arguments
 
 
-for width in (1, 2, 7, 8, 15, 30, 32, 33, 52, 63, 64):
+def text_lines(document):
+    """Returns the whole text that goes with this JSON, without the spaces that line it up."""
+    (m, n), cases, unreached = document["lengths"], document["cases"], document["unreached"]
+    verb, letter = ("Dividing", "D") if document["operation"] == "divide" else ("Multiplying", "M")
+    reached = {event["event"]: event["meaning"] for case in cases for event in case["events"]}
+    lines = [
+        f"{verb} {m} word{'s' * (m > 1)} by {n} with Knuth's Algorithm {letter}, "
+        f"in base B = 2^{document['width']} (seed {document['seed']})",
+        f"Reached {len(reached)} of {len(reached) + len(unreached)} events "
+        f"with {len(cases)} case{'s' * (len(cases) != 1)}.",
+        "Numbers are in hexadecimal, top word first. Words, digits and rows count up from 0.",
+    ]
+    for index, case in enumerate(cases):
+        lines += ["", f"Case {index + 1}"]
+        for name, number in case["numbers"].items():
+            lines.append(" ".join([name] + [word[2:] for word in reversed(number["words"])]))
+        lines += case["construction"].replace(". ", ".\n").splitlines()
+        lines += [f"* {event['event']} {event['detail']}" for event in case["events"]]
+
+    assert all(meaning == MEANINGS[name] for name, meaning in reached.items())
+    lines += ["", "Reached"] + [f"{name} {MEANINGS[name]}" for name in MEANINGS if name in reached]
+    if unreached:
+        lines += ["", "Not reached"]
+    for event in unreached:
+        assert event["meaning"] == MEANINGS[event["event"]]
+        lines += [f"{event['event']} {event['meaning']}", f"({event['reason']})"]
+    return lines
+
+
+stated_needs, not_found, shapes_that_reach = set(), set(), {}
+for width in (1, 2, 3, 7, 8, 15, 30, 32, 33, 52, 63, 64):
     for m, n in ((1, 1), (3, 1), (2, 2), (4, 2), (3, 3), (4, 3), (5, 4), (8, 4), (17, 9)):
         check("divide", width, m, n, seed=width + m)
         check("multiply", width, m, n, seed=width + m)
     check("multiply", width, 2, 5, seed=-1)
+
+# What an event is said to need, it had wherever it was reached. Narrower words than the user's may
+# need less: in base 2, B - 1 is any word that isn't 0.
+for name, need, width in stated_needs:
+    shapes = [shape for shape in shapes_that_reach[name] if shape[0] >= width]
+    assert all(NEEDS[need](*shape) for shape in shapes), (name, need)
+
+assert set(shapes_that_reach) == set(MEANINGS), "some event's explanation was never checked"
+assert not_found, "no run had an event that was only not found"

@@ -1,0 +1,33 @@
+no_shift              D1: the divisor's top bit is already set, so the shift is 0
+full_shift            D1: the divisor's top word is 1, so the shift is the largest there is
+shift_spills          D1: the shift moves bits of the dividend into a new top word
+estimate_base         D3: the first estimate is B, which doesn't fit in a word
+estimate_above_base   D3: the first estimate is B + 1
+one_correction        D3: an estimate below B is lowered once
+two_corrections       D3: an estimate below B is lowered twice
+base_corrected_twice  D3: an estimate of B is lowered twice, so even B - 1 was too high
+rest_overflows        D3: r-hat outgrows a word, and its low word alone would lower a right digit
+test_ties             D3: the test's two sides are equal, and the digit is right and isn't 0
+largest_product       D4: the digit B - 1 is multiplied by a divisor word of B - 1
+borrow_ripples        D4: the lowest word borrows, and every other word only passes that on
+subtrahend_wraps      D4: below the top word, a product word of B - 1 meets a borrow
+add_back              D6: the estimate passes D3 but is too high, so the divisor is added back
+add_back_first        D6: the first digit to be worked out needs an add-back
+add_back_last         D6: the last digit needs an add-back, which gives the remainder
+add_back_to_zero      D6: an add-back lowers a digit from 1 to 0
+add_back_corrected    D6: an estimate below B is lowered in D3, and still needs an add-back
+add_back_from_base    D6: an estimate of B is lowered in D3, and still needs an add-back
+add_back_twice        D6: two digits in a row need an add-back
+add_back_ripples      D6: the lowest word carries, and every word below the top only passes that on
+addend_wraps          D6: below the top word, a divisor word of B - 1 meets a carry
+zero_digit            D5: a quotient digit is 0, below one that isn't
+zero_remainder        D8: the division is exact
+largest_remainder     D8: the remainder is one less than the divisor, and isn't 0
+zero_word             M2: a word of the multiplier is 0, so its row is skipped
+double_carry          M4: adding the running total and the carry to a product carries twice
+largest_step          M4: a step's sum is B^2 - 1, which fills both of its words
+first_row_ripples     M4: in the first row, a carry zeroes each word above the lowest
+last_row_ripples      M4: in the last of several rows, a carry zeroes each word above the lowest
+row_nearly_ripples    M4: in a row, a carry makes each word above the lowest B - 1
+largest_carry         M5: a row ends with a carry of B - 1
+short_product         M6: the product's top word is 0
