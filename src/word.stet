@@ -1,29 +1,74 @@
 // Arithmetic on words of any width up to 64 bits. A word is kept in the low bits of a u64, and a
 // number is a list of words with the lowest first. B, the base, is 2 to the power of the width.
-import big { Nat }
+part proofs/word
+
+import big { Nat, power }
 
 pub type Width = Int where 1 <= it <= 64, "must be 1 to 64"
 
+// B, for claims.
+pub spec fn radix(width: Width) -> Int {
+  opaque
+
+  claim 2 <= result <= 1 << 64
+  claim result == power(2, width) by { big.power_of_two_is_shift(width) }
+
+  1 << width
+}
+
 // Returns B.
-pub fn base(width: Width) -> i128 { i128(all_ones(width)) + 1 }
+pub fn base(width: Width) -> i128 {
+  claim result == radix(width)
+
+  i128(all_ones(width)) + 1
+}
 
 // Returns B - 1.
-pub fn all_ones(width: Width) -> u64 { u64.max_value() >> (64 - width) }
+pub fn all_ones(width: Width) -> u64 {
+  claim result == radix(width) - 1 by { cases width }
+
+  u64.max_value() >> (64 - width)
+}
 
 // Returns B / 2.
-pub fn top_bit(width: Width) -> u64 { u64(1) << (width - 1) }
+pub fn top_bit(width: Width) -> u64 {
+  claim 2 * result == radix(width) by { cases width }
+
+  u64(1) << (width - 1)
+}
 
 // Returns the low word of the sum, and whether it carried.
 pub fn add(width: Width, a: u64, b: u64) -> (u64, Bool) {
+  claim result.0 < radix(width)
+  claim if a < radix(width) and b < radix(width) {
+    result.0 + Int(result.1) * radix(width) == a + b
+  } by {
+    cases width
+  }
+
   sum = (a +% b) & all_ones(width)
   (sum, sum < a)
 }
 
 // Returns the difference modulo B, and whether it borrowed.
-pub fn subtract(width: Width, a: u64, b: u64) -> (u64, Bool) { ((a -% b) & all_ones(width), a < b) }
+pub fn subtract(width: Width, a: u64, b: u64) -> (u64, Bool) {
+  claim result.0 < radix(width)
+  claim if a < radix(width) and b < radix(width) {
+    result.0 - Int(result.1) * radix(width) == a - b
+  } by {
+    cases width
+  }
+
+  ((a -% b) & all_ones(width), a < b)
+}
 
 // Returns the high and low words of the product.
 pub fn multiply(width: Width, a: u64, b: u64) -> (u64, u64) {
+  claim if a < radix(width) { result.0 * radix(width) + result.1 == a * b }
+  claim result.1 < radix(width)
+
+  proof product_splits(width, a, b)
+
   // With one factor at the top of its u64, the machine splits the product in the right place.
   ((a << (64 - width)).mul_high(b), (a *% b) & all_ones(width))
 }
@@ -31,6 +76,11 @@ pub fn multiply(width: Width, a: u64, b: u64) -> (u64, u64) {
 // Divides a number of two words by one word, and returns the quotient and the remainder.
 pub fn divide(width: Width, high: u64, low: u64, divisor: u64) -> (u64, u64) {
   require high < divisor
+  claim if low < radix(width) { result.0 * divisor + result.1 == high * radix(width) + low } by {
+    cases width
+  }
+
+  claim result.1 < divisor
 
   if width == 64 { return high.div_wide(low, divisor) }
   (high >> (64 - width)).div_wide((high <<% width) | low, divisor)
