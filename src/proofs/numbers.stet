@@ -75,3 +75,22 @@ pub proof fn words_make_number(width: Width, words: [u64], number: Int) {
     remainder_grows(width, number, words.size - 1)
   }
 }
+
+pub proof fn value_splits(width: Width, words: [u64], index: Int) {
+  require 0 <= index <= words.size
+  claim value(width, words)
+    == value(width, words[..index]) + place(width, index) * value(width, words[index..])
+
+  if index < words.size {
+    top = words.size - 1
+    value_splits(width, words[..top], index)
+    places_multiply(width, index, top - index)
+    prove words[index..][..top - index] == words[..top][index..]
+  }
+}
+
+pub proof fn zeros_are_zero(width: Width, words: [u64]) {
+  claim (value(width, words) == 0) == every word in words { word == 0 }
+
+  if words.size > 0 { zeros_are_zero(width, words[..words.size - 1]) }
+}
