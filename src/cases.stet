@@ -41,7 +41,10 @@ pub fn divide(width: Width, take dividend: Nat, take divisor: Nat, take origin: 
   quotient = word.to_number(width, trace.quotient)
   remainder = word.to_number(width, trace.remainder)
 
-  // The big integers share no code with the reference algorithm.
+  // The check below can't fail. It's cheap, and shares no code with the reference algorithm, so it
+  // stays as a second line of defense.
+  prove quotient.value() * divisor.value() + remainder.value() == dividend.value()
+    and remainder.value() < divisor.value()
   if quotient.mul(divisor).add(remainder).compare(dividend) != 0
       or remainder.compare(divisor) >= 0 {
     panic("the reference division gave a wrong answer")
@@ -59,6 +62,9 @@ pub fn multiply(
 ) -> Case {
   trace = multiplication.multiply(width, words_of(width, multiplicand), words_of(width, multiplier))
   product = word.to_number(width, trace.product)
+
+  // As in a division, the check can't fail.
+  prove product.value() == multiplicand.value() * multiplier.value()
   if multiplicand.mul(multiplier).compare(product) != 0 {
     panic("the reference multiplication gave a wrong answer")
   }

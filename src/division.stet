@@ -1,6 +1,11 @@
 // The reference division: Knuth's Algorithm D (The Art of Computer Programming, 4.3.1), with a
 // record of what each quotient digit took. D1 to D8 are the names of Knuth's steps.
-import ./word { Width }
+part proofs/division
+
+import big { power }
+import ./division_meanings { Pass, Run }
+import ./proofs/numbers
+import ./word { Width, are_words, has_length, place, radix, value, word_at }
 
 pub data Trace {
   shift: Int,          // how many bits D1 shifted both operands by
@@ -37,40 +42,117 @@ pub data Chain {
 
 pub fn Estimate.corrections(self) -> i128 { @first - @corrected }
 
+pub spec fn run_of(width: Width, dividend: [u64], divisor: [u64]) -> Run {
+  Run {
+    width,
+    dividend: value(width, dividend),
+    m: dividend.size,
+    divisor: value(width, divisor),
+    n: divisor.size,
+  }
+}
+
+spec fn pass_of(width: Width, window: [u64], divisor: [u64]) -> Pass {
+  Pass { width, window: value(width, window), divisor: value(width, divisor), n: divisor.size }
+}
+
+spec fn is_window(width: Width, window: [u64], divisor: [u64]) -> Bool {
+  window.size == divisor.size + 1
+    and are_words(width, window)
+    and are_words(width, divisor)
+    and pass_of(width, window, divisor).is_valid()
+}
+
 pub fn divide(width: Width, dividend: [u64], divisor: [u64]) -> Trace {
   require 1 <= divisor.size <= dividend.size, divisor[divisor.size - 1] != 0
+  proved require are_words(width, dividend), are_words(width, divisor)
+  spec run = run_of(width, dividend, divisor)
+  claim are_words(width, result.quotient) and are_words(width, result.remainder)
+  claim value(width, result.quotient) == run.dividend / run.divisor
+  claim value(width, result.remainder) == run.dividend % run.divisor
 
   size = divisor.size
   shift = width - divisor[size - 1].bit_width()
+  prove run.is_valid() and shift == run.shift() by {
+    numbers.value_is_below(width, dividend)
+    numbers.top_word(width, divisor)
+    bit_width_is_bit_size(divisor[size - 1])
+  }
+
+  proof shift_normalizes(run)
   var normalized = shift_left(width, divisor, shift)
+  proof numbers.parts_of_value(width, normalized, size)
   normalized.truncate(size)
+  prove value(width, normalized) == run.divisor * run.scale()
   var rest = shift_left(width, dividend, shift)
   spill = rest[dividend.size]
 
+  spec start = rest
+  spec shifted = run.dividend * run.scale()
+  spec count = dividend.size - size + 1
+  proof quotient_fits(run)
+  proof numbers.parts_of_value(width, rest, count)
   var steps = List<Step>()
   for position in reverse 0..dividend.size - size + 1 {
+    invariant are_words(width, rest) and rest[..position] == start[..position]
+    invariant value(width, rest[position..position + size])
+      == shifted / place(width, position) % (run.divisor * run.scale())
+    invariant steps.size == count - position
+    invariant every i, step in steps { step.digit == run.pass(count - 1 - i).digit() }
+
+    proof window_follows(run, position)
+    proof numbers.word_of_value(width, start, position)
+    proof numbers.lowest_word_splits(width, rest[position..position + size + 1])
+    prove pass_of(width, rest[position..position + size + 1], normalized) == run.pass(position)
     steps.push(find_digit(width, edit rest[position..position + size + 1], normalized, position))
   }
 
   quotient = steps.map(step => step.digit).reversed()
+  prove every i in 0..count { quotient[i] == word_at(width, run.dividend / run.divisor, i) } by {
+    window_follows(run, i)
+  }
+
+  proof numbers.words_make_number(width, quotient, run.dividend / run.divisor)
+  proof scaling_keeps_quotient(run.dividend, run.divisor, run.scale())
   remainder = shift_right(width, rest[..size], shift)
   Trace { shift, spill, divisor: normalized, steps, quotient, remainder }
 }
 
 // D3 to D6. The window is one word longer than the divisor, and is left holding the remainder.
 fn find_digit(width: Width, edit window: [u64], divisor: [u64], position: Size) -> Step {
+  proved require is_window(width, window, divisor)
+  spec pass = pass_of(width, old window, divisor)
+  claim are_words(width, window)
+  claim value(width, window[..divisor.size]) == pass.window % pass.divisor
+  claim result.digit == pass.digit()
+
+  proof estimate_is_close(pass)
   estimate = estimate_digit(width, window, divisor)
   subtraction = subtract_multiple(width, edit window, divisor, estimate.corrected)
+  proof numbers.value_is_below(width, window)
+  prove subtraction.escapes == (pass.tried() > pass.digit()) by {
+    big.at_most_quotient(pass.tried(), pass.window, pass.divisor)
+  }
+
   if not subtraction.escapes {
+    proof numbers.parts_of_value(width, window, divisor.size)
     return Step { position, estimate, subtraction, add_back: none, digit: estimate.corrected }
   }
 
   add_back = add_divisor(width, edit window, divisor)
+  proof numbers.value_is_below(width, window)
+  prove value(width, window) == pass.window % pass.divisor
+  proof numbers.parts_of_value(width, window, divisor.size)
   Step { position, estimate, subtraction, add_back, digit: estimate.corrected - 1 }
 }
 
 // D3. Knuth calls the guess q-hat, and the rest r-hat.
 fn estimate_digit(width: Width, window: [u64], divisor: [u64]) -> Estimate {
+  proved require is_window(width, window, divisor)
+  spec pass = pass_of(width, window, divisor)
+  claim result.first == pass.first() and result.corrected == pass.tried()
+
+  proof heads_are_top_words(width, window, divisor)
   size = divisor.size
   (high, low, top) = (window[size], window[size - 1], divisor[size - 1])
   base = word.base(width)
@@ -81,6 +163,9 @@ fn estimate_digit(width: Width, window: [u64], divisor: [u64]) -> Estimate {
     (base + low / top, low % top)  // The window is below B times the divisor, so high equals top.
   }
 
+  prove first >= 0 and first * top + first_rest == pass.window_head(1) and first_rest < top
+  proof division_is_unique(pass.window_head(1), top, first, first_rest)
+
   // With one word, the guess is exact and there's nothing to test it against.
   if size == 1 {
     return Estimate { first, corrected: u64(first), tied: false, rest_misleads: false }
@@ -88,10 +173,17 @@ fn estimate_digit(width: Width, window: [u64], divisor: [u64]) -> Estimate {
 
   (third, second) = (window[size - 2], divisor[size - 2])
   var guess = first, rest = first_rest
+  proof test_in_words(width, window, divisor, first + 1)
   loop {
+    invariant 0 <= guess <= first and rest < base and rest == pass.rest(guess)
+    invariant guess + 1 >= base or pass.margin(guess + 1) < 0
+
+    proof test_in_words(width, window, divisor, guess)
     if guess < base {
       product = word.multiply(width, u64(guess), second)
+      proof pairs_compare(base, product, (rest, third))
       if product <= (rest, third) {
+        proof guess_is_tried(pass, guess)
         tied = product == (rest, third)
         return Estimate { first, corrected: u64(guess), tied, rest_misleads: false }
       }
@@ -100,6 +192,8 @@ fn estimate_digit(width: Width, window: [u64], divisor: [u64]) -> Estimate {
     guess -= 1
     (low_rest, overflowed) = word.add(width, rest, top)
     if overflowed {
+      proof test_in_words(width, window, divisor, guess)
+      proof guess_is_tried(pass, guess)
       rest_misleads = word.multiply(width, u64(guess), second) > (low_rest, third)
       return Estimate { first, corrected: u64(guess), tied: false, rest_misleads }
     }
@@ -111,9 +205,23 @@ fn estimate_digit(width: Width, window: [u64], divisor: [u64]) -> Estimate {
 // D4. The product's carry and the subtraction's borrow are kept apart.
 fn subtract_multiple(width: Width, edit window: [u64], divisor: [u64], digit: u64) -> Chain {
   require window.size == divisor.size + 1
+  proved require are_words(width, window), are_words(width, divisor), digit < radix(width)
+  spec minuend = value(width, old window)
+  spec product = digit * value(width, divisor)
+  claim are_words(width, window)
+  claim value(width, window)
+    == minuend - product + if result.escapes { place(width, window.size) } else { 0 }
 
   var chain = Chain {}, carry = u64(0), borrow = false
   for index, factor in divisor {
+    invariant are_words(width, window) and carry < radix(width)
+    invariant window[index..] == (old window)[index..]
+    invariant value(width, window[..index]) - place(width, index) * (carry + Int(borrow))
+      == value(width, (old window)[..index]) - digit * value(width, divisor[..index])
+
+    spec before = window
+    spec carry_in = carry
+    spec borrow_in = borrow
     (high, low) = word.multiply(width, digit, factor)
     (subtrahend, carried) = word.add(width, low, carry)
     carry = high + u64(carried)
@@ -123,29 +231,64 @@ fn subtract_multiple(width: Width, edit window: [u64], divisor: [u64], digit: u6
     chain.note(index, passes, wraps: (subtrahend == word.all_ones(width)) & borrow)
     window[index] = difference
     borrow = starts | passes
+
+    prove carry * radix(width) + subtrahend == digit * factor + carry_in
+    proof numbers.step_fits(radix(width), digit, factor, 0, carry_in, carry, subtrahend)
+    prove difference - radix(width) * Int(borrow) == before[index] - subtrahend - Int(borrow_in)
+    proof numbers.prefix_grows(width, window, index)
+    proof numbers.prefix_grows(width, old window, index)
+    proof numbers.prefix_grows(width, divisor, index)
+    prove window[..index] == before[..index]
   }
+
+  spec lower = window[..divisor.size]
 
   (partial, starts) = word.subtract(width, window[divisor.size], carry)
   (difference, passes) = word.subtract(width, partial, u64(borrow))
   window[divisor.size] = difference
+  proof numbers.prefix_grows(width, window, divisor.size)
+  proof numbers.prefix_grows(width, old window, divisor.size)
+  prove window[..divisor.size] == lower
   Chain { ..chain, escapes: starts or passes }
 }
 
 // D6. The carry that escapes cancels the borrow that escaped in D4.
 fn add_divisor(width: Width, edit window: [u64], divisor: [u64]) -> Chain {
   require window.size == divisor.size + 1
+  proved require are_words(width, window), are_words(width, divisor)
+  spec augend = value(width, old window)
+  claim are_words(width, window)
+  claim value(width, window)
+    == augend + value(width, divisor) - if result.escapes { place(width, window.size) } else { 0 }
 
   var chain = Chain {}, carry = false
   for index, addend in divisor {
+    invariant are_words(width, window) and window[index..] == (old window)[index..]
+    invariant value(width, window[..index]) + place(width, index) * Int(carry)
+      == value(width, (old window)[..index]) + value(width, divisor[..index])
+
+    spec before = window
+    spec carry_in = carry
     (partial, starts) = word.add(width, window[index], addend)
     (sum, passes) = word.add(width, partial, u64(carry))
     chain.note(index, passes, wraps: (addend == word.all_ones(width)) & carry)
     window[index] = sum
     carry = starts | passes
+
+    prove sum + radix(width) * Int(carry) == before[index] + addend + Int(carry_in)
+    proof numbers.prefix_grows(width, window, index)
+    proof numbers.prefix_grows(width, old window, index)
+    proof numbers.prefix_grows(width, divisor, index)
+    prove window[..index] == before[..index]
   }
+
+  spec lower = window[..divisor.size]
 
   (sum, escapes) = word.add(width, window[divisor.size], u64(carry))
   window[divisor.size] = sum
+  proof numbers.prefix_grows(width, window, divisor.size)
+  proof numbers.prefix_grows(width, old window, divisor.size)
+  prove window[..divisor.size] == lower
   Chain { ..chain, escapes }
 }
 
@@ -157,10 +300,23 @@ fn Chain.note(edit self, index: Size, passes: Bool, wraps: Bool) {
 
 // D1. The result has one more word, for the bits that leave the top.
 fn shift_left(width: Width, words: [u64], shift: Int) -> List<u64> {
+  proved require are_words(width, words), 0 <= shift < width
+  claim result.size == words.size + 1 and are_words(width, result)
+  claim value(width, result) == value(width, words) * power(2, shift)
+
+  proof big.power_of_two_is_shift(shift)
+  proof big.power_of_two_is_monotonic(shift, width)
   var shifted = List<u64>(), carry = u64(0)
-  for next in words {
+  for index, next in words {
+    invariant shifted.size == index and are_words(width, shifted) and carry < power(2, shift)
+    invariant value(width, shifted) + place(width, index) * carry
+      == value(width, words[..index]) * power(2, shift)
+
     (high, low) = word.multiply(width, next, u64(1) << shift)
+    proof shifted_word_has_room(width, shift, next, high, low, carry)
     shifted.push(low | carry)
+    proof numbers.prefix_grows(width, shifted, index)
+    proof numbers.prefix_grows(width, words, index)
     carry = high
   }
 
@@ -170,5 +326,8 @@ fn shift_left(width: Width, words: [u64], shift: Int) -> List<u64> {
 
 // D8.
 fn shift_right(width: Width, words: [u64], shift: Int) -> List<u64> {
+  proved require are_words(width, words)
+  claim are_words(width, result) and value(width, result) == value(width, words) / power(2, shift)
+
   word.from_number(width, word.to_number(width, words).shr(shift), words.size)
 }

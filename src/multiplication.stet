@@ -86,7 +86,7 @@ fn add_row(
     carry = high + u64(first_carried) + u64(second_carried)
 
     prove carry * radix(width) + sum == factor * digit + before[index] + carry_in
-    proof step_fits(radix(width), factor, digit, before[index], carry_in, carry, sum)
+    proof numbers.step_fits(radix(width), factor, digit, before[index], carry_in, carry, sum)
     proof numbers.prefix_grows(width, total, index)
     proof numbers.prefix_grows(width, old total, index)
     proof numbers.prefix_grows(width, multiplicand, index)
@@ -102,14 +102,4 @@ fn add_row(
   }
 
   Row { ..row, carry }
-}
-
-// A product of two words, plus two more words, fits in two words.
-proof fn step_fits(base: Int, a: Int, b: Int, c: Int, d: Int, high: Int, low: Int) {
-  require 0 <= a < base, 0 <= b < base, c < base, d < base, low >= 0
-  require high * base + low == a * b + c + d
-  claim high < base
-
-  mul_monotonic(a, base - 1, b)
-  mul_monotonic(b, base - 1, base - 1)
 }

@@ -1,6 +1,6 @@
 // Lemmas about whole numbers, and the lists of words that stand for them.
 import big { power }
-import ../word { Width, are_words, place, radix, value, word_at }
+import ../word { Width, are_words, has_length, place, radix, value, word_at }
 
 // The low digits of a number's low digits are its own.
 pub proof fn low_of_low(x: Int, small: Int, factor: Int) {
@@ -93,4 +93,72 @@ pub proof fn zeros_are_zero(width: Width, words: [u64]) {
   claim (value(width, words) == 0) == every word in words { word == 0 }
 
   if words.size > 0 { zeros_are_zero(width, words[..words.size - 1]) }
+}
+
+// A number's words from `index` up are that word, and B times the words above it.
+pub proof fn head_splits(width: Width, number: Int, index: Int) {
+  require number >= 0, index >= 0
+  claim number / place(width, index)
+    == word_at(width, number, index) + radix(width) * (number / place(width, index + 1))
+  claim 0 <= word_at(width, number, index) < radix(width) and number / place(width, index + 1) >= 0
+
+  big.division_by_product(number, place(width, index), radix(width))
+}
+
+pub proof fn parts_of_value(width: Width, words: [u64], index: Int) {
+  require are_words(width, words), 0 <= index <= words.size
+  claim value(width, words) / place(width, index) == value(width, words[index..])
+  claim value(width, words) % place(width, index) == value(width, words[..index])
+
+  value_splits(width, words, index)
+  value_is_below(width, words[..index])
+  division_is_unique(
+    value(width, words),
+    place(width, index),
+    value(width, words[index..]),
+    value(width, words[..index]),
+  )
+}
+
+pub proof fn lowest_word_splits(width: Width, words: [u64]) {
+  require words.size > 0
+  claim value(width, words) == words[0] + radix(width) * value(width, words[1..])
+
+  value_splits(width, words, 1)
+  prefix_grows(width, words, 0)
+}
+
+pub proof fn word_of_value(width: Width, words: [u64], index: Int) {
+  require are_words(width, words), 0 <= index < words.size
+  claim word_at(width, value(width, words), index) == words[index]
+
+  parts_of_value(width, words, index)
+  lowest_word_splits(width, words[index..])
+  division_is_unique(
+    value(width, words[index..]),
+    radix(width),
+    value(width, words[index..][1..]),
+    words[index],
+  )
+}
+
+pub proof fn top_word(width: Width, words: [u64]) {
+  require are_words(width, words), words.size > 0
+  claim value(width, words) / place(width, words.size - 1) == words[words.size - 1]
+  claim has_length(width, value(width, words), words.size) == (words[words.size - 1] != 0)
+
+  parts_of_value(width, words, words.size - 1)
+  lowest_word_splits(width, words[words.size - 1..])
+  value_is_below(width, words)
+  quotient_bound(value(width, words), place(width, words.size - 1), 1)
+}
+
+// A product of two words, plus two more words, fits in two words.
+pub proof fn step_fits(base: Int, a: Int, b: Int, c: Int, d: Int, high: Int, low: Int) {
+  require 0 <= a < base, 0 <= b < base, c < base, d < base, low >= 0
+  require high * base + low == a * b + c + d
+  claim high < base
+
+  mul_monotonic(a, base - 1, b)
+  mul_monotonic(b, base - 1, base - 1)
 }
