@@ -6,7 +6,8 @@ import ./division_events
 import ./events { Event, Finding }
 import ./multiplication
 import ./multiplication_events
-import ./word { Width }
+import ./shape { Shape }
+import ./word { has_length }
 
 pub type Division {
   pub readonly dividend: Nat,
@@ -27,17 +28,38 @@ pub type Multiplication {
 pub type Problem = division(Division) | multiplication(Multiplication)
 
 pub type Case {
+  pub readonly shape: Shape,
   pub readonly problem: Problem,
   pub readonly findings: List<Finding>,
   pub readonly origin: Text,  // how the operands were built, with a sentence on each line
+}
+  // The operands have exactly the shape's lengths, with no zero word at the top.
+  claim match @problem {
+    :division(problem) =>
+      @shape.operation is :divide and fits(@shape, problem.dividend, problem.divisor)
+    :multiplication(problem) =>
+      @shape.operation is :multiply and fits(@shape, problem.multiplicand, problem.multiplier)
+  }
+
+pub spec fn fits(shape: Shape, first: Nat, second: Nat) -> Bool {
+  has_length(shape.width, first.value(), shape.first)
+    and has_length(shape.width, second.value(), shape.second)
 }
 
 pub fn Case.triggers(self, event: Event) -> Bool {
   @findings.any(finding => finding.event == event)
 }
 
-pub fn divide(width: Width, take dividend: Nat, take divisor: Nat, take origin: Text) -> Case {
-  trace = division.divide(width, words_of(width, dividend), words_of(width, divisor))
+pub fn divide(shape: Shape, take dividend: Nat, take divisor: Nat, take origin: Text) -> Case {
+  proved require shape.operation is :divide, fits(shape, dividend, divisor)
+  claim result.shape == shape
+
+  width = shape.width
+  trace = division.divide(
+    width,
+    word.from_number(width, dividend, shape.first),
+    word.from_number(width, divisor, shape.second),
+  )
   quotient = word.to_number(width, trace.quotient)
   remainder = word.to_number(width, trace.remainder)
 
@@ -51,16 +73,24 @@ pub fn divide(width: Width, take dividend: Nat, take divisor: Nat, take origin: 
   }
 
   problem = Division { dividend, divisor, quotient, remainder }
-  Case { problem: :division(problem), findings: division_events.find(width, trace), origin }
+  Case { shape, problem: :division(problem), findings: division_events.find(width, trace), origin }
 }
 
 pub fn multiply(
-  width: Width,
+  shape: Shape,
   take multiplicand: Nat,
   take multiplier: Nat,
   take origin: Text,
 ) -> Case {
-  trace = multiplication.multiply(width, words_of(width, multiplicand), words_of(width, multiplier))
+  proved require shape.operation is :multiply, fits(shape, multiplicand, multiplier)
+  claim result.shape == shape
+
+  width = shape.width
+  trace = multiplication.multiply(
+    width,
+    word.from_number(width, multiplicand, shape.first),
+    word.from_number(width, multiplier, shape.second),
+  )
   product = word.to_number(width, trace.product)
 
   // As in a division, the check can't fail.
@@ -71,25 +101,24 @@ pub fn multiply(
 
   problem = Multiplication { multiplicand, multiplier, product }
   Case {
+    shape,
     problem: :multiplication(problem),
     findings: multiplication_events.find(width, trace),
     origin,
   }
 }
 
-fn words_of(width: Width, number: Nat) -> List<u64> {
-  word.from_number(width, number, word.count(width, number))
-}
-
 test "a division has its answer and its events" {
-  case = divide(4, Nat.from_u64(0x4007), Nat.from_u64(0x801), "by hand")
+  shape = Shape { operation: :divide, width: 4, first: 4, second: 3 }
+  case = divide(shape, Nat.from_u64(0x4007), Nat.from_u64(0x801), "by hand")
   :division(problem) = case.problem else panic("it isn't a division")
   expect problem.quotient == Nat.from_u64(7) and problem.remainder == Nat.from_u64(0x800)
   expect case.triggers(:add_back) and not case.triggers(:zero_remainder)
 }
 
 test "a multiplication has its answer and its events" {
-  case = multiply(4, Nat.from_u64(0x556), Nat.from_u64(3), "by hand")
+  shape = Shape { operation: :multiply, width: 4, first: 3, second: 1 }
+  case = multiply(shape, Nat.from_u64(0x556), Nat.from_u64(3), "by hand")
   :multiplication(problem) = case.problem else panic("it isn't a multiplication")
   expect problem.product == Nat.from_u64(0x1002)
   expect case.findings.map(finding => finding.event) == [:first_row_ripples]

@@ -1,12 +1,14 @@
 import big { Nat }
 import ./cases as make
+import ./shape { Shape }
 
 // The dividend has five words of two bits, and the divisor has three.
 type Dividend = u64 where 256 <= it < 1024
 type Divisor = u64 where 16 <= it < 64
 
 fn small_case(dividend: u64, divisor: u64) -> Case {
-  make.divide(2, Nat.from_u64(dividend), Nat.from_u64(divisor), "{dividend} / {divisor}")
+  shape = Shape { operation: :divide, width: 2, first: 5, second: 3 }
+  make.divide(shape, Nat.from_u64(dividend), Nat.from_u64(divisor), "{dividend} / {divisor}")
 }
 
 test "trimming keeps every event, and no spare case" (operands: List<(Dividend, Divisor)>) {

@@ -5,6 +5,7 @@ import random { Rng }
 import ./cases { Case }
 import ./events { Event }
 import ./patterns { Amount, Pattern, pick, shift_text }
+import ./proofs/numbers
 import ./shape { Shape }
 import ./word { Width }
 
@@ -92,10 +93,11 @@ pub fn any_plan(edit rng: Rng) -> Plan {
 // Returns none if no top digit gives the dividend its length.
 pub fn Plan.build(self, shape: Shape, edit rng: Rng) -> Case? {
   require shape.operation is :divide
+  claim if result is some(case) { case.shape == shape }
 
   width = shape.width
   shift = @shift.shift(width, edit rng)
-  divisor = @divisor.draw(width, shape.second, edit rng).shr(shift)
+  divisor = @divisor.operand(width, shape.second, shift, edit rng)
   remainder = @remainder.between(Nat.zero(), less_one(divisor), edit rng)
   lower_count = shape.first - shape.second
   lower_digits = List.filled_by(lower_count, _ => @lower_digits.draw(width, edit rng))
@@ -109,8 +111,22 @@ pub fn Plan.build(self, shape: Shape, edit rng: Rng) -> Case? {
   least = Nat.from_u64(if word.count(width, tail) == shape.first { 0 } else { 1 })
   if least.compare(most) > 0 { return none }
 
-  dividend = @top_digit.between(least, most, edit rng).mul(unit).add(tail)
-  cases.divide(width, dividend, divisor, @describe(shift, lower_count))
+  top_digit = @top_digit.between(least, most, edit rng)
+  dividend = top_digit.mul(unit).add(tail)
+  prove word.has_length(width, dividend.value(), shape.first) by {
+    numbers.place_is_power(width, shape.first)
+    numbers.place_is_power(width, lower_count)
+    numbers.places_multiply(width, shape.second - 1, lower_count)
+    mul_monotonic(
+      word.place(width, shape.second - 1),
+      divisor.value(),
+      word.place(width, lower_count),
+    )
+    big.at_most_quotient(top_digit.value(), room.value(), unit.value())
+    mul_monotonic(least.value(), top_digit.value(), unit.value())
+  }
+
+  cases.divide(shape, dividend, divisor, @describe(shift, lower_count))
 }
 
 fn Plan.describe(self, shift: Int, lower_count: Int) -> Text {

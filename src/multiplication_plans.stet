@@ -49,21 +49,24 @@ pub fn any_plan(edit rng: Rng) -> Plan {
 
 // Returns none if the target needs a multiplicand of another length.
 pub fn Plan.build(self, shape: Shape, edit rng: Rng) -> Case? {
+  require shape.operation is :multiply
+  claim if result is some(case) { case.shape == shape }
+
   width = shape.width
   (first_shift, second_shift) = (@shift.shift(width, edit rng), @shift.shift(width, edit rng))
-  drawn = @multiplicand.draw(width, shape.first, edit rng).shr(first_shift)
-  multiplier = @multiplier.draw(width, shape.second, edit rng).shr(second_shift)
+  drawn = @multiplicand.operand(width, shape.first, first_shift, edit rng)
+  multiplier = @multiplier.operand(width, shape.second, second_shift, edit rng)
   origin = "The multiplier has {@multiplier.description}{shift_text(second_shift)}.\n"
 
   some(target) = @target else {
     pattern = "The multiplicand has {@multiplicand.description}{shift_text(first_shift)}."
-    return cases.multiply(width, drawn, multiplier, origin + pattern)
+    return cases.multiply(shape, drawn, multiplier, origin + pattern)
   }
 
   multiplicand = try target.solve(width, drawn, multiplier)
   if word.count(width, multiplicand) != shape.first { return none }
   reason = "The multiplicand was worked out so that {target.description}."
-  cases.multiply(width, multiplicand, multiplier, origin + reason)
+  cases.multiply(shape, multiplicand, multiplier, origin + reason)
 }
 
 // Returns the multiplicand, at or below `rough`, that meets the target.

@@ -1,7 +1,8 @@
 // The patterns of words that operands are built from.
 import big { Nat }
 import random { Rng }
-import ./word { Width }
+import ./proofs/numbers
+import ./word { Width, are_words, place, radix }
 
 // Each is described from its top word down. A short operand has only as much as fits.
 pub table Pattern | description: Str {
@@ -15,20 +16,37 @@ pub table Pattern | description: Str {
   notched         | "B/2, 0, then all ones"
 }
 
-// Returns a number of `size` words that follows the pattern, and has its top bit set.
-pub fn Pattern.draw(self, width: Width, size: Size, edit rng: Rng) -> Nat {
-  require size >= 1
+// Returns a number that follows the pattern, shifted right.
+pub fn Pattern.operand(self, width: Width, size: Size, shift: Size, edit rng: Rng) -> Nat {
+  proved require shift < width
+  claim word.has_length(width, result.value(), size)
 
-  (ones, half) = (word.all_ones(width), word.top_bit(width))
+  drawn = @draw(width, size, edit rng)
+  proof numbers.shift_keeps_length(width, drawn.value(), size, shift)
+  drawn.shr(shift)
+}
+
+// Returns a number of `size` words that follows the pattern, and has its top bit set.
+fn Pattern.draw(self, width: Width, size: Size, edit rng: Rng) -> Nat {
+  require size >= 1
+  claim place(width, size) <= 2 * result.value() and result.value() < place(width, size)
+
+  ones = word.all_ones(width)
   var words = List<u64>()
   for index in 0..size {
+    invariant words.size == index and are_words(width, words)
+
     depth = size - 1 - index
     words.push(match self {
       :mixed => any_word(width, edit rng)
       :extreme => extreme_word(width, edit rng)
       :ones => ones
       // The lowest word's top bit keeps it from becoming zero in a shift.
-      :hollow => if index == 0 or depth == 0 { any_word(width, edit rng) | half } else { 0 }
+      :hollow => if index == 0 or depth == 0 {
+        word.with_top_bit(width, any_word(width, edit rng))
+      } else {
+        0
+      }
       :round => if depth < 1 { any_word(width, edit rng) } else { 0 }
       :tailless => if depth < 2 { any_word(width, edit rng) } else { 0 }
       :steep => if depth < 1 { 0 } else { ones }
@@ -36,7 +54,9 @@ pub fn Pattern.draw(self, width: Width, size: Size, edit rng: Rng) -> Nat {
     })
   }
 
-  words[size - 1] |= half
+  words[size - 1] = word.with_top_bit(width, words[size - 1])
+  proof numbers.value_is_below(width, words)
+  proof mul_monotonic(radix(width), 2 * words[size - 1], place(width, size - 1))
   word.to_number(width, words)
 }
 
@@ -44,6 +64,8 @@ pub fn Pattern.draw(self, width: Width, size: Size, edit rng: Rng) -> Nat {
 pub type Amount = least | random | most
 
 pub fn Amount.between(self, low: Nat, high: Nat, edit rng: Rng) -> Nat {
+  claim if low.value() <= high.value() { low.value() <= result.value() <= high.value() }
+
   match self {
     :least => low
     :random => {
@@ -56,6 +78,8 @@ pub fn Amount.between(self, low: Nat, high: Nat, edit rng: Rng) -> Nat {
 
 // Returns how far to shift an operand right. Its top word never becomes zero.
 pub fn Amount.shift(self, width: Width, edit rng: Rng) -> Size {
+  claim result < width
+
   match self {
     :least => 0
     :random => rng.below(width)
@@ -67,9 +91,15 @@ pub fn shift_text(shift: Size) -> Text {
   if shift > 0 { ", shifted right by {shift.with_noun("bit", "bits")}" } else { "" }
 }
 
-pub fn any_word(width: Width, edit rng: Rng) -> u64 { rng.next() & word.all_ones(width) }
+pub fn any_word(width: Width, edit rng: Rng) -> u64 {
+  claim result < radix(width)
+
+  rng.next() & word.all_ones(width)
+}
 
 pub fn extreme_word(width: Width, edit rng: Rng) -> u64 {
+  claim result < radix(width)
+
   (ones, half) = (word.all_ones(width), word.top_bit(width))
   pick([0, 0, 1, half - 1, half, ones - 1, ones, ones], edit rng)
 }

@@ -18,6 +18,7 @@ const min_aimed_tries = 200
 pub data Outcome { cases: List<Case>, unreached: List<Event> }
 
 pub fn run(shape: Shape, seed: Int) -> Outcome {
+  claim every case in result.cases { case.shape == shape }
   claim every event: Event {
     result.unreached.has(event)
       == (event.operation == shape.operation and not cover.reaches(result.cases, event))
@@ -29,6 +30,8 @@ pub fn run(shape: Shape, seed: Int) -> Outcome {
 }
 
 fn gather(shape: Shape, seed: Int) -> List<Case> {
+  claim every case in result { case.shape == shape }
+
   var rng = random.new(seed), pool = List<Case>()
   affordable = min(work_budget / work_per_case(shape), max_tries)
 

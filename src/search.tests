@@ -11,8 +11,8 @@ fn impossible_events(shape: Shape) -> List<Event> {
   for a in all_numbers(shape.width, shape.first) {
     for b in all_numbers(shape.width, shape.second) {
       case = match shape.operation {
-        :divide => cases.divide(shape.width, a, b, "")
-        :multiply => cases.multiply(shape.width, a, b, "")
+        :divide => cases.divide(shape, a, b, "")
+        :multiply => cases.multiply(shape, a, b, "")
       }
 
       left.retain(event => not case.triggers(event))

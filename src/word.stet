@@ -67,6 +67,14 @@ pub fn top_bit(width: Width) -> u64 {
   u64(1) << (width - 1)
 }
 
+pub fn with_top_bit(width: Width, word: u64) -> u64 {
+  claim if word < radix(width) { radix(width) <= 2 * result and result < radix(width) } by {
+    cases width
+  }
+
+  word | top_bit(width)
+}
+
 // Returns the low word of the sum, and whether it carried.
 pub fn add(width: Width, a: u64, b: u64) -> (u64, Bool) {
   claim result.0 < radix(width)

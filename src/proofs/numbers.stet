@@ -162,3 +162,14 @@ pub proof fn step_fits(base: Int, a: Int, b: Int, c: Int, d: Int, high: Int, low
   mul_monotonic(a, base - 1, b)
   mul_monotonic(b, base - 1, base - 1)
 }
+
+// A number whose top bit is set keeps its length in a shift of less than a word.
+pub proof fn shift_keeps_length(width: Width, number: Int, size: Int, shift: Int) {
+  require size >= 1, 0 <= shift < width
+  require place(width, size) <= 2 * number, number < place(width, size)
+  claim has_length(width, number / power(2, shift), size)
+
+  big.power_of_two_is_monotonic(shift + 1, width)
+  mul_monotonic(2 * power(2, shift), radix(width), place(width, size - 1))
+  big.at_most_quotient(place(width, size - 1), number, power(2, shift))
+}
