@@ -36,7 +36,8 @@ spec fn lists(case: Case, event: Event) -> Bool {
   any finding in case.findings { finding.event == event }
 }
 
-spec fn is_needed(cases: [Case], index: Int) -> Bool {
+// The case has an event that no other has.
+pub spec fn is_needed(cases: [Case], index: Int) -> Bool {
   0 <= index < cases.size and any finding in cases[index].findings {
     every other in 0..cases.size { other == index or not lists(cases[other], finding.event) }
   }

@@ -26,26 +26,28 @@ data Number is Json { hex: Text, words: List<Text> }
 data Reached is Json { event: Event, meaning: Text, detail: Text }
 data Unreached is Json { event: Event, meaning: Text, impossible: Bool, reason: Text }
 
-pub fn text(shape: Shape, seed: Int, outcome: Outcome) -> Text {
+pub fn text(outcome: Outcome) -> Text {
+  shape = outcome.shape
   document = Document {
     operation: shape.operation,
     width: shape.width,
     lengths: [shape.first, shape.second],
-    seed,
-    cases: outcome.cases.map(case => entry(case, shape)),
+    seed: outcome.seed,
+    cases: outcome.cases.map(case => entry(case)),
     unreached: outcome.unreached.map(event => unreached(event, shape)),
   }
 
   json.encode(document) + "\n"
 }
 
-fn entry(case: Case, shape: Shape) -> Entry {
+fn entry(case: Case) -> Entry {
+  width = case.shape.width
   var numbers = Map<Text, Number>()
-  for number in report.numbers(case, shape) {
-    words = word.from_number(shape.width, number.value, number.size)
+  for number in report.numbers(case) {
+    words = word.from_number(width, number.value, number.size)
     numbers[number.name] = Number {
       hex: "0x{number.value.to_radix(16)}",
-      words: words.map(next => literal(shape.width, next)),
+      words: words.map(next => literal(width, next)),
     }
   }
 

@@ -39,11 +39,7 @@ fn main() -> u8 {
   options = cli.read<Options>("rarecarry") catch e { return cli.report(e) }
   shape = options.shape() catch e { return cli.report(e) }
   outcome = search.run(shape, options.seed)
-  output = if options.json {
-    json_report.text(shape, options.seed, outcome)
-  } else {
-    report.text(shape, options.seed, outcome)
-  }
+  output = if options.json { json_report.text(outcome) } else { report.text(outcome) }
 
   io.with_stdout(add => add(output)) catch e {
     return io.report(3, "rarecarry: the output is incomplete: {e}")

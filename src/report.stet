@@ -11,7 +11,8 @@ import ./word
 // An operand or an answer, and how many words a library would keep it in.
 pub data Number { name: Str, value: Nat, size: Size }
 
-pub fn numbers(case: Case, shape: Shape) -> List<Number> {
+pub fn numbers(case: Case) -> List<Number> {
+  shape = case.shape
   match case.problem {
     :division(problem) => [
       Number { name: "dividend", value: problem.dividend, size: shape.first },
@@ -32,11 +33,12 @@ pub fn why_unreached(event: Event, shape: Shape) -> Text {
   "impossible, since it needs {need}"
 }
 
-pub fn text(shape: Shape, seed: Int, outcome: Outcome) -> Text {
+pub fn text(outcome: Outcome) -> Text {
+  shape = outcome.shape
   reached = shape.operation.events().filter(event => not outcome.unreached.has(event))
   case_count = outcome.cases.size.with_noun("case", "cases")
   var out = """
-    {title(shape)}, in base B = 2^{shape.width} (seed {seed})
+    {title(shape)}, in base B = 2^{shape.width} (seed {outcome.seed})
     Reached {reached.size} of {reached.size + outcome.unreached.size} events with {case_count}.
     Numbers are in hexadecimal, top word first. Words, digits and rows count up from 0.
 
@@ -44,7 +46,7 @@ pub fn text(shape: Shape, seed: Int, outcome: Outcome) -> Text {
 
   for index, case in outcome.cases {
     out.add("\nCase {index + 1}\n")
-    add_table(edit out, numbers(case, shape).map(number => [number.name, spaced(number, shape)]))
+    add_table(edit out, numbers(case).map(number => [number.name, spaced(number, shape)]))
     for line in case.origin.lines() { out.add("  {line}\n") }
     add_table(edit out, case.findings.map(finding => ["* {finding.event.name}", finding.detail]))
   }

@@ -15,18 +15,35 @@ const max_tries = 4000
 // At the usual widths an aimed plan hits at least one time in ten, so this many rarely all miss.
 const min_aimed_tries = 200
 
-pub data Outcome { cases: List<Case>, unreached: List<Event> }
+// Only this module can make or change one, so nothing can drop a case on the way to the report.
+pub type Outcome {
+  pub readonly shape: Shape,
+  pub readonly seed: Int,
+  pub readonly cases: List<Case>,
+  pub readonly unreached: List<Event>,
+}
+  claim every case in @cases { case.shape == @shape }
+
+  // An event of the operation is listed beside a case or named as not reached, and never both.
+  claim every event: Event {
+    @unreached.has(event)
+      == (event.operation == @shape.operation and not cover.reaches(@cases, event))
+  }
+
+  // No case is spare.
+  claim every index in 0..@cases.size { cover.is_needed(@cases, index) }
 
 pub fn run(shape: Shape, seed: Int) -> Outcome {
-  claim every case in result.cases { case.shape == shape }
-  claim every event: Event {
-    result.unreached.has(event)
-      == (event.operation == shape.operation and not cover.reaches(result.cases, event))
+  claim result.shape == shape and result.seed == seed
+
+  // Every event of a case that was gathered is still listed beside one that's kept.
+  claim every case in gather(shape, seed) {
+    every finding in case.findings { cover.reaches(result.cases, finding.event) }
   }
 
   kept = cover.trim(gather(shape, seed))
   unreached = cover.unreached(kept, shape.operation.events())
-  Outcome { cases: kept, unreached }
+  Outcome { shape, seed, cases: kept, unreached }
 }
 
 fn gather(shape: Shape, seed: Int) -> List<Case> {
