@@ -45,6 +45,10 @@ pub fn Operation.events(self) -> List<Event> { Event.all.filter(event => event.o
 // An event that a run triggered, and an explanation with the numbers from that run.
 pub data Finding { event: Event, detail: Text }
 
+pub spec fn lists(findings: [Finding], event: Event) -> Bool {
+  any finding in findings { finding.event == event }
+}
+
 // The rest help to word a finding's detail.
 
 pub fn when(happened: Bool, take detail: Text) -> Text? {

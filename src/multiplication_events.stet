@@ -1,16 +1,34 @@
 // Reads the events out of a multiplication's trace.
-import ./events { Event, Finding, Operation, literal, when, words_up_to }
+import ./events { Event, Finding, Operation, lists, literal, when, words_up_to }
 import ./multiplication { Row, Trace }
+import ./proofs/numbers
 import ./word { Width }
 
 // An event that happens in several rows is explained in the first of them.
 pub fn find(width: Width, trace: Trace) -> List<Finding> {
-  Operation.multiply.events()
-    .filter_map(event => { Finding { event, detail: try explain(width, trace, event) } })
+  proved require width == trace.run.width, trace.run.m >= 1
+  claim every event: Event { lists(result, event) == trace.run.triggers(event) }
+
+  wanted = Operation.multiply.events()
+  var findings = List<Finding>()
+  for index, event in wanted {
+    invariant every other: Event {
+      lists(findings, other) == (wanted[..index].has(other) and trace.run.triggers(other))
+    }
+
+    if explain(width, trace, event) is some(detail) { findings.push(Finding { event, detail }) }
+  }
+
+  findings
 }
 
 // Returns none if the event didn't happen.
 fn explain(width: Width, trace: Trace, event: Event) -> Text? {
+  proved require width == trace.run.width, trace.run.m >= 1
+  claim (result is not none) == trace.run.triggers(event) by { cases event }
+
+  proof numbers.top_word(width, trace.product)
+
   // A row's lowest word takes no carry, so this is also the most words that can take one.
   top = trace.product.size - trace.rows.size - 1
   match event {
