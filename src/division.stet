@@ -3,18 +3,33 @@
 part proofs/division
 
 import big { power }
-import ./division_meanings { Pass, Run }
+import ./division_meanings { Pass, Run, Sum }
 import ./proofs/numbers
 import ./word { Width, are_words, has_length, place, radix, value, word_at }
 
-pub data Trace {
-  shift: Int,          // how many bits D1 shifted both operands by
-  spill: u64,          // the word that the shift added on top of the dividend
-  divisor: List<u64>,  // after the shift
-  steps: List<Step>,   // in the order they ran, so the top digit is first
-  quotient: List<u64>,
-  remainder: List<u64>,
+pub type Trace {
+  pub readonly run: ProofOnly<Run>,
+  pub readonly shift: Int,          // how many bits D1 shifted both operands by
+  pub readonly spill: u64,          // the word that the shift added on top of the dividend
+  pub readonly divisor: List<u64>,  // after the shift
+  pub readonly steps: List<Step>,   // in the order they ran, so the top digit is first
+  pub readonly quotient: List<u64>,
+  pub readonly remainder: List<u64>,
 }
+  // The answer is exact.
+  claim @run.is_valid() and are_words(@run.width, @quotient) and are_words(@run.width, @remainder)
+  claim value(@run.width, @quotient) == @run.dividend / @run.divisor
+  claim value(@run.width, @remainder) == @run.dividend % @run.divisor
+
+  // The rest is a true record of the run.
+  claim @shift == @run.shift()
+    and @spill == @run.dividend * @run.scale() / place(@run.width, @run.m)
+  claim @divisor.size == @run.n and are_words(@run.width, @divisor)
+  claim value(@run.width, @divisor) == @run.divisor * @run.scale()
+  claim @steps.size == @run.m - @run.n + 1
+  claim every i, step in @steps {
+    step.position == @run.m - @run.n - i and step.records(@run.pass(step.position))
+  }
 
 // The work for one quotient digit.
 pub data Step {
@@ -42,6 +57,33 @@ pub data Chain {
 
 pub fn Estimate.corrections(self) -> i128 { @first - @corrected }
 
+pub spec fn Step.records(self, pass: Pass) -> Bool {
+  @estimate.records(pass)
+    and @subtraction.records(pass.subtraction(), pass.n)
+    and (if @add_back is some(chain) {
+      pass.adds_back() and chain.records(pass.addition(), pass.n)
+    } else {
+      pass.tried() == pass.digit()
+    })
+    and @digit == pass.digit()
+}
+
+pub spec fn Estimate.records(self, pass: Pass) -> Bool {
+  @first == pass.first()
+    and @corrected == pass.tried()
+    and @tied == pass.ties()
+    and @rest_misleads == pass.rest_misleads()
+}
+
+// The chain is right about the sum's lowest `size` words.
+pub spec fn Chain.records(self, sum: Sum, size: Int) -> Bool {
+  0 <= @ripple < max(size, 1)
+    and (every i in 1..@ripple + 1 { sum.passes_on(i) })
+    and (@ripple + 1 >= size or not sum.passes_on(@ripple + 1))
+    and (every i in 0..(@first_wrap else size) { not sum.wraps(i) })
+    and if @first_wrap is some(index) { index < size and sum.wraps(index) }
+}
+
 pub spec fn run_of(width: Width, dividend: [u64], divisor: [u64]) -> Run {
   Run {
     width,
@@ -67,9 +109,7 @@ pub fn divide(width: Width, dividend: [u64], divisor: [u64]) -> Trace {
   require 1 <= divisor.size <= dividend.size, divisor[divisor.size - 1] != 0
   proved require are_words(width, dividend), are_words(width, divisor)
   spec run = run_of(width, dividend, divisor)
-  claim are_words(width, result.quotient) and are_words(width, result.remainder)
-  claim value(width, result.quotient) == run.dividend / run.divisor
-  claim value(width, result.remainder) == run.dividend % run.divisor
+  claim result.run == run
 
   size = divisor.size
   shift = width - divisor[size - 1].bit_width()
@@ -98,7 +138,9 @@ pub fn divide(width: Width, dividend: [u64], divisor: [u64]) -> Trace {
     invariant value(width, rest[position..position + size])
       == shifted / place(width, position) % (run.divisor * run.scale())
     invariant steps.size == count - position
-    invariant every i, step in steps { step.digit == run.pass(count - 1 - i).digit() }
+    invariant every i, step in steps {
+      step.position == count - 1 - i and step.records(run.pass(step.position))
+    }
 
     proof window_follows(run, position)
     proof numbers.word_of_value(width, start, position)
@@ -115,7 +157,8 @@ pub fn divide(width: Width, dividend: [u64], divisor: [u64]) -> Trace {
   proof numbers.words_make_number(width, quotient, run.dividend / run.divisor)
   proof scaling_keeps_quotient(run.dividend, run.divisor, run.scale())
   remainder = shift_right(width, rest[..size], shift)
-  Trace { shift, spill, divisor: normalized, steps, quotient, remainder }
+  proof numbers.top_word(width, start)
+  Trace { run: proof_only(run), shift, spill, divisor: normalized, steps, quotient, remainder }
 }
 
 // D3 to D6. The window is one word longer than the divisor, and is left holding the remainder.
@@ -124,7 +167,7 @@ fn find_digit(width: Width, edit window: [u64], divisor: [u64], position: Size) 
   spec pass = pass_of(width, old window, divisor)
   claim are_words(width, window)
   claim value(width, window[..divisor.size]) == pass.window % pass.divisor
-  claim result.digit == pass.digit()
+  claim result.position == position and result.records(pass)
 
   proof estimate_is_close(pass)
   estimate = estimate_digit(width, window, divisor)
@@ -150,7 +193,7 @@ fn find_digit(width: Width, edit window: [u64], divisor: [u64], position: Size) 
 fn estimate_digit(width: Width, window: [u64], divisor: [u64]) -> Estimate {
   proved require is_window(width, window, divisor)
   spec pass = pass_of(width, window, divisor)
-  claim result.first == pass.first() and result.corrected == pass.tried()
+  claim result.records(pass)
 
   proof heads_are_top_words(width, window, divisor)
   size = divisor.size
@@ -194,6 +237,8 @@ fn estimate_digit(width: Width, window: [u64], divisor: [u64]) -> Estimate {
     if overflowed {
       proof test_in_words(width, window, divisor, guess)
       proof guess_is_tried(pass, guess)
+      proof division_is_unique(pass.rest(guess), base, 1, low_rest)
+      proof pairs_compare(base, word.multiply(width, u64(guess), second), (low_rest, third))
       rest_misleads = word.multiply(width, u64(guess), second) > (low_rest, third)
       return Estimate { first, corrected: u64(guess), tied: false, rest_misleads }
     }
@@ -208,6 +253,8 @@ fn subtract_multiple(width: Width, edit window: [u64], divisor: [u64], digit: u6
   proved require are_words(width, window), are_words(width, divisor), digit < radix(width)
   spec minuend = value(width, old window)
   spec product = digit * value(width, divisor)
+  spec sum = Sum { width, left: minuend, right: product, subtracts: true }
+  claim result.records(sum, divisor.size)
   claim are_words(width, window)
   claim value(width, window)
     == minuend - product + if result.escapes { place(width, window.size) } else { 0 }
@@ -218,6 +265,9 @@ fn subtract_multiple(width: Width, edit window: [u64], divisor: [u64], digit: u6
     invariant window[index..] == (old window)[index..]
     invariant value(width, window[..index]) - place(width, index) * (carry + Int(borrow))
       == value(width, (old window)[..index]) - digit * value(width, divisor[..index])
+    invariant product / place(width, index)
+      == carry + digit * (value(width, divisor) / place(width, index))
+    invariant borrow == sum.carries_into(index) and chain.records(sum, index)
 
     spec before = window
     spec carry_in = carry
@@ -225,14 +275,17 @@ fn subtract_multiple(width: Width, edit window: [u64], divisor: [u64], digit: u6
     (high, low) = word.multiply(width, digit, factor)
     (subtrahend, carried) = word.add(width, low, carry)
     carry = high + u64(carried)
+    proof product_word(width, divisor, digit, index, carry_in, carry, subtrahend)
+    proof numbers.word_of_value(width, old window, index)
+    proof carry_follows(sum, index)
 
     (partial, starts) = word.subtract(width, window[index], subtrahend)
     (difference, passes) = word.subtract(width, partial, u64(borrow))
+    prove passes == sum.passes_on(index)
     chain.note(index, passes, wraps: (subtrahend == word.all_ones(width)) & borrow)
     window[index] = difference
     borrow = starts | passes
 
-    prove carry * radix(width) + subtrahend == digit * factor + carry_in
     proof numbers.step_fits(radix(width), digit, factor, 0, carry_in, carry, subtrahend)
     prove difference - radix(width) * Int(borrow) == before[index] - subtrahend - Int(borrow_in)
     proof numbers.prefix_grows(width, window, index)
@@ -246,6 +299,13 @@ fn subtract_multiple(width: Width, edit window: [u64], divisor: [u64], digit: u6
   (partial, starts) = word.subtract(width, window[divisor.size], carry)
   (difference, passes) = word.subtract(width, partial, u64(borrow))
   window[divisor.size] = difference
+  spec top = (old window)[divisor.size] - carry - Int(borrow)
+  prove difference == top + if starts or passes { radix(width) } else { 0 }
+  proof big.multiply_both_sides(
+    place(width, divisor.size),
+    difference,
+    top + if starts or passes { radix(width) } else { 0 },
+  )
   proof numbers.prefix_grows(width, window, divisor.size)
   proof numbers.prefix_grows(width, old window, divisor.size)
   prove window[..divisor.size] == lower
@@ -257,6 +317,8 @@ fn add_divisor(width: Width, edit window: [u64], divisor: [u64]) -> Chain {
   require window.size == divisor.size + 1
   proved require are_words(width, window), are_words(width, divisor)
   spec augend = value(width, old window)
+  spec addition = Sum { width, left: augend, right: value(width, divisor), subtracts: false }
+  claim result.records(addition, divisor.size)
   claim are_words(width, window)
   claim value(width, window)
     == augend + value(width, divisor) - if result.escapes { place(width, window.size) } else { 0 }
@@ -266,11 +328,16 @@ fn add_divisor(width: Width, edit window: [u64], divisor: [u64]) -> Chain {
     invariant are_words(width, window) and window[index..] == (old window)[index..]
     invariant value(width, window[..index]) + place(width, index) * Int(carry)
       == value(width, (old window)[..index]) + value(width, divisor[..index])
+    invariant carry == addition.carries_into(index) and chain.records(addition, index)
 
+    proof numbers.word_of_value(width, old window, index)
+    proof numbers.word_of_value(width, divisor, index)
+    proof carry_follows(addition, index)
     spec before = window
     spec carry_in = carry
     (partial, starts) = word.add(width, window[index], addend)
     (sum, passes) = word.add(width, partial, u64(carry))
+    prove passes == addition.passes_on(index)
     chain.note(index, passes, wraps: (addend == word.all_ones(width)) & carry)
     window[index] = sum
     carry = starts | passes

@@ -1,16 +1,38 @@
 // Reads the events out of a division's trace.
+part proofs/division_events
+
 import ./division { Step, Trace }
-import ./events { Event, Finding, Operation, literal, when, words_up_to }
+import ./events { Event, Finding, Operation, lists, literal, when, words_up_to }
+import ./proofs/numbers
 import ./word { Width }
 
 // An event that happens at several digits is explained at the first of them.
 pub fn find(width: Width, trace: Trace) -> List<Finding> {
-  Operation.divide.events()
-    .filter_map(event => Finding { event, detail: try explain(width, trace, event) })
+  proved require width == trace.run.width
+  claim every event: Event { lists(result, event) == trace.run.triggers(event) }
+
+  wanted = Operation.divide.events()
+  var findings = List<Finding>()
+  for index, event in wanted {
+    invariant every other: Event {
+      lists(findings, other) == (wanted[..index].has(other) and trace.run.triggers(other))
+    }
+
+    if explain(width, trace, event) is some(detail) { findings.push(Finding { event, detail }) }
+  }
+
+  findings
 }
 
 // Returns none if the event didn't happen.
 fn explain(width: Width, trace: Trace, event: Event) -> Text? {
+  proved require width == trace.run.width
+  claim (result is not none) == trace.run.triggers(event) by { cases event }
+
+  proof some_step_shows(trace, event)
+  proof steps_by_position(trace)
+  proof whole_run_shows(trace)
+
   (size, ones, base) = (trace.divisor.size, word.all_ones(width), word.base(width))
   match event {
     :no_shift => when(trace.shift == 0, "the divisor is already normalized")
@@ -95,6 +117,7 @@ fn explain(width: Width, trace: Trace, event: Event) -> Text? {
     :largest_remainder => {
       remainder = word.to_number(width, trace.remainder)
       next = remainder.add(word.to_number(width, [1])).shl(trace.shift)
+      proof next.equals_by_value(word.to_number(width, trace.divisor))
       is_largest = not remainder.is_zero() and next == word.to_number(width, trace.divisor)
       when(is_largest, "a dividend that's 1 larger would divide exactly")
     }

@@ -1,13 +1,68 @@
-// What Algorithm D does, in whole numbers. It has no lists of words, and shares no code with the
-// reference division, which is proved to agree with it.
+// What Algorithm D does, and what each of its events means, in whole numbers. It has no lists of
+// words, and shares no code with the reference division, which is proved to agree with it.
 import big { bit_size, power }
-import ./word { Width, has_length, place, radix }
+import ./events { Event }
+import ./word { Width, has_length, place, radix, word_at }
 
 // The dividend has m words, and the divisor has n.
 pub spec data Run { width: Width, dividend: Int, m: Int, divisor: Int, n: Int }
 
 // The work for one digit. The window and the divisor are as they are after D1.
 pub spec data Pass { width: Width, window: Int, divisor: Int, n: Int }
+
+// D4's subtraction, or D6's addition.
+pub spec data Sum { width: Width, left: Int, right: Int, subtracts: Bool }
+
+pub spec fn Run.triggers(self, event: Event) -> Bool {
+  opaque
+
+  claim if result { event.operation is :divide }
+
+  (top, remainder) = (@m - @n, rest_of(@dividend, @divisor))
+  match event {
+    :no_shift => @shift() == 0
+    :full_shift => @shift() == @width - 1 and @shift() > 0
+    :shift_spills => @dividend * @scale() >= place(@width, @m)
+    :add_back_first => @pass(top).adds_back()
+    :add_back_last => @pass(0).adds_back()
+    :add_back_twice => any j in 0..top { @pass(j + 1).adds_back() and @pass(j).adds_back() }
+    :zero_digit => any j in 0..top {
+      @pass(j).digit() == 0 and any k in j + 1..top + 1 { @pass(k).digit() != 0 }
+    }
+    :zero_remainder => remainder == 0
+    :largest_remainder => remainder == @divisor - 1 and remainder != 0
+    else => any j in 0..top + 1 { @pass(j).triggers(event) }
+  }
+}
+
+// The events that can happen at any digit.
+pub spec fn Pass.triggers(self, event: Event) -> Bool {
+  (base, first, tried) = (radix(@width), @first(), @tried())
+  match event {
+    :estimate_base => first == base
+    :estimate_above_base => first == base + 1
+    :one_correction => first < base and tried == first - 1
+    :two_corrections => first < base and tried == first - 2
+    :base_corrected_twice => first == base and tried == base - 2
+    :rest_overflows => @rest_misleads()
+    :test_ties => @ties() and tried == @digit() and tried != 0
+
+    :largest_product => tried == base - 1
+      and any i in 0..@n { word_at(@width, @divisor, i) == base - 1 }
+    :borrow_ripples => @n >= 2 and every i in 1..@n { @subtraction().passes_on(i) }
+    :subtrahend_wraps => any i in 0..@n - 1 { @subtraction().wraps(i) }
+
+    :add_back => @adds_back()
+    :add_back_to_zero => @adds_back() and @digit() == 0
+    :add_back_corrected => @adds_back() and tried < first < base
+    :add_back_from_base => @adds_back() and first == base
+    :add_back_ripples => @adds_back()
+      and @n >= 3
+      and every i in 1..@n - 1 { @addition().passes_on(i) }
+    :addend_wraps => @adds_back() and any i in 0..@n - 1 { @addition().wraps(i) }
+    else => false
+  }
+}
 
 pub spec fn Run.is_valid(self) -> Bool {
   @m >= @n and 0 <= @dividend < place(@width, @m) and has_length(@width, @divisor, @n)
@@ -51,6 +106,48 @@ pub spec fn Pass.margin(self, guess: Int) -> Int { @window_head(2) - guess * @di
 pub spec fn Pass.tried(self) -> Int {
   if @n == 1 { return @first() }
   min(ratio(@window_head(2), @divisor_head(2)), radix(@width) - 1)
+}
+
+pub spec fn Pass.adds_back(self) -> Bool { @tried() > @digit() }
+
+// D3's test compares two equal numbers.
+pub spec fn Pass.ties(self) -> Bool { @n >= 2 and @margin(@tried()) == 0 }
+
+// R-hat has outgrown a word, and the test would fail if only its low word were kept.
+pub spec fn Pass.rest_misleads(self) -> Bool {
+  (base, rest) = (radix(@width), @rest(@tried()))
+  @n >= 2
+    and rest >= base
+    and @tried() * word_at(@width, @divisor, @n - 2)
+      > rest % base * base + word_at(@width, @window, @n - 2)
+}
+
+pub spec fn Pass.subtraction(self) -> Sum {
+  Sum { width: @width, left: @window, right: @tried() * @divisor, subtracts: true }
+}
+
+// It starts from the negative difference, as n + 1 words hold it.
+pub spec fn Pass.addition(self) -> Sum {
+  left = @window - @tried() * @divisor + place(@width, @n + 1)
+  Sum { width: @width, left, right: @divisor, subtracts: false }
+}
+
+// A carry or a borrow comes into the word.
+pub spec fn Sum.carries_into(self, index: Int) -> Bool {
+  unit = place(@width, index)
+  if @subtracts { @left % unit < @right % unit } else { @left % unit + @right % unit >= unit }
+}
+
+// The word carries or borrows, but only because one came in.
+pub spec fn Sum.passes_on(self, index: Int) -> Bool {
+  (left, right) = (word_at(@width, @left, index), word_at(@width, @right, index))
+  @carries_into(index)
+    and if @subtracts { left == right } else { left + right == radix(@width) - 1 }
+}
+
+// The right operand's word and the carry or borrow already make B.
+pub spec fn Sum.wraps(self, index: Int) -> Bool {
+  @carries_into(index) and word_at(@width, @right, index) == radix(@width) - 1
 }
 
 // A spec function needs a value for every input. No valid run divides by 0.

@@ -144,6 +144,11 @@ proof fn heads_are_top_words(width: Width, window: [u64], divisor: [u64]) {
   claim pass.window_head(1) == window[size] * radix(width) + window[size - 1]
   claim window[size] <= divisor[size - 1]
   claim if size > 1 {
+    word_at(width, pass.divisor, size - 2) == divisor[size - 2]
+      and word_at(width, pass.window, size - 2) == window[size - 2]
+  }
+
+  claim if size > 1 {
     pass.divisor_head(2) == pass.divisor_head(1) * radix(width) + divisor[size - 2]
       and pass.window_head(2) == pass.window_head(1) * radix(width) + window[size - 2]
   }
@@ -223,4 +228,68 @@ proof fn shifted_word_has_room(
   prove low == (next - high * room) * scale
   division_is_unique(low, scale, next - high * room, 0)
   word.or_adds(carry, low, shift)
+}
+
+// A word carries if its own sum does, or if it passes on the carry that came in.
+pub proof fn carry_follows(sum: Sum, index: Int) {
+  require sum.left >= 0, sum.right >= 0, index >= 0
+
+  spec left = word_at(sum.width, sum.left, index)
+  spec right = word_at(sum.width, sum.right, index)
+  spec starts = if sum.subtracts { left < right } else { left + right >= radix(sum.width) }
+  claim sum.carries_into(index + 1) == (starts or sum.passes_on(index))
+
+  unit = place(sum.width, index)
+  numbers.remainder_grows(sum.width, sum.left, index)
+  numbers.remainder_grows(sum.width, sum.right, index)
+  excess = if sum.subtracts { right - left } else { left + right + 1 - radix(sum.width) }
+  if excess > 0 { mul_monotonic(1, excess, unit) }
+  if excess < 0 { mul_monotonic(excess, -1, unit) }
+  if excess == 0 { big.multiply_both_sides(unit, excess, 0) }
+}
+
+// D4 works out the product a word at a time. The carry is what the lower words add to the rest.
+proof fn product_word(
+  width: Width,
+  divisor: [u64],
+  digit: Int,
+  index: Int,
+  carry_in: Int,
+  carry: Int,
+  low: Int,
+) {
+  spec whole = value(width, divisor)
+
+  require are_words(width, divisor), digit >= 0, 0 <= index < divisor.size
+  require digit * whole / place(width, index) == carry_in + digit * (whole / place(width, index))
+  require 0 <= low < radix(width), carry * radix(width) + low == digit * divisor[index] + carry_in
+
+  claim word_at(width, digit * whole, index) == low
+  claim digit * whole / place(width, index + 1) == carry + digit * (whole / place(width, index + 1))
+
+  above = whole / place(width, index + 1)
+  numbers.word_of_value(width, divisor, index)
+  numbers.head_splits(width, whole, index)
+  big.multiply_both_sides(digit, whole / place(width, index), divisor[index] + radix(width) * above)
+  division_is_unique(digit * whole / place(width, index), radix(width), carry + digit * above, low)
+  big.division_by_product(digit * whole, place(width, index), radix(width))
+}
+
+// The first estimate is at most B + 1, and D3 never raises it.
+pub proof fn first_is_bounded(pass: Pass) {
+  require pass.is_valid()
+  claim pass.tried() <= pass.first() <= radix(pass.width) + 1
+
+  (base, top) = (radix(pass.width), pass.divisor_head(1))
+  heads_overestimate(pass, 1)
+  quotient_bound(pass.window_head(1), top, base + 2)
+  if pass.n > 1 {
+    heads_overestimate(pass, 2)
+    numbers.head_splits(pass.width, pass.window, pass.n - 2)
+    numbers.head_splits(pass.width, pass.divisor, pass.n - 2)
+    big.at_most_quotient(pass.tried(), pass.window_head(2), pass.divisor_head(2))
+    mul_monotonic(base * top, pass.divisor_head(2), pass.tried())
+    prove pass.tried() * top * base < (pass.window_head(1) + 1) * base
+    big.at_most_quotient(pass.tried(), pass.window_head(1), top)
+  }
 }
