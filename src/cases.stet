@@ -3,9 +3,11 @@
 import big { Nat }
 import ./division
 import ./division_events
-import ./events { Event, Finding }
+import ./division_meanings
+import ./events { Event, Finding, lists }
 import ./multiplication
 import ./multiplication_events
+import ./multiplication_meanings
 import ./shape { Shape }
 import ./word { has_length }
 
@@ -40,6 +42,34 @@ pub type Case {
     :multiplication(problem) =>
       @shape.operation is :multiply and fits(@shape, problem.multiplicand, problem.multiplier)
   }
+
+  // It lists every event that happens with those operands, and no other.
+  claim every event: Event {
+    lists(@findings, event) == match @problem {
+      :division(problem) => happens(event, @shape, problem.dividend, problem.divisor)
+      :multiplication(problem) => happens(event, @shape, problem.multiplicand, problem.multiplier)
+    }
+  }
+
+pub spec fn happens(event: Event, shape: Shape, first: Nat, second: Nat) -> Bool {
+  (width, m, n) = (shape.width, shape.first, shape.second)
+  match shape.operation {
+    :divide => division_meanings.Run {
+      width,
+      dividend: first.value(),
+      m,
+      divisor: second.value(),
+      n,
+    }.triggers(event)
+    :multiply => multiplication_meanings.Run {
+      width,
+      multiplicand: first.value(),
+      m,
+      multiplier: second.value(),
+      n,
+    }.triggers(event)
+  }
+}
 
 pub spec fn fits(shape: Shape, first: Nat, second: Nat) -> Bool {
   has_length(shape.width, first.value(), shape.first)

@@ -30,6 +30,11 @@ pub type Outcome {
       == (event.operation == @shape.operation and not cover.reaches(@cases, event))
   }
 
+  // No case lists an event of the other operation.
+  claim every event: Event {
+    if event.operation != @shape.operation { not cover.reaches(@cases, event) }
+  }
+
   // No case is spare.
   claim every index in 0..@cases.size { cover.is_needed(@cases, index) }
 
