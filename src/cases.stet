@@ -52,22 +52,35 @@ pub type Case {
   }
 
 pub spec fn happens(event: Event, shape: Shape, first: Nat, second: Nat) -> Bool {
-  (width, m, n) = (shape.width, shape.first, shape.second)
   match shape.operation {
-    :divide => division_meanings.Run {
-      width,
-      dividend: first.value(),
-      m,
-      divisor: second.value(),
-      n,
-    }.triggers(event)
-    :multiply => multiplication_meanings.Run {
-      width,
-      multiplicand: first.value(),
-      m,
-      multiplier: second.value(),
-      n,
-    }.triggers(event)
+    :divide => division_run(shape, first, second).triggers(event)
+    :multiply => multiplication_run(shape, first, second).triggers(event)
+  }
+}
+
+pub spec fn division_run(shape: Shape, first: Nat, second: Nat) -> division_meanings.Run {
+  (m, n) = (shape.first, shape.second)
+  division_meanings.Run {
+    width: shape.width,
+    dividend: first.value(),
+    m,
+    divisor: second.value(),
+    n,
+  }
+}
+
+pub spec fn multiplication_run(
+  shape: Shape,
+  first: Nat,
+  second: Nat,
+) -> multiplication_meanings.Run {
+  (m, n) = (shape.first, shape.second)
+  multiplication_meanings.Run {
+    width: shape.width,
+    multiplicand: first.value(),
+    m,
+    multiplier: second.value(),
+    n,
   }
 }
 

@@ -1,11 +1,33 @@
 // Why some events can't happen with some shapes. With words that are both narrow and few, some more
 // are impossible than this module knows of, and the report only calls those not found.
+import big { Nat }
+import ./cases
 import ./events { Event }
+import ./proofs/multiplication_limits
 import ./shape { Shape }
 import ./word { Width }
 
+// No operands of this shape trigger the event.
+pub spec fn is_impossible(event: Event, shape: Shape) -> Bool {
+  every first: Nat, second: Nat {
+    not (cases.fits(shape, first, second) and cases.happens(event, shape, first, second))
+  }
+}
+
 // Returns what the event needs that the shape lacks, or none if there's no known obstacle.
 pub fn lacking(event: Event, shape: Shape) -> Str? {
+  claim if result is not none and shape.operation is :multiply { is_impossible(event, shape) }
+
+  prove every first: Nat, second: Nat {
+    if shape.operation is :multiply
+        and cases.fits(shape, first, second)
+        and cases.happens(event, shape, first, second) {
+      lacking_length(event, shape) is none and lacking_width(event, shape.width) is none
+    }
+  } by {
+    has_what_it_needs(event, shape, first, second)
+  }
+
   lacking_length(event, shape) else lacking_width(event, shape.width)
 }
 
@@ -84,4 +106,15 @@ fn lacking_length(event: Event, shape: Shape) -> Str? {
 
 fn when(is_lacking: Bool, need: Str) -> Str? {
   if is_lacking { need } else { none }
+}
+
+proof fn has_what_it_needs(event: Event, shape: Shape, first: Nat, second: Nat) {
+  require shape.operation is :multiply,
+    cases.fits(shape, first, second),
+    cases.happens(event, shape, first, second)
+  claim lacking_length(event, shape) is none and lacking_width(event, shape.width) is none by {
+    cases event
+  }
+
+  multiplication_limits.needs(cases.multiplication_run(shape, first, second), event)
 }
