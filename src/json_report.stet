@@ -59,6 +59,9 @@ fn entry(case: Case) -> Entry {
 }
 
 fn unreached(event: Event, shape: Shape) -> Unreached {
+  claim result.event == event
+  claim if result.impossible { obstacles.is_impossible(event, shape) }
+
   impossible = obstacles.lacking(event, shape) is not none
   Unreached {
     event,

@@ -3,6 +3,7 @@
 import big { Nat }
 import ./cases
 import ./events { Event }
+import ./proofs/division_limits
 import ./proofs/multiplication_limits
 import ./shape { Shape }
 import ./word { Width }
@@ -16,12 +17,10 @@ pub spec fn is_impossible(event: Event, shape: Shape) -> Bool {
 
 // Returns what the event needs that the shape lacks, or none if there's no known obstacle.
 pub fn lacking(event: Event, shape: Shape) -> Str? {
-  claim if result is not none and shape.operation is :multiply { is_impossible(event, shape) }
+  claim if result is not none { is_impossible(event, shape) }
 
   prove every first: Nat, second: Nat {
-    if shape.operation is :multiply
-        and cases.fits(shape, first, second)
-        and cases.happens(event, shape, first, second) {
+    if cases.fits(shape, first, second) and cases.happens(event, shape, first, second) {
       lacking_length(event, shape) is none and lacking_width(event, shape.width) is none
     }
   } by {
@@ -109,12 +108,13 @@ fn when(is_lacking: Bool, need: Str) -> Str? {
 }
 
 proof fn has_what_it_needs(event: Event, shape: Shape, first: Nat, second: Nat) {
-  require shape.operation is :multiply,
-    cases.fits(shape, first, second),
-    cases.happens(event, shape, first, second)
+  require cases.fits(shape, first, second), cases.happens(event, shape, first, second)
   claim lacking_length(event, shape) is none and lacking_width(event, shape.width) is none by {
     cases event
   }
 
-  multiplication_limits.needs(cases.multiplication_run(shape, first, second), event)
+  match shape.operation {
+    :divide => division_limits.needs(cases.division_run(shape, first, second), event)
+    :multiply => multiplication_limits.needs(cases.multiplication_run(shape, first, second), event)
+  }
 }

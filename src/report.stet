@@ -8,6 +8,8 @@ import ./search { Outcome }
 import ./shape { Shape }
 import ./word
 
+const not_found = "not found, though it may be possible"
+
 // An operand or an answer, and how many words a library would keep it in.
 pub data Number { name: Str, value: Nat, size: Size }
 
@@ -29,7 +31,9 @@ pub fn numbers(case: Case) -> List<Number> {
 }
 
 pub fn why_unreached(event: Event, shape: Shape) -> Text {
-  need = obstacles.lacking(event, shape) else return "not found, though it may be possible"
+  claim result == not_found or obstacles.is_impossible(event, shape)
+
+  need = obstacles.lacking(event, shape) else return not_found
   "impossible, since it needs {need}"
 }
 

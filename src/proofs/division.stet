@@ -96,7 +96,7 @@ pub proof fn window_follows(run: Run, position: Int) {
 }
 
 // Leaving out both numbers' low words never makes an estimate too low.
-proof fn heads_overestimate(pass: Pass, count: Int) {
+pub proof fn heads_overestimate(pass: Pass, count: Int) {
   require pass.is_valid(), 1 <= count <= pass.n
   claim pass.divisor_head(count) > 0 and pass.window_head(count) >= 0
   claim 0 <= pass.digit() <= pass.window_head(count) / pass.divisor_head(count)
