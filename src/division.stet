@@ -110,6 +110,8 @@ pub fn divide(width: Width, dividend: [u64], divisor: [u64]) -> Trace {
   proved require are_words(width, dividend), are_words(width, divisor)
   spec run = run_of(width, dividend, divisor)
   claim result.run == run
+  claim never panics
+  claim terminates
 
   size = divisor.size
   shift = width - divisor[size - 1].bit_width()
@@ -396,5 +398,12 @@ fn shift_right(width: Width, words: [u64], shift: Int) -> List<u64> {
   proved require are_words(width, words)
   claim are_words(width, result) and value(width, result) == value(width, words) / power(2, shift)
 
-  word.from_number(width, word.to_number(width, words).shr(shift), words.size)
+  shifted = word.to_number(width, words).shr(shift)
+  spec needed = word.count(width, shifted)
+  prove needed <= words.size by {
+    numbers.value_is_below(width, words)
+    if needed > words.size { numbers.place_grows(width, words.size, needed - 1) }
+  }
+
+  word.from_number(width, shifted, words.size)
 }

@@ -61,6 +61,8 @@ pub fn multiply(width: Width, multiplicand: [u64], multiplier: [u64]) -> Trace {
   proved require are_words(width, multiplicand), are_words(width, multiplier)
   spec run = run_of(width, multiplicand, multiplier)
   claim result.run == run
+  claim never panics
+  claim terminates
 
   size = multiplicand.size
   var product = List.filled(size + multiplier.size, u64(0)), rows = List<Row>()

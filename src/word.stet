@@ -159,7 +159,7 @@ pub fn count(width: Width, number: Nat) -> Size {
 
 // Returns the number's words, with zeros at the top to make `size` of them.
 pub fn from_number(width: Width, number: Nat, size: Size) -> List<u64> {
-  require count(width, number) <= size
+  require count(width, number) <= size <= Size.max_items()
   claim result.size == size and are_words(width, result)
   claim value(width, result) == number.value()
 
