@@ -114,13 +114,11 @@ pub fn multiply(width: Width, a: u64, b: u64) -> (u64, u64) {
 // Divides a number of two words by one word, and returns the quotient and the remainder.
 pub fn divide(width: Width, high: u64, low: u64, divisor: u64) -> (u64, u64) {
   require high < divisor
-  claim if low < radix(width) { result.0 * divisor + result.1 == high * radix(width) + low } by {
-    cases width
-  }
-
+  claim if low < radix(width) { result.0 * divisor + result.1 == high * radix(width) + low }
   claim result.1 < divisor
 
   if width == 64 { return high.div_wide(low, divisor) }
+  proof two_words_pack(width, high, low)
   (high >> (64 - width)).div_wide((high <<% width) | low, divisor)
 }
 

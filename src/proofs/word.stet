@@ -44,6 +44,23 @@ pub proof fn or_adds(low: u64, high: u64, count: Int) {
   prove low | high == low + high by { cases count }
 }
 
+proof fn two_words_pack(width: Width, high: u64, low: u64) {
+  require width < 64
+  claim if low < radix(width) {
+    (high >> (64 - width)) * (1 << 64) + ((high <<% width) | low) == high * radix(width) + low
+  }
+
+  room = power(2, 64 - width)
+  shifts_divide(high, width)
+  shifts_divide(high, 64 - width)
+  big.exponents_add(2, width, 64 - width)
+  big.power_of_two_is_shift(64)
+  division_is_unique(high % room * radix(width), radix(width), high % room, 0)
+  if low < radix(width) { or_adds(low, high <<% width, width) }
+  big.multiply_both_sides(radix(width), high, high / room * room + high % room)
+  big.multiply_both_sides(high / room, room * radix(width), 1 << 64)
+}
+
 proof fn bits_to_words(width: Width, number: Int, bits: Int, size: Int) {
   require bits >= 0, 0 <= number < power(2, bits), bits == 0 or power(2, bits - 1) <= number
   require size >= 0, (size - 1) * width < bits <= size * width
