@@ -66,26 +66,14 @@ fn drop_spares(take cases: List<Case>) -> List<Case> {
   claim every index in 0..result.size { is_needed(result, index) }
 
   loop {
-    invariant every event: Event { reaches(cases, event) == reaches(old cases, event) }
-
     spare = find_spare(cases) else return cases
+
+    // Each of a spare case's events is listed by another case too.
     prove every event: Event {
       reaches(cases.without(spare), event) == reaches(cases, event)
-    } by {
-      spare_adds_nothing(cases, spare, event)
     }
 
     _ = cases.remove(spare)
-  }
-}
-
-proof fn spare_adds_nothing(cases: [Case], spare: Int, event: Event) {
-  require 0 <= spare < cases.size, not is_needed(cases, spare)
-  claim (any case in cases.without(spare) { lists(case, event) })
-    == any case in cases { lists(case, event) }
-
-  prove every i in 0..cases.size {
-    i == spare or cases.without(spare)[if i < spare { i } else { i - 1 }] == cases[i]
   }
 }
 

@@ -185,9 +185,7 @@ fn find_digit(width: Width, edit window: [u64], divisor: [u64], position: Size) 
   }
 
   add_back = add_divisor(width, edit window, divisor)
-  proof numbers.value_is_below(width, window)
   prove value(width, window) == pass.window % pass.divisor
-  proof numbers.parts_of_value(width, window, divisor.size)
   Step { position, estimate, subtraction, add_back, digit: estimate.corrected - 1 }
 }
 
@@ -373,7 +371,6 @@ fn shift_left(width: Width, words: [u64], shift: Int) -> List<u64> {
   claim result.size == words.size + 1 and are_words(width, result)
   claim value(width, result) == value(width, words) * power(2, shift)
 
-  proof big.power_of_two_is_shift(shift)
   proof big.power_of_two_is_monotonic(shift, width)
   var shifted = List<u64>(), carry = u64(0)
   for index, next in words {

@@ -114,7 +114,6 @@ pub fn Plan.build(self, shape: Shape, edit rng: Rng) -> Case? {
   top_digit = @top_digit.between(least, most, edit rng)
   dividend = top_digit.mul(unit).add(tail)
   prove word.has_length(width, dividend.value(), shape.first) by {
-    numbers.place_is_power(width, shape.first)
     numbers.place_is_power(width, lower_count)
     numbers.places_multiply(width, shape.second - 1, lower_count)
     mul_monotonic(

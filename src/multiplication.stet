@@ -66,12 +66,9 @@ pub fn multiply(width: Width, multiplicand: [u64], multiplier: [u64]) -> Trace {
 
   size = multiplicand.size
   var product = List.filled(size + multiplier.size, u64(0)), rows = List<Row>()
-  proof numbers.zeros_are_zero(width, product[..size])
   for position, digit in multiplier {
-    invariant are_words(width, product)
     invariant value(width, product[..position + size])
       == value(width, multiplicand) * value(width, multiplier[..position])
-    invariant rows.size == position and every i, row in rows { row.records(run.pass(i)) }
 
     spec before = product
     prove run.pass(position)
@@ -91,7 +88,6 @@ pub fn multiply(width: Width, multiplicand: [u64], multiplier: [u64]) -> Trace {
     proof numbers.value_splits(width, before[..position + size], position)
     proof numbers.value_splits(width, product[..position + size + 1], position)
     proof numbers.prefix_grows(width, product[position..position + size + 1], size)
-    proof numbers.prefix_grows(width, multiplier, position)
     prove product[..position] == before[..position]
     prove value(width, product[position..position + size + 1])
       == value(width, before[position..position + size]) + value(width, multiplicand) * digit
@@ -120,7 +116,6 @@ fn add_row(
   var row = Row { position }, carry = u64(0)
   for index, factor in multiplicand {
     invariant are_words(width, total) and carry < radix(width)
-    invariant total[index..] == (old total)[index..]
     invariant value(width, total[..index]) + place(width, index) * carry
       == value(width, (old total)[..index]) + value(width, multiplicand[..index]) * digit
     invariant carry == pass.carry_into(index) and not row.skipped
@@ -147,7 +142,6 @@ fn add_row(
     proof numbers.prefix_grows(width, total, index)
     proof numbers.prefix_grows(width, old total, index)
     proof numbers.prefix_grows(width, multiplicand, index)
-    prove total[..index] == before[..index]
 
     if row.first_double_carry is none and first_carried and second_carried {
       row.first_double_carry = index

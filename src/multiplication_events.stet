@@ -25,7 +25,7 @@ pub fn find(width: Width, trace: Trace) -> List<Finding> {
 // Returns none if the event didn't happen.
 fn explain(width: Width, trace: Trace, event: Event) -> Text? {
   proved require width == trace.run.width, trace.run.m >= 1
-  claim (result is not none) == trace.run.triggers(event) by { cases event }
+  claim (result is not none) == trace.run.triggers(event)
 
   proof numbers.top_word(width, trace.product)
 

@@ -109,9 +109,7 @@ fn when(is_lacking: Bool, need: Str) -> Str? {
 
 proof fn has_what_it_needs(event: Event, shape: Shape, first: Nat, second: Nat) {
   require cases.fits(shape, first, second), cases.happens(event, shape, first, second)
-  claim lacking_length(event, shape) is none and lacking_width(event, shape.width) is none by {
-    cases event
-  }
+  claim lacking_length(event, shape) is none and lacking_width(event, shape.width) is none
 
   match shape.operation {
     :divide => division_limits.needs(cases.division_run(shape, first, second), event)

@@ -34,8 +34,6 @@ fn Pattern.draw(self, width: Width, size: Size, edit rng: Rng) -> Nat {
   ones = word.all_ones(width)
   var words = List<u64>()
   for index in 0..size {
-    invariant words.size == index and are_words(width, words)
-
     depth = size - 1 - index
     words.push(match self {
       :mixed => any_word(width, edit rng)

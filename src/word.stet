@@ -55,22 +55,20 @@ pub fn base(width: Width) -> i128 {
 
 // Returns B - 1.
 pub fn all_ones(width: Width) -> u64 {
-  claim result == radix(width) - 1 by { cases width }
+  claim result == radix(width) - 1
 
   u64.max_value() >> (64 - width)
 }
 
 // Returns B / 2.
 pub fn top_bit(width: Width) -> u64 {
-  claim 2 * result == radix(width) by { cases width }
+  claim 2 * result == radix(width)
 
   u64(1) << (width - 1)
 }
 
 pub fn with_top_bit(width: Width, word: u64) -> u64 {
-  claim if word < radix(width) { radix(width) <= 2 * result and result < radix(width) } by {
-    cases width
-  }
+  claim if word < radix(width) { radix(width) <= 2 * result and result < radix(width) }
 
   word | top_bit(width)
 }
@@ -80,8 +78,6 @@ pub fn add(width: Width, a: u64, b: u64) -> (u64, Bool) {
   claim result.0 < radix(width)
   claim if a < radix(width) and b < radix(width) {
     result.0 + Int(result.1) * radix(width) == a + b
-  } by {
-    cases width
   }
 
   sum = (a +% b) & all_ones(width)
@@ -93,8 +89,6 @@ pub fn subtract(width: Width, a: u64, b: u64) -> (u64, Bool) {
   claim result.0 < radix(width)
   claim if a < radix(width) and b < radix(width) {
     result.0 - Int(result.1) * radix(width) == a - b
-  } by {
-    cases width
   }
 
   ((a -% b) & all_ones(width), a < b)
@@ -128,16 +122,12 @@ pub fn to_number(width: Width, words: [u64]) -> Nat {
   var limbs = List.filled((words.size * width).ceil_div(64), u64(0))
   proof big.value_of_zeros(limbs)
   for index, word in words {
-    invariant if are_words(width, words) { limbs_value(limbs) == value(width, words[..index]) }
-
     (limb, offset) = (index * width / 64, index * width % 64)
     spec before = limbs
     limbs[limb] |= word <<% offset
     if offset + width > 64 { limbs[limb + 1] |= word >> (64 - offset) }
 
     prove if are_words(width, words) { limbs_value(limbs) == value(width, words[..index + 1]) } by {
-      numbers.value_is_below(width, words[..index])
-      numbers.prefix_grows(width, words, index)
       word_is_added(width, before, limbs, index, word)
     }
   }
@@ -162,9 +152,6 @@ pub fn from_number(width: Width, number: Nat, size: Size) -> List<u64> {
   claim value(width, result) == number.value()
 
   limbs = number.low_limbs((size * width).ceil_div(64))
-  prove number.value() < place(width, size) by {
-    numbers.place_grows(width, count(width, number), size)
-  }
 
   prove limbs_value(limbs) == number.value() by {
     fits_limbs(width, number.value(), size, limbs.size)

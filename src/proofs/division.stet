@@ -1,15 +1,7 @@
 // Why Algorithm D works.
 part of division
 
-proof fn bit_width_is_bit_size(x: u64) {
-  claim x.bit_width() == big.bit_size(x)
-
-  bits = x.bit_width()
-  big.power_of_two_is_shift(bits)
-  big.power_of_two_is_shift(max(bits - 1, 0))
-  prove x < 1 << bits and (bits == 0 or 1 << (bits - 1) <= x) by { cases bits }
-  big.bit_size_from_bounds(x, bits)
-}
+proof fn bit_width_is_bit_size(x: u64) { claim x.bit_width() == big.bit_size(x) }
 
 // D1 sets the divisor's top bit, and doesn't make it longer.
 pub proof fn shift_normalizes(run: Run) {
@@ -21,18 +13,13 @@ pub proof fn shift_normalizes(run: Run) {
   (unit, base) = (place(run.width, run.n - 1), radix(run.width))
   top = run.divisor / unit
   quotient_bound(run.divisor, unit, 1)
-  quotient_bound(run.divisor, unit, base)
   bits = big.bit_size(top)
   big.bit_size_at_most(top, run.width)
   big.bit_size_lower_bound(top)
   big.bit_size_upper_bound(top)
   big.exponents_add(2, bits, run.shift())
-  mul_monotonic(top + 1, power(2, bits), run.scale())
-  mul_monotonic(power(2, bits), 2 * top, run.scale())
   prove (top + 1) * run.scale() <= base <= 2 * top * run.scale()
 
-  mul_monotonic(run.divisor + 1, (top + 1) * unit, run.scale())
-  mul_monotonic((top + 1) * run.scale(), base, unit)
   mul_monotonic(top * unit, run.divisor, run.scale())
   big.at_most_quotient(top * run.scale(), run.divisor * run.scale(), unit)
 }
@@ -43,16 +30,6 @@ pub proof fn scaling_keeps_quotient(dividend: Int, divisor: Int, scale: Int) {
   claim divisor * scale > 0 and dividend * scale / (divisor * scale) == dividend / divisor
   claim dividend * scale % (divisor * scale) == dividend % divisor * scale
   claim dividend % divisor * scale / scale == dividend % divisor
-
-  mul_monotonic(dividend % divisor + 1, divisor, scale)
-  big.multiply_both_sides(scale, dividend, dividend / divisor * divisor + dividend % divisor)
-  division_is_unique(
-    dividend * scale,
-    divisor * scale,
-    dividend / divisor,
-    dividend % divisor * scale,
-  )
-  division_is_unique(dividend % divisor * scale, scale, dividend % divisor, 0)
 }
 
 // The quotient has room in m - n + 1 words, so nothing is taken out above the first window.
@@ -64,11 +41,7 @@ pub proof fn quotient_fits(run: Run) {
   claim 0 <= run.dividend * run.scale() / above < run.divisor * run.scale()
 
   numbers.places_multiply(run.width, run.m - run.n + 1, run.n - 1)
-  mul_monotonic(place(run.width, run.n - 1), run.divisor, above)
   prove run.dividend < above * run.divisor
-  quotient_bound(run.dividend, run.divisor, above)
-  mul_monotonic(run.dividend + 1, above * run.divisor, run.scale())
-  quotient_bound(run.dividend * run.scale(), above, run.divisor * run.scale())
 }
 
 // A window is the last pass's remainder with one more word, and it gives a word of the quotient.
@@ -104,12 +77,8 @@ pub proof fn heads_overestimate(pass: Pass, count: Int) {
 
   unit = place(pass.width, pass.n - count)
   numbers.place_grows(pass.width, pass.n - count, pass.n - 1)
-  quotient_bound(pass.divisor, unit, 1)
   mul_monotonic(pass.divisor_head(count) * unit, pass.divisor, pass.digit())
-  big.at_most_quotient(pass.digit() * pass.divisor_head(count), pass.window, unit)
-  big.at_most_quotient(pass.digit(), pass.window_head(count), pass.divisor_head(count))
   mul_monotonic(pass.divisor, (pass.divisor_head(count) + 1) * unit, radix(pass.width))
-  quotient_bound(pass.window, unit, radix(pass.width) * (pass.divisor_head(count) + 1))
 }
 
 // D3 leaves the right digit or one more, so one add-back is always enough.
@@ -124,7 +93,6 @@ pub proof fn estimate_is_close(pass: Pass) {
     heads_overestimate(pass, 2)
     (unit, tried) = (place(pass.width, pass.n - 2), pass.tried())
     (top, head) = (pass.divisor_head(2), pass.window_head(2))
-    big.at_most_quotient(tried, head, top)
     big.at_most_quotient(radix(pass.width), pass.divisor, unit)
     if tried > 0 {
       mul_monotonic(pass.divisor, (top + 1) * unit, tried - 1)
@@ -182,11 +150,9 @@ proof fn test_in_words(width: Width, window: [u64], divisor: [u64], guess: Int) 
   big.multiply_both_sides(guess, pass.divisor_head(2), top * base + second)
   if pass.rest(guess) < 0 { mul_monotonic(pass.rest(guess), -1, base) }
   if pass.rest(guess) >= base {
-    mul_monotonic(window[divisor.size], top, base)
     mul_monotonic(min(base, guess), guess, top)
     prove guess < base
     mul_monotonic(guess, base, second)
-    mul_monotonic(second + 1, pass.rest(guess), base)
   }
 }
 
@@ -197,8 +163,6 @@ proof fn guess_is_tried(pass: Pass, guess: Int) {
   claim guess == pass.tried()
 
   heads_overestimate(pass, 2)
-  big.at_most_quotient(guess, pass.window_head(2), pass.divisor_head(2))
-  big.at_most_quotient(guess + 1, pass.window_head(2), pass.divisor_head(2))
 }
 
 // Comparing two pairs of words is comparing the numbers that they stand for.
@@ -221,12 +185,7 @@ proof fn shifted_word_has_room(
   require high * radix(width) + low == next * power(2, shift)
   claim high < power(2, shift) and low | carry == low + carry and low + carry < radix(width)
 
-  (scale, room) = (power(2, shift), power(2, width - shift))
   big.exponents_add(2, shift, width - shift)
-  mul_monotonic(next + 1, radix(width), scale)
-  big.multiply_both_sides(high, radix(width), scale * room)
-  prove low == (next - high * room) * scale
-  division_is_unique(low, scale, next - high * room, 0)
   word.or_adds(carry, low, shift)
 }
 
@@ -243,9 +202,7 @@ pub proof fn carry_follows(sum: Sum, index: Int) {
   numbers.remainder_grows(sum.width, sum.left, index)
   numbers.remainder_grows(sum.width, sum.right, index)
   excess = if sum.subtracts { right - left } else { left + right + 1 - radix(sum.width) }
-  if excess > 0 { mul_monotonic(1, excess, unit) }
   if excess < 0 { mul_monotonic(excess, -1, unit) }
-  if excess == 0 { big.multiply_both_sides(unit, excess, 0) }
 }
 
 // D4 works out the product a word at a time. The carry is what the lower words add to the rest.
@@ -270,7 +227,6 @@ proof fn product_word(
   above = whole / place(width, index + 1)
   numbers.word_of_value(width, divisor, index)
   numbers.head_splits(width, whole, index)
-  big.multiply_both_sides(digit, whole / place(width, index), divisor[index] + radix(width) * above)
   division_is_unique(digit * whole / place(width, index), radix(width), carry + digit * above, low)
   big.division_by_product(digit * whole, place(width, index), radix(width))
 }
@@ -282,12 +238,10 @@ pub proof fn first_is_bounded(pass: Pass) {
 
   (base, top) = (radix(pass.width), pass.divisor_head(1))
   heads_overestimate(pass, 1)
-  quotient_bound(pass.window_head(1), top, base + 2)
   if pass.n > 1 {
     heads_overestimate(pass, 2)
     numbers.head_splits(pass.width, pass.window, pass.n - 2)
     numbers.head_splits(pass.width, pass.divisor, pass.n - 2)
-    big.at_most_quotient(pass.tried(), pass.window_head(2), pass.divisor_head(2))
     mul_monotonic(base * top, pass.divisor_head(2), pass.tried())
     prove pass.tried() * top * base < (pass.window_head(1) + 1) * base
     big.at_most_quotient(pass.tried(), pass.window_head(1), top)

@@ -32,9 +32,7 @@ proof fn step_shows(trace: Trace, index: Int, event: Event) {
   require 0 <= index < trace.steps.size
 
   spec position = trace.steps.size - 1 - index
-  claim shows(trace, trace.steps[index], event) == trace.run.pass(position).triggers(event) by {
-    cases event
-  }
+  claim shows(trace, trace.steps[index], event) == trace.run.pass(position).triggers(event)
 
   pass = trace.run.pass(position)
   prove trace.steps[index].records(pass)
@@ -56,12 +54,6 @@ proof fn some_step_shows(trace: Trace, event: Event) {
     shows(trace, trace.steps[i], event) == trace.run.pass(count - 1 - i).triggers(event)
   } by {
     step_shows(trace, i, event)
-  }
-
-  prove every j in 0..count {
-    shows(trace, trace.steps[count - 1 - j], event) == trace.run.pass(j).triggers(event)
-  } by {
-    step_shows(trace, count - 1 - j, event)
   }
 }
 
@@ -90,7 +82,5 @@ proof fn whole_run_shows(trace: Trace) {
     == run.triggers(:largest_remainder)
   claim word.value(run.width, [1]) == 1
 
-  quotient_bound(run.dividend * run.scale(), word.place(run.width, run.m), 1)
   numbers.zeros_are_zero(run.width, trace.remainder)
-  numbers.prefix_grows(run.width, [1], 0)
 }

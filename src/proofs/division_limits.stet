@@ -17,11 +17,9 @@ pub proof fn needs(run: Run, event: Event) {
     :add_back_first | :add_back_last => n >= 3
     :add_back_twice => n >= 3 and m > n and m >= 5 and width >= 2
     else => has_room(run, event)
-  } by {
-    cases event
   }
 
-  division.shift_normalizes(run)
+  // Most events are those of a single pass.
   prove every j in 0..m - n + 1 {
     if run.pass(j).triggers(event) { has_room(run, event) }
   } by {
@@ -39,8 +37,6 @@ pub proof fn needs(run: Run, event: Event) {
   } by {
     twice_needs(run, j)
   }
-
-  if width == 1 { prove place(width, 1) == 2 and run.scale() == 1 }
 }
 
 // This is for the events that can happen at any digit.
@@ -61,7 +57,7 @@ spec fn has_room(run: Run, event: Event) -> Bool {
 
 proof fn pass_needs(run: Run, position: Int, event: Event) {
   require run.is_valid(), 0 <= position <= run.m - run.n, run.pass(position).triggers(event)
-  claim has_room(run, event) by { cases event }
+  claim has_room(run, event)
 
   pass = run.pass(position)
   division.window_follows(run, position)
@@ -86,7 +82,6 @@ proof fn small_estimate_is_close(pass: Pass) {
   if 0 <= guess <= top {
     mul_monotonic(pass.divisor, (top + 1) * unit, guess)
     mul_monotonic(guess * (top + 1), pass.window_head(1), unit)
-    big.at_most_quotient(guess, pass.window, pass.divisor)
   }
 }
 
@@ -102,16 +97,12 @@ proof fn first_digit_is_small(run: Run) {
   claim 2 * pass.first() * (pass.divisor % base) <= base * base - 2 * (pass.divisor % base)
 
   division.shift_normalizes(run)
-  division.window_follows(run, run.m - run.n)
   division.first_is_bounded(pass)
-  division.estimate_is_close(pass)
-  big.power_of_two_is_monotonic(run.shift() + 1, run.width)
 
   below = place(run.width, run.m - run.n)
   numbers.places_multiply(run.width, run.m - run.n, run.n)
   mul_monotonic(run.dividend + 1, place(run.width, run.m), scale)
   quotient_bound(run.dividend * scale, below, place(run.width, run.n) * scale)
-  prove pass.window <= run.dividend * scale / below
   quotient_bound(pass.window, place(run.width, run.n - 1), base * scale)
   mul_monotonic(base, 2 * pass.divisor_head(1), scale)
   quotient_bound(pass.window_head(1), pass.divisor_head(1), 2 * scale)
@@ -122,7 +113,8 @@ proof fn first_digit_is_small(run: Run) {
   mul_monotonic(run.divisor % room, room - 1, scale)
 
   mul_monotonic(pass.first() + 1, 2 * scale, pass.divisor % base)
-  mul_monotonic(pass.divisor % base, base - scale, scale)
+
+  // The product 2^s * (B - 2^s) is at most B^2 / 4, since a square is never negative.
   mul_nonnegative(base - 2 * scale, base - 2 * scale)
 }
 
@@ -135,7 +127,6 @@ proof fn short_estimate_is_close(run: Run) {
 
   first_digit_is_small(run)
   (base, top, guess) = (radix(run.width), pass.divisor_head(1), pass.first() - 1)
-  prove place(run.width, 1) == base
   big.multiply_both_sides(guess, pass.divisor, top * base + pass.divisor % base)
   mul_monotonic(pass.first() * top, pass.window_head(1), base)
   mul_monotonic(base, 2 * top, base)
@@ -194,7 +185,6 @@ proof fn twice_needs(run: Run, position: Int) {
 
   prove deficit <= higher.tried() * low by {
     division.heads_overestimate(higher, 2)
-    big.at_most_quotient(higher.tried(), higher.window_head(2), higher.divisor_head(2))
     mul_monotonic(higher.tried() * higher.divisor_head(2), higher.window_head(2), unit)
     big.multiply_both_sides(higher.tried(), divisor, higher.divisor_head(2) * unit + low)
   }

@@ -27,31 +27,12 @@ pub proof fn step_splits(pass: Pass, index: Int) {
   (width, unit, base) = (pass.width, place(pass.width, index), radix(pass.width))
   lower = pass.total % unit + pass.multiplicand % unit * pass.digit
   upper = pass.total % (base * unit) + pass.multiplicand % (base * unit) * pass.digit
-  numbers.remainder_grows(width, pass.total, index)
   numbers.remainder_grows(width, pass.multiplicand, index)
-  big.multiply_both_sides(
-    pass.digit,
-    pass.multiplicand % (base * unit),
-    pass.multiplicand % unit + unit * word_at(width, pass.multiplicand, index),
-  )
-  prove pass.step(index) >= 0
   division_is_unique(upper, unit, pass.step(index), lower % unit)
   big.division_by_product(upper, unit, base)
 
   above = pass.total / (base * unit) + pass.multiplicand / (base * unit) * pass.digit
-  big.multiply_both_sides(
-    pass.digit,
-    pass.multiplicand,
-    pass.multiplicand / (base * unit) * (base * unit) + pass.multiplicand % (base * unit),
-  )
-  prove pass.sum() == upper + above * base * unit
   division_is_unique(pass.sum(), unit, above * base + pass.step(index), lower % unit)
-  division_is_unique(
-    above * base + pass.step(index),
-    base,
-    above + pass.step(index) / base,
-    pass.step(index) % base,
-  )
 }
 
 // What one step of `add_row` works out, in the terms of its pass.

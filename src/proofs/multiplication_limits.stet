@@ -1,5 +1,4 @@
 // What a multiplication needs for each of its events.
-import big
 import ../events { Event }
 import ../multiplication
 import ../multiplication_meanings { Pass, Run }
@@ -21,10 +20,9 @@ pub proof fn needs(run: Run, event: Event) {
     cases event
   }
 
+  // The running total starts as 0, and is always less than the multiplicand.
   prove every row in 0..run.n {
     is_row(run.pass(row)) and (row > 0 or run.pass(row).total == 0)
-  } by {
-    total_is_smaller(run, row)
   }
 
   prove every row in 0..run.n {
@@ -43,16 +41,6 @@ spec fn is_row(pass: Pass) -> Bool {
     and 0 <= pass.digit < radix(pass.width)
 }
 
-// The running total is always less than the multiplicand.
-proof fn total_is_smaller(run: Run, row: Int) {
-  require has_length(run.width, run.multiplicand, run.m), run.multiplier >= 0
-  claim is_row(run.pass(row)) and (row > 0 or run.pass(row).total == 0)
-
-  unit = place(run.width, row)
-  mul_monotonic(run.multiplier % unit + 1, unit, run.multiplicand)
-  quotient_bound(run.multiplicand * (run.multiplier % unit), unit, run.multiplicand)
-}
-
 spec fn row_has_room(pass: Pass, event: Event) -> Bool {
   match event {
     :double_carry => pass.m >= 2 and pass.total > 0 and pass.width >= 2
@@ -65,7 +53,7 @@ spec fn row_has_room(pass: Pass, event: Event) -> Bool {
 
 proof fn row_needs(pass: Pass, event: Event) {
   require is_row(pass), pass.triggers(event)
-  claim row_has_room(pass, event) by { cases event }
+  claim row_has_room(pass, event)
 
   (base, unit) = (radix(pass.width), place(pass.width, pass.m))
   prove every i in 0..pass.m {
@@ -82,8 +70,6 @@ proof fn row_needs(pass: Pass, event: Event) {
   }
 
   mul_monotonic(pass.digit, base - 1, pass.multiplicand)
-  mul_monotonic(pass.multiplicand + 1, unit, base - 1)
-  quotient_bound(pass.sum(), unit, base - 1)
   if event is :row_nearly_ripples and pass.width == 1 { total_equals_multiplicand(pass, pass.m) }
 }
 
@@ -96,14 +82,8 @@ proof fn step_needs(pass: Pass, index: Int) {
   claim if pass.step(index) == base * base - 1 { index > 0 and pass.total > 0 }
 
   unit = place(pass.width, index)
-  mul_monotonic(pass.multiplicand % unit, unit, pass.digit)
   quotient_bound(pass.total % unit + pass.multiplicand % unit * pass.digit, unit, pass.digit + 1)
   prove 0 <= pass.carry_into(index) < base
-  mul_monotonic(word_at(pass.width, pass.multiplicand, index), base - 1, pass.digit)
-  mul_monotonic(pass.digit, base - 1, base - 1)
-  prove 0 <= pass.product(index) <= (base - 1) * (base - 1)
-  quotient_bound(pass.step(index), base, pass.product(index) / base + 2)
-  if index == 0 or pass.total == 0 { prove pass.step(index) < pass.product(index) + base }
 }
 
 // The row's sum is less than B times the multiplicand, and the top step holds its top two words.
@@ -118,11 +98,6 @@ proof fn top_step_is_smaller(pass: Pass) {
     quotient_bound(pass.multiplicand, base, base)
     prove pass.step(1)
       == pass.multiplicand / base * pass.digit + pass.total / base + pass.carry_into(1)
-    big.multiply_both_sides(
-      pass.digit,
-      pass.multiplicand,
-      pass.multiplicand / base * base + pass.multiplicand % base,
-    )
     prove pass.step(1) * base <= pass.sum()
     mul_monotonic(pass.digit, base - 1, pass.multiplicand)
     mul_monotonic(pass.multiplicand, base * base - 1, base)

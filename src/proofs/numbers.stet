@@ -7,13 +7,6 @@ pub proof fn low_of_low(x: Int, small: Int, factor: Int) {
   require x >= 0, small > 0, factor > 0
   claim small * factor > 0 and x % (small * factor) % small == x % small
   claim x % (small * factor) / small == x / small % factor
-
-  big.division_by_product(x, small, factor)
-  (high, middle, low) = (x / small / factor, x / small % factor, x % small)
-  mul_monotonic(middle, factor - 1, small)
-  big.multiply_both_sides(small, x / small, high * factor + middle)
-  division_is_unique(x, small * factor, high, middle * small + low)
-  division_is_unique(middle * small + low, small, middle, low)
 }
 
 pub proof fn place_is_power(width: Width, index: Int) {
@@ -36,8 +29,6 @@ pub proof fn places_multiply(width: Width, a: Int, b: Int) {
 pub proof fn place_grows(width: Width, low: Int, high: Int) {
   require 0 <= low <= high
   claim place(width, low) <= place(width, high)
-
-  places_multiply(width, low, high - low)
 }
 
 pub proof fn prefix_grows(width: Width, words: [u64], index: Int) {
@@ -54,7 +45,6 @@ pub proof fn value_is_below(width: Width, words: [u64]) {
   if words.size > 0 {
     top = words.size - 1
     value_is_below(width, words[..top])
-    mul_monotonic(words[top], radix(width) - 1, place(width, top))
   }
 }
 
@@ -62,8 +52,6 @@ pub proof fn remainder_grows(width: Width, number: Int, index: Int) {
   require number >= 0, index >= 0
   claim number % place(width, index + 1)
     == number % place(width, index) + place(width, index) * word_at(width, number, index)
-
-  low_of_low(number, place(width, index), radix(width))
 }
 
 pub proof fn words_make_number(width: Width, words: [u64], number: Int) {
@@ -85,7 +73,6 @@ pub proof fn value_splits(width: Width, words: [u64], index: Int) {
     top = words.size - 1
     value_splits(width, words[..top], index)
     places_multiply(width, index, top - index)
-    prove words[index..][..top - index] == words[..top][index..]
   }
 }
 
@@ -111,21 +98,11 @@ pub proof fn parts_of_value(width: Width, words: [u64], index: Int) {
   claim value(width, words) % place(width, index) == value(width, words[..index])
 
   value_splits(width, words, index)
-  value_is_below(width, words[..index])
-  division_is_unique(
-    value(width, words),
-    place(width, index),
-    value(width, words[index..]),
-    value(width, words[..index]),
-  )
 }
 
 pub proof fn lowest_word_splits(width: Width, words: [u64]) {
   require words.size > 0
   claim value(width, words) == words[0] + radix(width) * value(width, words[1..])
-
-  value_splits(width, words, 1)
-  prefix_grows(width, words, 0)
 }
 
 pub proof fn word_of_value(width: Width, words: [u64], index: Int) {
@@ -134,23 +111,12 @@ pub proof fn word_of_value(width: Width, words: [u64], index: Int) {
 
   parts_of_value(width, words, index)
   lowest_word_splits(width, words[index..])
-  division_is_unique(
-    value(width, words[index..]),
-    radix(width),
-    value(width, words[index..][1..]),
-    words[index],
-  )
 }
 
 pub proof fn top_word(width: Width, words: [u64]) {
   require are_words(width, words), words.size > 0
   claim value(width, words) / place(width, words.size - 1) == words[words.size - 1]
   claim has_length(width, value(width, words), words.size) == (words[words.size - 1] != 0)
-
-  parts_of_value(width, words, words.size - 1)
-  lowest_word_splits(width, words[words.size - 1..])
-  value_is_below(width, words)
-  quotient_bound(value(width, words), place(width, words.size - 1), 1)
 }
 
 // A product of two words, plus two more words, fits in two words.
@@ -158,9 +124,6 @@ pub proof fn step_fits(base: Int, a: Int, b: Int, c: Int, d: Int, high: Int, low
   require 0 <= a < base, 0 <= b < base, c < base, d < base, low >= 0
   require high * base + low == a * b + c + d
   claim high < base
-
-  mul_monotonic(a, base - 1, b)
-  mul_monotonic(b, base - 1, base - 1)
 }
 
 // A number whose top bit is set keeps its length in a shift of less than a word.
@@ -168,8 +131,4 @@ pub proof fn shift_keeps_length(width: Width, number: Int, size: Int, shift: Int
   require size >= 1, 0 <= shift < width
   require place(width, size) <= 2 * number, number < place(width, size)
   claim has_length(width, number / power(2, shift), size)
-
-  big.power_of_two_is_monotonic(shift + 1, width)
-  mul_monotonic(2 * power(2, shift), radix(width), place(width, size - 1))
-  big.at_most_quotient(place(width, size - 1), number, power(2, shift))
 }

@@ -1,9 +1,7 @@
 // Lemmas about the bits of words, and how they're packed into a Nat's 64-bit limbs.
 part of word
 
-proof fn mask_is_remainder(width: Width, x: u64) {
-  claim x & all_ones(width) == x % radix(width) by { cases width }
-}
+proof fn mask_is_remainder(width: Width, x: u64) { claim x & all_ones(width) == x % radix(width) }
 
 proof fn product_splits(width: Width, a: u64, b: u64) {
   claim if a < radix(width) { (a << (64 - width)) < 1 << 64 }
@@ -14,15 +12,10 @@ proof fn product_splits(width: Width, a: u64, b: u64) {
   mask_is_remainder(width, a *% b)
   product = a * b
   scale = power(2, 64 - width)
-  big.power_of_two_is_shift(64 - width)
   big.exponents_add(2, width, 64 - width)
-  big.power_of_two_is_shift(64)
-  prove scale * radix(width) == pow256(8)
   prove a << (64 - width) == a * scale
   big.division_by_product(product * scale, scale, radix(width))
   division_is_unique(product * scale, scale, product, 0)
-  prove (a *% b) == product % pow256(8)
-  numbers.low_of_low(product, radix(width), scale)
 }
 
 proof fn shifts_divide(x: u64, count: Int) {
@@ -31,9 +24,7 @@ proof fn shifts_divide(x: u64, count: Int) {
   claim x <<% count == x % power(2, 64 - count) * power(2, count)
 
   big.power_of_two_is_shift(count)
-  big.power_of_two_is_shift(64 - count)
-  prove x >> count == x / (1 << count) by { cases count }
-  prove x <<% count == x % (1 << (64 - count)) * (1 << count) by { cases count }
+  prove x <<% count == x % (1 << (64 - count)) * (1 << count)
 }
 
 pub proof fn or_adds(low: u64, high: u64, count: Int) {
@@ -50,15 +41,10 @@ proof fn two_words_pack(width: Width, high: u64, low: u64) {
     (high >> (64 - width)) * (1 << 64) + ((high <<% width) | low) == high * radix(width) + low
   }
 
-  room = power(2, 64 - width)
   shifts_divide(high, width)
   shifts_divide(high, 64 - width)
   big.exponents_add(2, width, 64 - width)
-  big.power_of_two_is_shift(64)
-  division_is_unique(high % room * radix(width), radix(width), high % room, 0)
   if low < radix(width) { or_adds(low, high <<% width, width) }
-  big.multiply_both_sides(radix(width), high, high / room * room + high % room)
-  big.multiply_both_sides(high / room, room * radix(width), 1 << 64)
 }
 
 proof fn bits_to_words(width: Width, number: Int, bits: Int, size: Int) {
@@ -68,10 +54,7 @@ proof fn bits_to_words(width: Width, number: Int, bits: Int, size: Int) {
 
   numbers.place_is_power(width, size)
   big.power_of_two_is_monotonic(bits, size * width)
-  if size > 0 {
-    numbers.place_is_power(width, size - 1)
-    big.power_of_two_is_monotonic((size - 1) * width, bits - 1)
-  }
+  if size > 0 { big.power_of_two_is_monotonic((size - 1) * width, bits - 1) }
 }
 
 proof fn fits_limbs(width: Width, number: Int, size: Int, limb_count: Int) {
@@ -115,19 +98,15 @@ proof fn word_is_added(width: Width, before: [u64], after: [u64], index: Int, wo
   (unit, scale, room) = (big.place_value(2 * limb), power(2, offset), power(2, 64 - offset))
   place_in_limbs(width, index)
   big.value_split_at_limb(before, limb)
-  prove limbs_value(before[limb..]) < scale by {
-    mul_monotonic(min(scale, limbs_value(before[limb..])), limbs_value(before[limb..]), unit)
-  }
+  prove limbs_value(before[limb..]) < scale
 
   big.exponents_add(2, offset, 64 - offset)
   big.power_of_two_is_shift(64)
   prove scale * room == 1 << 64
 
   shifts_divide(word, offset)
-  division_is_unique(word % room * scale, scale, word % room, 0)
   or_adds(before[limb], word <<% offset, offset)
   big.value_after_store(before, limb, before[limb] | (word <<% offset))
-  prove limbs_value(half) == limbs_value(before) + unit * (word % room * scale)
   if spills {
     big.power_of_two_is_monotonic(offset, 64)
     big.value_split_at_limb(before, limb + 1)
@@ -136,9 +115,7 @@ proof fn word_is_added(width: Width, before: [u64], after: [u64], index: Int, wo
     big.value_after_store(half, limb + 1, word >> (64 - offset))
     big.limb_place_value(limb)
     prove limbs_value(after) == limbs_value(half) + unit * (scale * room) * (word / room)
-    big.multiply_both_sides(unit * scale, word, word / room * room + word % room)
   } else {
-    big.power_of_two_is_monotonic(width, 64 - offset)
     prove word % room == word
   }
 }
@@ -168,23 +145,17 @@ proof fn word_is_read(width: Width, limbs: [u64], index: Int, bits: u64) {
   big.division_by_product(number, unit, scale)
   big.exponents_add(2, offset, 64 - offset)
   big.power_of_two_is_shift(64)
-  prove scale * room == 1 << 64
   big.multiply_both_sides(above, scale * room, 1 << 64)
-  division_is_unique(upper, scale, low / scale + room * above, low % scale)
   prove number / place(width, index) == low / scale + room * above
 
   shifts_divide(low, offset)
   mask_is_remainder(width, bits)
   if spills {
     next = limbs[limb + 1]
-    big.value_split_at_limb(limbs, limb + 1)
     shifts_divide(next, 64 - offset)
     quotient_bound(low, scale, room)
-    division_is_unique(next % scale * room, room, next % scale, 0)
     or_adds(low >> offset, next <<% (64 - offset), 64 - offset)
     rest = next / scale + room * limbs_value(limbs[limb + 2..])
-    big.multiply_both_sides(room, next, next / scale * scale + next % scale)
-    big.multiply_both_sides(next / scale, scale * room, 1 << 64)
     prove low / scale + room * above == bits + (1 << 64) * rest
     high_bits_are_masked(width, bits, 64, rest)
   } else {
@@ -195,9 +166,4 @@ proof fn word_is_read(width: Width, limbs: [u64], index: Int, bits: u64) {
 proof fn high_bits_are_masked(width: Width, low: Int, count: Int, high: Int) {
   require low >= 0, count >= width, high >= 0
   claim (low + power(2, count) * high) % radix(width) == low % radix(width)
-
-  big.exponents_add(2, width, count - width)
-  big.multiply_both_sides(high, power(2, count), radix(width) * power(2, count - width))
-  quotient = low / radix(width) + power(2, count - width) * high
-  division_is_unique(low + power(2, count) * high, radix(width), quotient, low % radix(width))
 }
