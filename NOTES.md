@@ -15,6 +15,7 @@
 4. Every event is either listed beside a case or named as not reached, and never both.
 5. An event is only called impossible if no operands of that width and those lengths trigger it.
 6. The operands have exactly the lengths that I asked for, with no zero word at the top.
+7. What's said about a case is true of its numbers: each explanation, and how it was built.
 
 ## Other rules
 - The same command line always prints the same cases. The seed is 0 unless it's given.
@@ -25,3 +26,5 @@
 - An event that happens several times in a case is explained once, where it first happens.
 - In a row of a multiplication, words are counted from the start of the row.
 - A missed event is called impossible, with what it needs, or else "not found".
+- What an impossible event needs is given for the width that was asked for. Words of 1 bit may need
+  less.

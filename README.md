@@ -40,23 +40,41 @@ output couldn't be written. Operands of a few hundred words take about 0.1 s. Th
 the square of the length, so `divide 20000 10000` takes 4 s, and `divide 80000 40000` a minute.
 
 ## What's proved
-- Trimming never loses an event, and keeps only cases that it was given. Each case that's left has
-  an event that no other has. The set isn't always the smallest possible.
-- The events that the search reports as not reached are exactly those of the operation that none of
-  its cases lists.
+These hold for every width, every pair of lengths and every seed. They're about the cases that the
+search hands to the report. Printing them is only tested.
 
-## What's checked on every run
-Each quotient times its divisor, plus the remainder, equals the dividend, and the remainder is less
-than the divisor. Each product equals its factors' product. The check uses a separate big-integer
-library, and stops the program if it fails. It's proved that no case can be made without it.
+- **Every answer is exact.** The quotient times the divisor, plus the remainder, is the dividend, and
+  the remainder is less than the divisor. A product is the product of its factors. The reference
+  division and multiplication are themselves proved to give those answers, and to finish without a
+  panic. Each answer is also checked as it's made, with a separate big-integer library, but the
+  proof doesn't rest on that.
+- **A case lists every event that happens with its operands, and no other.** What it means for an
+  event to happen is defined in whole numbers, in src/division_meanings.stet and
+  src/multiplication_meanings.stet. Those two files are what to read in order to trust this.
+- **The operands have exactly the lengths that the search was asked for,** with no zero word on top.
+- **Trimming loses no event.** Each event of a case that the search gathered is listed beside one that
+  it kept, and each kept case has an event that no other has. The set isn't always the smallest
+  possible. A try that was aimed at one event and missed it isn't gathered, whatever else it hit.
+- **Each event of the operation is listed beside a case or named as not reached,** and never both.
+- **An event is only called impossible if no operands of that width and those lengths trigger it.**
+  That covers the wording of the reason and JSON's `impossible`, for the event and shape that they're
+  given. An event that's "not found" may be impossible too.
+
+The proofs take the big-integer library's own claims as given. They don't show that the search finds
+anything, or that the code which builds operands and words explanations never panics.
 
 ## What's only tested
-- **A case triggers just the events listed beside it.** They're read from a run of the reference
-  algorithm, and compared with a plain version on all operands of 13 small shapes, and with one in
-  Python on the cases printed at 11 widths up to 64 bits.
-- **The search finds what can be found, and "impossible" is true.** Both are compared with trying all
-  operands, for words of up to 4 bits and lengths up to 5 and 4, with 16 bits in total. For larger
-  ones, "impossible" rests on the arguments in src/obstacles.stet, and on generated operands.
-- **The operands have the lengths asked for,** and the text and the JSON show the numbers that were
-  checked.
+- **The definitions match the meanings that are printed, and the explanations are true.** Two plain
+  versions, written from the meanings, work out each event and its whole explanation. One in Stet is
+  compared on all operands of 13 small shapes, and one in Python on the cases printed at 12 widths up
+  to 64 bits.
+- **The sentences on how a case was built are true.** Every plan is tried at 15 shapes, and each
+  sentence is checked against the numbers.
+- **The search finds what can be found.** It's compared with trying all operands, for words of up to
+  4 bits and lengths up to 5 and 4, with 16 bits in total. At larger shapes, samples miss only events
+  that are impossible.
+- **What an impossible event is said to need** is something that the shape lacks, and that the event
+  had in each run that reached it with words at least as wide.
+- **The command line, the text and the JSON.** The search gets the shape and seed that were typed,
+  the JSON has its cases, and the text says the same as the JSON, line by line.
 - **The cases find bugs.** They catch all 20 that test/planted_bugs.py plants in a small library.
