@@ -83,6 +83,13 @@ test "each case of the search for that seed is printed, with how it was built" w
   })
 }
 
+test "a divisor of one word isn't said to have more" with scenarios {
+  with_tool(() => {
+    lines = run_command("divide 3 1 -w 8").stdout.lines().map(line => "{line.trim()}")
+    expect lines.filter(line => line.starts_with("The divisor") and line.contains("then")) == []
+  })
+}
+
 test "a wrong command line is refused" with scenarios {
   with_tool(() => {
     expect run_command("divide 2 3") == refusal("the dividend can't be shorter than the divisor")
