@@ -13,30 +13,43 @@ pub fn expect_operand(phrase: Str, width: Width, operand: Nat) {
   (pattern, bits) = phrase.cut_text(", shifted right by ")
   expect "{bits else "0 bits"}" == if shift == 1 { "1 bit" } else { "{shift} bits" }
 
+  kinds = kinds_named(pattern, size)
+  expect (phrase, kinds.size) == (phrase, size)
+
   (ones, half) = (word.all_ones(width), word.top_bit(width))
   for depth, next in word.from_number(width, operand.shl(shift), size).reversed() {
-    is_lowest = depth == size - 1
-    lost = if is_lowest { shift } else { 0 }
-    (is_random, is_ones) = (may_be_random(width, next, lost), next >> lost == ones >> lost)
-    is_true = match pattern {
-      "random words" => is_random
-      "words near 0, B/2 and B" => is_extreme(width, next, lost)
-      "all ones" => is_ones
-      "zeros between two random words" => if depth == 0 or is_lowest {
-        is_random
-      } else {
-        next == 0
-      }
-      "one random word, then zeros" => if depth < 1 { is_random } else { next == 0 }
-      "two random words, then zeros" => if depth < 2 { is_random } else { next == 0 }
-      "B/2, then all ones" => if depth == 0 { next == half } else { is_ones }
-      "B/2, 0, then all ones" => if depth < 2 { next == [half, 0][depth] } else { is_ones }
-      else => panic("unknown pattern")
+    lost = if depth == size - 1 { shift } else { 0 }
+    is_true = match kinds[depth] {
+      :random => may_be_random(width, next, lost)
+      :extreme => is_extreme(width, next, lost)
+      :ones => next >> lost == ones >> lost
+      :half => next == half
+      :zero => next == 0
     }
 
     expect (phrase, operand, is_true) == (phrase, operand, true)
   }
 }
+
+type Kind = random | extreme | ones | half | zero
+
+// Returns the words that a reader expects, top word first. A part in the plural takes the rest of
+// the `size` words, but it always stands for at least one.
+fn kinds_named(pattern: Str, size: Size) -> List<Kind> {
+  match pattern {
+    "random words" => repeated(:random, size)
+    "words near 0, B/2 and B" => repeated(:extreme, size)
+    "all ones" => repeated(:ones, size)
+    "zeros between two random words" => [Kind.random] + repeated(:zero, size - 2) + [Kind.random]
+    "one random word, then zeros" => [Kind.random] + repeated(:zero, size - 1)
+    "two random words, then zeros" => [Kind.random, :random] + repeated(:zero, size - 2)
+    "B/2, then all ones" => [Kind.half] + repeated(:ones, size - 1)
+    "B/2, 0, then all ones" => [Kind.half, :zero] + repeated(:ones, size - 2)
+    else => panic("unknown pattern")
+  }
+}
+
+fn repeated(kind: Kind, count: Int) -> List<Kind> { List.filled(max(count, 1), kind) }
 
 // A shift has cleared the word's lowest `lost` bits.
 pub fn is_extreme(width: Width, next: u64, lost: Int) -> Bool {
