@@ -4,7 +4,7 @@ import big { Nat }
 import random { Rng }
 import ./cases { Case }
 import ./events { Event }
-import ./patterns { Amount, Pattern, pick, shift_text }
+import ./patterns { Amount, Pattern, pick }
 import ./proofs/numbers
 import ./shape { Shape }
 import ./word { Width }
@@ -125,10 +125,10 @@ pub fn Plan.build(self, shape: Shape, edit rng: Rng) -> Case? {
     mul_monotonic(least.value(), top_digit.value(), unit.value())
   }
 
-  cases.divide(shape, dividend, divisor, @describe(shift, lower_count))
+  cases.divide(shape, dividend, divisor, @describe(shape, shift))
 }
 
-fn Plan.describe(self, shift: Int, lower_count: Int) -> Text {
+fn Plan.describe(self, shape: Shape, shift: Size) -> Text {
   top_digit = match @top_digit {
     :least => "the smallest top digit that fits"
     :random => "a random top digit"
@@ -141,8 +141,8 @@ fn Plan.describe(self, shift: Int, lower_count: Int) -> Text {
     :most => "the largest remainder"
   }
 
-  lower = if lower_count > 0 { ", then {@lower_digits.description}" } else { "" }
-  "The divisor has {@divisor.description}{shift_text(shift)}.\n"
+  lower = if shape.first > shape.second { ", then {@lower_digits.description}" } else { "" }
+  "The divisor has {@divisor.describe(shape.second, shift)}.\n"
     + "The quotient has {top_digit}{lower}.\n"
     + "The dividend was worked out from those, with {remainder}."
 }

@@ -4,7 +4,7 @@ import big { Nat }
 import random { Rng }
 import ./cases { Case }
 import ./events { Event }
-import ./patterns { Amount, Pattern, pick, shift_text }
+import ./patterns { Amount, Pattern, pick }
 import ./shape { Shape }
 import ./word { Width }
 
@@ -56,10 +56,10 @@ pub fn Plan.build(self, shape: Shape, edit rng: Rng) -> Case? {
   (first_shift, second_shift) = (@shift.shift(width, edit rng), @shift.shift(width, edit rng))
   drawn = @multiplicand.operand(width, shape.first, first_shift, edit rng)
   multiplier = @multiplier.operand(width, shape.second, second_shift, edit rng)
-  origin = "The multiplier has {@multiplier.description}{shift_text(second_shift)}.\n"
+  origin = "The multiplier has {@multiplier.describe(shape.second, second_shift)}.\n"
 
   some(target) = @target else {
-    pattern = "The multiplicand has {@multiplicand.description}{shift_text(first_shift)}."
+    pattern = "The multiplicand has {@multiplicand.describe(shape.first, first_shift)}."
     return cases.multiply(shape, drawn, multiplier, origin + pattern)
   }
 

@@ -4,16 +4,28 @@ import random { Rng }
 import ./proofs/numbers
 import ./word { Width, are_words, place, radix }
 
-// Each is described from its top word down. A short operand has only as much as fits.
-pub table Pattern | description: Str {
-  mixed           | "random words"
-  extreme         | "words near 0, B/2 and B"
-  ones            | "all ones"
-  hollow          | "zeros between two random words"
-  round           | "one random word, then zeros"
-  tailless        | "two random words, then zeros"
-  steep           | "B/2, then all ones"
-  notched         | "B/2, 0, then all ones"
+pub type Pattern = mixed | extreme | ones | hollow | round | tailless | steep | notched
+
+// Describes an operand of `size` words from its top word down. A short one has only what fits.
+table description(pattern: Pattern, size: Size) -> Str {
+  :mixed or :hollow or :round or :tailless | 1 => "one random word"
+  :steep or :notched                       | 1 => "the one word B/2"
+  :hollow or :tailless                     | 2 => "two random words"
+  :notched                                 | 2 => "B/2, then 0"
+  :mixed                                   | _ => "random words"
+  :extreme                                 | _ => "words near 0, B/2 and B"
+  :ones                                    | _ => "all ones"
+  :hollow                                  | _ => "zeros between two random words"
+  :round                                   | _ => "one random word, then zeros"
+  :tailless                                | _ => "two random words, then zeros"
+  :steep                                   | _ => "B/2, then all ones"
+  :notched                                 | _ => "B/2, 0, then all ones"
+}
+
+// Describes what `operand` returns.
+pub fn Pattern.describe(self, size: Size, shift: Size) -> Text {
+  shifted = if shift > 0 { ", shifted right by {shift.with_noun("bit", "bits")}" } else { "" }
+  "{description(self, size)}{shifted}"
 }
 
 // Returns a number that follows the pattern, shifted right.
@@ -83,10 +95,6 @@ pub fn Amount.shift(self, width: Width, edit rng: Rng) -> Size {
     :random => rng.below(width)
     :most => width - 1
   }
-}
-
-pub fn shift_text(shift: Size) -> Text {
-  if shift > 0 { ", shifted right by {shift.with_noun("bit", "bits")}" } else { "" }
 }
 
 pub fn any_word(width: Width, edit rng: Rng) -> u64 {

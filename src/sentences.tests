@@ -37,6 +37,10 @@ type Kind = random | extreme | ones | half | zero
 // the `size` words, but it always stands for at least one.
 fn kinds_named(pattern: Str, size: Size) -> List<Kind> {
   match pattern {
+    "one random word" => [:random]
+    "two random words" => [:random, :random]
+    "the one word B/2" => [:half]
+    "B/2, then 0" => [:half, :zero]
     "random words" => repeated(:random, size)
     "words near 0, B/2 and B" => repeated(:extreme, size)
     "all ones" => repeated(:ones, size)
