@@ -74,6 +74,13 @@ test "no operands trigger an event that's ruled out" (
   }
 }
 
+// With this seed, only a try that was aimed at one_correction triggers two_corrections.
+test "an event is reached even if the try that hit it was aimed at another" {
+  set_time_limit(120s)
+  shape = Shape { operation: :divide, width: 3, first: 6001, second: 6000 }
+  expect run(shape, 882_517).unreached == []
+}
+
 test "the set is small, and depends only on the seed" {
   shape = Shape { operation: each(Operation.all), width: 32, first: 8, second: 4 }
   outcome = run(shape, 7)
