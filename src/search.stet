@@ -3,7 +3,7 @@ import random { Rng }
 import ./cases { Case }
 import ./cover
 import ./division_plans
-import ./events { Event }
+import ./events { Event, lists }
 import ./multiplication_plans
 import ./obstacles
 import ./shape { Shape }
@@ -40,26 +40,45 @@ pub type Outcome {
 
 pub fn run(shape: Shape, seed: Int) -> Outcome {
   claim result.shape == shape and result.seed == seed
-
-  // Every event of a case that was gathered is still listed beside one that's kept.
-  claim every case in gather(shape, seed) {
-    every finding in case.findings { cover.reaches(result.cases, finding.event) }
-  }
+  claim never uses cases.divide except [build_aimed, build_any]
+  claim never uses cases.multiply except [build_aimed, build_any]
+  claim covers_every_try(result.cases)
 
   kept = cover.trim(gather(shape, seed))
   unreached = cover.unreached(kept, shape.operation.events())
   Outcome { shape, seed, cases: kept, unreached }
 }
 
+// Each event of each case that was built is listed beside one of these.
+spec fn covers_every_try(kept: [Case]) -> Bool {
+  (every build_aimed(_, _, _) returned built { covers(kept, built) })
+    and every build_any(_, _) returned built { covers(kept, built) }
+}
+
+spec fn covers(kept: [Case], built: Case?) -> Bool {
+  if built is some(case) {
+    every finding in case.findings {
+      any other in kept { lists(other.findings, finding.event) }
+    }
+  } else {
+    true
+  }
+}
+
 fn gather(shape: Shape, seed: Int) -> List<Case> {
   claim every case in result { case.shape == shape }
+  claim covers_every_try(result)
 
   var rng = random.new(seed), pool = List<Case>()
   affordable = min(work_budget / work_per_case(shape), max_tries)
 
   for event in shape.operation.events() {
+    invariant covers_every_try(pool)
+
     if obstacles.lacking(event, shape) is not none or cover.reaches(pool, event) { continue }
     for _ in 0..max(affordable, min_aimed_tries) {
+      invariant covers_every_try(pool)
+
       if build_aimed(shape, event, edit rng) is some(case) and case.triggers(event) {
         pool.push(case)
         break
@@ -70,6 +89,8 @@ fn gather(shape: Shape, seed: Int) -> List<Case> {
   // Plans that mix the patterns find cases with many events each, which makes the set smaller. They
   // also reach events at widths that are too narrow for the aimed plans' reasoning.
   for _ in 0..affordable {
+    invariant covers_every_try(pool)
+
     if build_any(shape, edit rng) is some(case) { pool.push(case) }
   }
 
