@@ -79,10 +79,10 @@ fn gather(shape: Shape, seed: Int) -> List<Case> {
     for _ in 0..max(affordable, min_aimed_tries) {
       invariant covers_every_try(pool)
 
-      if build_aimed(shape, event, edit rng) is some(case) and case.triggers(event) {
-        pool.push(case)
-        break
-      }
+      // A try that misses its event may hit another. One with nothing new would only take memory.
+      case = build_aimed(shape, event, edit rng) else continue
+      if case.findings.any(finding => not cover.reaches(pool, finding.event)) { pool.push(case) }
+      if cover.reaches(pool, event) { break }
     }
   }
 
