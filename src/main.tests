@@ -90,6 +90,14 @@ test "a divisor of one word isn't said to have more" with scenarios {
   })
 }
 
+test "an event that narrower words reach isn't said to need longer operands" with scenarios {
+  with_tool(() => {
+    expect run_command("divide 1 1 -w 1").stdout.contains("* largest_product")
+    expect run_command("divide 1 1 -w 8").stdout
+      .contains("it needs a longer dividend, operands of 4 or more words, or words of 1 bit)")
+  })
+}
+
 test "a wrong command line is refused" with scenarios {
   with_tool(() => {
     expect run_command("divide 2 3") == refusal("the dividend can't be shorter than the divisor")

@@ -232,7 +232,7 @@ def check(operation, width, m, n, seed):
         need = event["reason"].removeprefix("impossible, since it needs ")
         if event["impossible"]:
             assert not NEEDS[need](width, m, n), (arguments, event)
-            stated_needs.add((event["event"], need, width))
+            stated_needs.add((event["event"], need))
         else:
             assert event["reason"] == "not found, though it may be possible", (arguments, event)
             not_found.add(event["event"])
@@ -279,11 +279,9 @@ for width in (1, 2, 3, 7, 8, 15, 30, 32, 33, 52, 63, 64):
         check("multiply", width, m, n, seed=width + m)
     check("multiply", width, 2, 5, seed=-1)
 
-# What an event is said to need, it had wherever it was reached. Narrower words than the user's may
-# need less: in base 2, B - 1 is any word that isn't 0.
-for name, need, width in stated_needs:
-    shapes = [shape for shape in shapes_that_reach[name] if shape[0] >= width]
-    assert all(NEEDS[need](*shape) for shape in shapes), (name, need)
+# What an event is said to need, it had wherever it was reached.
+for name, need in stated_needs:
+    assert all(NEEDS[need](*shape) for shape in shapes_that_reach[name]), (name, need)
 
 assert set(shapes_that_reach) == set(MEANINGS), "some event's explanation was never checked"
 assert not_found, "no run had an event that was only not found"
