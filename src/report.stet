@@ -34,7 +34,7 @@ pub fn why_unreached(event: Event, shape: Shape) -> Text {
   claim result == not_found or obstacles.is_impossible(event, shape)
 
   need = obstacles.lacking(event, shape) else return not_found
-  "impossible, since it needs {need}"
+  "impossible, since it needs {need.description}"
 }
 
 pub fn text(outcome: Outcome) -> Text {
