@@ -26,5 +26,4 @@
 - An event that happens several times in a case is explained once, where it first happens.
 - In a row of a multiplication, words are counted from the start of the row.
 - A missed event is called impossible, with what it needs, or else "not found".
-- What an impossible event needs is given for the width that was asked for. Words of 1 bit may need
-  less.
+- If a shape lacks several things that an event needs, only one is named, and lengths come first.

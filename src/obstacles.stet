@@ -23,7 +23,7 @@ pub table Need        | description: Str {
   three_word_dividend | "a dividend of 3 or more words"
   five_word_dividend  | "a dividend of 5 or more words"
   longer_dividend     | "a dividend that's longer than the divisor"
-  room_for_product    | "a longer dividend, or operands of 4 or more words"
+  room_for_product    | "a longer dividend, operands of 4 or more words, or words of 1 bit"
   two_word_rows       | "a multiplicand of 2 or more words"
   three_word_rows     | "a multiplicand of 3 or more words"
   two_rows            | "a multiplier of 2 or more words"
@@ -41,7 +41,7 @@ pub fn Need.is_met(self, shape: Shape) -> Bool {
     :three_word_dividend | :three_word_rows => m >= 3
     :five_word_dividend => m >= 5
     :longer_dividend => m > n
-    :room_for_product => m > n or n >= 4
+    :room_for_product => m > n or n >= 4 or width == 1
   }
 }
 
@@ -95,7 +95,7 @@ fn needs(event: Event) -> List<Need> {
 
     // The next three need a large digit and a large low word in the divisor. After a shift of s
     // bits, the first digit is below 2^(s + 1), and the divisor's lowest word is at most B - 2^s.
-    // So a short division can't have both.
+    // So a short division can't have both, unless B - 1 is just 1.
     :two_corrections => [:two_word_divisor, :three_word_dividend, :three_bits]
     :largest_product => [:room_for_product]
     // The digit after an add-back is also at least B / 2, and an add-back leaves at most B - 2.

@@ -23,7 +23,9 @@ NEEDS = {
     "a dividend of 3 or more words": lambda w, m, n: m >= 3,
     "a dividend of 5 or more words": lambda w, m, n: m >= 5,
     "a dividend that's longer than the divisor": lambda w, m, n: m > n,
-    "a longer dividend, or operands of 4 or more words": lambda w, m, n: m > n or n >= 4,
+    "a longer dividend, operands of 4 or more words, or words of 1 bit": (
+        lambda w, m, n: m > n or n >= 4 or w == 1
+    ),
     "a multiplicand of 2 or more words": lambda w, m, n: m >= 2,
     "a multiplicand of 3 or more words": lambda w, m, n: m >= 3,
     "a multiplier of 2 or more words": lambda w, m, n: n >= 2,
