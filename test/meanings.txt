@@ -9,8 +9,8 @@ base_corrected_twice  D3: an estimate of B is lowered twice, so even B - 1 was t
 rest_overflows        D3: r-hat outgrows a word, and its low word alone would lower a right digit
 test_ties             D3: the test's two sides are equal, and the digit is right and isn't 0
 largest_product       D4: the digit B - 1 is multiplied by a divisor word of B - 1
-borrow_ripples        D4: the lowest word borrows, and every other word only passes that on
-subtrahend_wraps      D4: below the top word, a product word of B - 1 meets a borrow
+borrow_ripples        D4: word 0 borrows, and the rest, through the divisor's top word, only pass that on
+subtrahend_wraps      D4: below the divisor's top word, a product word of B - 1 meets a borrow
 add_back              D6: the estimate passes D3 but is too high, so the divisor is added back
 add_back_first        D6: the first digit to be worked out needs an add-back
 add_back_last         D6: the last digit needs an add-back, which gives the remainder
@@ -18,8 +18,8 @@ add_back_to_zero      D6: an add-back lowers a digit from 1 to 0
 add_back_corrected    D6: an estimate below B is lowered in D3, and still needs an add-back
 add_back_from_base    D6: an estimate of B is lowered in D3, and still needs an add-back
 add_back_twice        D6: two digits in a row need an add-back
-add_back_ripples      D6: the lowest word carries, and every word below the top only passes that on
-addend_wraps          D6: below the top word, a divisor word of B - 1 meets a carry
+add_back_ripples      D6: word 0 carries, and the rest, below the divisor's top word, only pass that on
+addend_wraps          D6: below the divisor's top word, one of its words is B - 1 and meets a carry
 zero_digit            D5: a quotient digit is 0, below one that isn't
 zero_remainder        D8: the division is exact
 largest_remainder     D8: the remainder is one less than the divisor, and isn't 0
