@@ -14,8 +14,8 @@ pub table Event        | operation: Operation | meaning: Str {
   rest_overflows       | :divide              | "D3: r-hat outgrows a word, and its low word alone would lower a right digit"
   test_ties            | :divide              | "D3: the test's two sides are equal, and the digit is right and isn't 0"
   largest_product      | :divide              | "D4: the digit B - 1 is multiplied by a divisor word of B - 1"
-  borrow_ripples       | :divide              | "D4: the lowest word borrows, and every other word only passes that on"
-  subtrahend_wraps     | :divide              | "D4: below the top word, a product word of B - 1 meets a borrow"
+  borrow_ripples       | :divide              | "D4: word 0 borrows, and the rest, through the divisor's top word, only pass that on"
+  subtrahend_wraps     | :divide              | "D4: below the divisor's top word, a product word of B - 1 meets a borrow"
   add_back             | :divide              | "D6: the estimate passes D3 but is too high, so the divisor is added back"
   add_back_first       | :divide              | "D6: the first digit to be worked out needs an add-back"
   add_back_last        | :divide              | "D6: the last digit needs an add-back, which gives the remainder"
@@ -23,8 +23,8 @@ pub table Event        | operation: Operation | meaning: Str {
   add_back_corrected   | :divide              | "D6: an estimate below B is lowered in D3, and still needs an add-back"
   add_back_from_base   | :divide              | "D6: an estimate of B is lowered in D3, and still needs an add-back"
   add_back_twice       | :divide              | "D6: two digits in a row need an add-back"
-  add_back_ripples     | :divide              | "D6: the lowest word carries, and every word below the top only passes that on"
-  addend_wraps         | :divide              | "D6: below the top word, a divisor word of B - 1 meets a carry"
+  add_back_ripples     | :divide              | "D6: word 0 carries, and the rest, below the divisor's top word, only pass that on"
+  addend_wraps         | :divide              | "D6: below the divisor's top word, one of its words is B - 1 and meets a carry"
   zero_digit           | :divide              | "D5: a quotient digit is 0, below one that isn't"
   zero_remainder       | :divide              | "D8: the division is exact"
   largest_remainder    | :divide              | "D8: the remainder is one less than the divisor, and isn't 0"
