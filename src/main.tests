@@ -50,6 +50,13 @@ test "a multiplier may be the longer operand" with scenarios {
   })
 }
 
+test "the title writes both lengths in the same way" with scenarios {
+  with_tool(() => {
+    expect run_command("divide 1000 1000 -w 2").stdout.lines()[0]
+      == "Dividing 1,000 words by 1,000 with Knuth's Algorithm D, in base B = 2^2 (seed 0)"
+  })
+}
+
 test "JSON has each number whole and in words" with scenarios {
   with_tool(() => {
     document = json.parse(run_command("multiply 1 1 -w 1 --json").stdout)
