@@ -73,7 +73,7 @@ pub fn text(outcome: Outcome) -> Text {
 }
 
 fn title(shape: Shape) -> Text {
-  lengths = "{shape.first.with_noun("word", "words")} by {shape.second}"
+  lengths = "{shape.first.with_noun("word", "words")} by {shape.second.with_commas()}"
   match shape.operation {
     :divide => "Dividing {lengths} with Knuth's Algorithm D"
     :multiply => "Multiplying {lengths} with Knuth's Algorithm M"

@@ -251,7 +251,7 @@ def text_lines(document):
     verb, letter = ("Dividing", "D") if document["operation"] == "divide" else ("Multiplying", "M")
     reached = {event["event"]: event["meaning"] for case in cases for event in case["events"]}
     lines = [
-        f"{verb} {m} word{'s' * (m > 1)} by {n} with Knuth's Algorithm {letter}, "
+        f"{verb} {m:,} word{'s' * (m > 1)} by {n:,} with Knuth's Algorithm {letter}, "
         f"in base B = 2^{document['width']} (seed {document['seed']})",
         f"Reached {len(reached)} of {len(reached) + len(unreached)} events "
         f"with {len(cases)} case{'s' * (len(cases) != 1)}.",
