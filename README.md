@@ -36,8 +36,12 @@ events. Each number is given as `hex`, and as `words` with the **lowest** first.
 word first.
 
 The exit code is 0 even if some events weren't reached, 2 for a wrong command line, and 3 if the
-output couldn't be written. Operands of a few hundred words take about 0.1 s. The time grows with
-the square of the length, so `divide 20000 10000` takes 4 s, and `divide 80000 40000` a minute.
+cases couldn't be written. It's 101 if the help couldn't be written, 102 if memory is refused, and
+141 if the reader closes its pipe.
+
+Operands of a few hundred words take about 0.1 s. The time grows with the square of the length, so
+`divide 20000 10000` takes 4 to 10 s, and twice those lengths take about four times as long. An
+event that's "not found" has had at least 200 tries, which can make a long run 20 times slower.
 
 ## What's proved
 These hold for every width, every pair of lengths and every seed. They're about the cases that the
@@ -52,16 +56,19 @@ search hands to the report. Printing them is only tested.
   event to happen is defined in whole numbers, in src/division_meanings.stet and
   src/multiplication_meanings.stet. Those two files are what to read in order to trust this.
 - **The operands have exactly the lengths that the search was asked for,** with no zero word on top.
-- **Trimming loses no event.** Each event of a case that the search gathered is listed beside one that
-  it kept, and each kept case has an event that no other has. The set isn't always the smallest
-  possible. A try that was aimed at one event and missed it isn't gathered, whatever else it hit.
+- **Trimming loses no event.** Each event of every case that the search tried is listed beside one
+  that it kept, and each kept case has an event that no other has. The set isn't always the smallest
+  possible.
 - **Each event of the operation is listed beside a case or named as not reached,** and never both.
 - **An event is only called impossible if no operands of that width and those lengths trigger it.**
-  That covers the wording of the reason and JSON's `impossible`, for the event and shape that they're
-  given. An event that's "not found" may be impossible too.
+  That covers the choice between "impossible" and "not found", and JSON's `impossible`, for the event
+  and shape that they're given. An event that's "not found" may be impossible too.
+- **What an impossible event needs** is something that the shape lacks, and that all operands with
+  that event have, at every width and length. The words that name the need are only tested.
 
 The proofs take the big-integer library's own claims as given. They don't show that the search finds
-anything, or that the code which builds operands and words explanations never panics.
+anything, that trimming comes to an end, or that the code which builds operands and words
+explanations never panics.
 
 ## What's only tested
 - **The definitions match the meanings that are printed, and the explanations are true.** Two plain
@@ -72,9 +79,10 @@ anything, or that the code which builds operands and words explanations never pa
   sentence is checked against the numbers.
 - **The search finds what can be found.** It's compared with trying all operands, for words of up to
   4 bits and lengths up to 5 and 4, with 16 bits in total. At larger shapes, samples miss only events
-  that are impossible.
-- **What an impossible event is said to need** is something that the shape lacks, and that the event
-  had in each run that reached it with words at least as wide.
+  that are impossible. But the search is random, and with long operands of narrow words a rare seed
+  misses one that another seed finds.
+- **The words for what an impossible event needs** name something that the shape lacks, and that the
+  event had in each run that reached it.
 - **The command line, the text and the JSON.** The search gets the shape and seed that were typed,
   the JSON has its cases, and the text says the same as the JSON, line by line.
 - **The cases find bugs.** They catch all 20 that test/planted_bugs.py plants in a small library.
