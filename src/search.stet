@@ -72,6 +72,7 @@ fn gather(shape: Shape, seed: Int) -> List<Case> {
   var rng = random.new(seed), pool = List<Case>()
   affordable = min(work_budget / work_per_case(shape), max_tries)
 
+  // In each loop, a try either joins the pool or has no event that the pool lacks.
   for event in shape.operation.events() {
     invariant covers_every_try(pool)
 
