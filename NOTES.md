@@ -1,21 +1,11 @@
 # Notes
 
 ## Open questions
-- The spec doesn't name the reference algorithm. I took Algorithms D and M of Knuth's *The Art of
-  Computer Programming*, volume 2, section 4.3.1, which most libraries follow. A library that uses
-  reciprocals or Karatsuba can still use the answers, but has other rare paths.
-- The spec gives no range for the word width. I took 1 to 64 bits, so wider words and decimal bases
-  such as 10^9 aren't offered.
-- May the search miss an event that's possible, if it names it? I took it that it may. An event gets
-  at least 200 tries, and `divide 6001 6000 -w 3` misses two_corrections for roughly one seed in
-  5,000, such as 10049. More tries would make that rarer, but would slow each run that looks for an
-  event that's impossible without being ruled out. That happens with words of 1 or 2 bits, where
-  `divide 1000000 2 -w 1` already takes over a minute. Proving those impossible would end that cost.
-- Should JSON's `seed` be a string? It's a number, so a reader that rounds above 2^53 can't repeat a
-  run from a larger seed. A string would be exact, but would break harnesses that read a number.
+None.
 
 ## Rules that must always hold
-1. Every case really triggers the events listed beside it, in the reference algorithm.
+1. Every case lists exactly the events that happen in the reference algorithm. With `--reciprocal`,
+   that's Algorithm D with the reciprocal step below as its D3, and all these rules still hold.
 2. Every answer is exact. The quotient times the divisor, plus the remainder, is the dividend, and
    the remainder is less than the divisor. A product is the product of its factors.
 3. No event of a case that the search tried is lost, and no case is left that could be dropped.
@@ -23,15 +13,39 @@
 5. An event is only called impossible if no operands of that width and those lengths trigger it.
 6. The operands have exactly the lengths that I asked for, with no zero word at the top.
 7. What's said about a case is true of its numbers: each explanation, and how it was built.
+8. `events` gives any printed division case the same answer and events.
+9. Without `--reciprocal`, `divide` and `multiply` print what they did before there was that option.
 
 ## Other rules
+- The reference algorithms are Knuth's D and M, unless `--reciprocal` is given. `multiply` refuses it.
+- A word has 1 to 64 bits.
+- The search may miss an event that's possible, so long as it names it.
+- JSON's `seed` is a number. Its `algorithm` is only there with `--reciprocal`.
 - The same command line always prints the same cases. The seed is 0 unless it's given.
 - A length is 1 to 1,000,000,000 words, though time and memory run out well before that.
 - A dividend that's shorter than its divisor is refused, since Algorithm D doesn't run on it.
-- A divisor of one word goes through Algorithm D too, without the test in D3.
+- A divisor of one word goes through Algorithm D too, without the test in Knuth's D3.
 - An answer is shown with all the words that the algorithm fills, so it may have zeros at the top.
 - An event that happens several times in a case is explained once, where it first happens.
 - D4 and D6 work on one word more than the divisor has. No ripple or wrap counts that word.
 - In a row of a multiplication, words are counted from the start of the row.
 - A missed event is called impossible, with what it needs, or else "not found".
 - If a shape lacks several things that an event needs, only one is named, and lengths come first.
+- `events` takes hexadecimal operands in either case, with or without `0x` or `0X`. Each has the
+  fewest words that hold it, so leading zeros don't count. It ignores `--seed`.
+- `events` refuses a malformed or zero operand, and a dividend with fewer words than its divisor.
+- `events` lists names in alphabetical order. If there are none, its last line is just `events`.
+
+### The reciprocal step
+Let k be 1 for a divisor of one word, and otherwise 2. Let d be the normalized divisor's top k words,
+and v = floor((B^(k+1) - 1) / d) - B. For each digit, U is the top k + 1 words that D4 works on.
+1. If U's top k words equal d, the digit is B - 1, and the rest is skipped.
+2. Let P = v * (U's top word) + (U's top two words). The estimate is floor(P / B) + 1, f = P mod B,
+   and r = (U - estimate * d) mod B^k.
+3. If r > f (k is 1), or r's top word >= f (k is 2), lower the estimate, and add d to r, mod B^k.
+4. If r >= d, raise the estimate.
+
+- Its 13 events take the place of Knuth's seven for D3, add_back_corrected and add_back_from_base.
+- An add-back can hide a slip, so unadjusted, lowered, raised, lowered_and_raised, lowering_ties,
+  raising_ties and raising_nearly only count at a digit that has none.
+- An event that needs a longer divisor is called impossible.
