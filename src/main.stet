@@ -1,5 +1,6 @@
 import cli
 import io
+import ./given
 import ./json_report
 import ./report
 import ./search
@@ -15,31 +16,43 @@ data Options {
 }
 
 type Command =
-  | divide(dividend_words: Length, divisor_words: Length)           // find cases for division
+  | divide(dividend_words: Length, divisor_words: Length)  // find cases for division
   | multiply(multiplicand_words: Length, multiplier_words: Length)  // find cases for multiplication
+  | events(dividend: Text, divisor: Text)  // list one division's events, given in hexadecimal
 
 Options is cli.Cli {
   command as "COMMAND", width as "-w --width BITS", seed as "--seed N"
 }
 
-fn Options.shape(self) -> Shape {
+fn Options.output(self) -> Text {
   match @command {
     :divide(first, second) => {
       if first < second {
         fail cli.invalid("rarecarry", "the dividend can't be shorter than the divisor")
       }
 
-      Shape { operation: :divide, width: @width, first, second }
+      @search(Shape { operation: :divide, width: @width, first, second })
     }
-    :multiply(first, second) => Shape { operation: :multiply, width: @width, first, second }
+    :multiply(first, second) =>
+      @search(Shape { operation: :multiply, width: @width, first, second })
+    :events(dividend, divisor) => {
+      case = given.divide(@width, dividend, divisor) catch refusal {
+        fail cli.invalid("rarecarry", refusal.message)
+      }
+
+      if @json { given.json_text(case) } else { given.text(case) }
+    }
   }
+}
+
+fn Options.search(self, shape: Shape) -> Text {
+  outcome = search.run(shape, @seed)
+  if @json { json_report.text(outcome) } else { report.text(outcome) }
 }
 
 fn main() -> u8 {
   options = cli.read<Options>("rarecarry") catch e { return cli.report(e) }
-  shape = options.shape() catch e { return cli.report(e) }
-  outcome = search.run(shape, options.seed)
-  output = if options.json { json_report.text(outcome) } else { report.text(outcome) }
+  output = options.output() catch e { return cli.report(e) }
 
   io.with_stdout(add => add(output)) catch e {
     return io.report(3, "rarecarry: the output is incomplete: {e}")

@@ -115,6 +115,55 @@ test "a wrong command line is refused" with scenarios {
   })
 }
 
+fn printed(quotient: Str, remainder: Str, events: Str) -> CommandResult {
+  CommandResult { stdout: "quotient {quotient}\nremainder {remainder}\nevents {events}\n" }
+}
+
+test "events prints a division's answer, and its events in alphabetical order" with scenarios {
+  with_tool(() => {
+    expect run_command("events 0xa63480005711bf50d334 0xa6348000e7f0 -w 16") == printed(
+      "0xffffffff",
+      "0x15563f51bb24",
+      "add_back add_back_first add_back_to_zero borrow_ripples estimate_base no_shift rest_overflows",
+    )
+    expect run_command("events 0b 7 -w 8 --json").stdout
+      == `{"quotient":"0x1","remainder":"0x4","events":["shift_spills"]}` + "\n"
+  })
+}
+
+test "a division may have no events, and a quotient of 0" with scenarios {
+  with_tool(() => {
+    expect run_command("events 3 7").stdout == "quotient 0x0\nremainder 0x3\nevents\n"
+    expect run_command("events 3 7 --json").stdout
+      == `{"quotient":"0x0","remainder":"0x3","events":[]}` + "\n"
+  })
+}
+
+test "an operand's case, prefix and leading zeros change nothing, nor does the seed"
+    with scenarios {
+  with_tool(() => {
+    arguments = each("ab0 ab", "0xAB0 0XaB", "00000ab0 0x00000000ab", "ab0 ab --seed 5")
+    expect run_command("events {arguments} -w 8")
+      == printed("0x10", "0x0", "no_shift zero_remainder")
+  })
+}
+
+test "events refuses operands that it can't divide" with scenarios {
+  with_tool(() => {
+    for malformed in ["0x", "g", "-5", "+5", "1_0", "0x0x5", "0x-5", "1.0", "é", "''", "'1 0'"] {
+      expect run_command("events {malformed} 1")
+        == refusal("the dividend isn't a hexadecimal number")
+      expect run_command("events 1 {malformed}")
+        == refusal("the divisor isn't a hexadecimal number")
+    }
+
+    expect run_command("events 00 1") == refusal("the dividend can't be zero")
+    expect run_command("events 0x1234 0x0") == refusal("the divisor can't be zero")
+    expect run_command("events 0xff 0x100 -w 8")
+      == refusal("the dividend can't have fewer words than the divisor")
+  })
+}
+
 test "a reader that goes away ends the tool with 141" with scenarios {
   with_tool(() => {
     process = start_command("divide 3 2")

@@ -212,6 +212,11 @@ def check(operation, width, m, n, seed):
         assert sorted(details) == sorted(model(width, m, n, *values).items()), (arguments, case)
         listed.append({name for name, _ in details})
 
+        if operation == "divide":
+            u, v, q, r = map(hex, values)
+            summary = json.loads(run("events", u, v, "--width", width, "--json"))
+            assert summary == dict(quotient=q, remainder=r, events=sorted(listed[-1])), arguments
+
     reached = set().union(*listed)
     missed = {event["event"] for event in document["unreached"]}
     assert not reached & missed and len(reached | missed) == EVENT_COUNTS[operation], arguments
