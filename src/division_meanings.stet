@@ -10,6 +10,9 @@ pub spec data Run { width: Width, dividend: Int, m: Int, divisor: Int, n: Int }
 // The work for one digit. The window and the divisor are as they are after D1.
 pub spec data Pass { width: Width, window: Int, divisor: Int, n: Int }
 
+// What the reciprocal step works on: the divisor's top k words, and the window's top k + 1.
+pub spec data Heads { width: Width, k: Int, d: Int, u: Int }
+
 // D4's subtraction, or D6's addition.
 pub spec data Sum { width: Width, left: Int, right: Int, subtracts: Bool }
 
@@ -120,6 +123,44 @@ pub spec fn Pass.rest_misleads(self) -> Bool {
     and rest >= base
     and @tried() * word_at(@width, @divisor, @n - 2)
       > rest % base * base + word_at(@width, @window, @n - 2)
+}
+
+// With one word, d is the whole divisor, so the window's top word is below it.
+pub spec fn Heads.is_valid(self) -> Bool {
+  1 <= @k <= 2 and @d < place(@width, @k) <= 2 * @d and 0 <= @u < radix(@width) * (@d + @k - 1)
+}
+
+// The reciprocal of a number of k words.
+pub spec fn reciprocal_of(width: Width, k: Int, d: Int) -> Int {
+  ratio(place(width, k + 1) - 1, d) - radix(width)
+}
+
+pub spec fn Heads.v(self) -> Int { reciprocal_of(@width, @k, @d) }
+
+// Step 1. If it applies, the digit is B - 1, and the other steps are skipped.
+pub spec fn Heads.are_equal(self) -> Bool { @u / radix(@width) == @d }
+
+// Step 2.
+pub spec fn Heads.p(self) -> Int { @v() * (@u / place(@width, @k)) + @u / place(@width, @k - 1) }
+pub spec fn Heads.estimate(self) -> Int { @p() / radix(@width) + 1 }
+pub spec fn Heads.f(self) -> Int { @p() % radix(@width) }
+pub spec fn Heads.r(self) -> Int { (@u - @estimate() * @d).floor_mod(place(@width, @k)) }
+
+// Step 3, and what it leaves in r.
+pub spec fn Heads.lowers(self) -> Bool {
+  if @k == 1 { @r() > @f() } else { @r() / radix(@width) >= @f() }
+}
+
+pub spec fn Heads.later_r(self) -> Int {
+  if @lowers() { (@r() + @d) % place(@width, @k) } else { @r() }
+}
+
+// Step 4.
+pub spec fn Heads.raises(self) -> Bool { @later_r() >= @d }
+
+// What the four steps give to D4.
+pub spec fn Heads.digit(self) -> Int {
+  if @are_equal() { radix(@width) - 1 } else { @estimate() - Int(@lowers()) + Int(@raises()) }
 }
 
 pub spec fn Pass.subtraction(self) -> Sum {

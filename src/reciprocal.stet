@@ -1,0 +1,89 @@
+// The reference reciprocal step, which can take the place of D3: Möller and Granlund's division of
+// two words by one, or of three by two (Improved division by invariant integers, 2011).
+import ./division_meanings { Heads }
+import ./word { Width, are_words, radix, value }
+
+// A high word and a low word. With a divisor of one word, the high words of d and r are 0.
+pub type Pair = (u64, u64)
+
+// What steps 2 to 4 did.
+pub data Estimate {
+  whole: u64,     // P's high word. The estimate is 1 more, and so can be B
+  fraction: u64,  // P's low word, f
+  tied: Bool,     // r has two words, and step 3 found the top one equal to f
+  lowered: Bool,
+  rest: Pair,  // r, as step 4 found it
+  raised: Bool,
+}
+
+pub fn Estimate.first(self) -> i128 { i128(@whole) + 1 }
+pub fn Estimate.adjusted(self) -> i128 { @first() - Int(@lowered) + Int(@raised) }
+
+pub spec fn Estimate.records(self, heads: Heads) -> Bool {
+  not heads.are_equal()
+    and @whole + 1 == heads.estimate()
+    and @fraction == heads.f()
+    and @tied == (heads.k == 2 and heads.r() / radix(heads.width) == heads.f())
+    and @lowered == heads.lowers()
+    and holds(heads.width, @rest, heads.later_r())
+    and @raised == heads.raises()
+}
+
+pub spec fn holds(width: Width, pair: Pair, number: Int) -> Bool {
+  pair.0 < radix(width) and pair.1 < radix(width) and pair.0 * radix(width) + pair.1 == number
+}
+
+pub spec fn heads_of(width: Width, u: [u64], d: [u64]) -> Heads {
+  Heads { width, k: d.size, d: value(width, d), u: value(width, u) }
+}
+
+// Returns none if step 1 applies, so that the digit is B - 1.
+pub fn estimate(width: Width, v: u64, u: [u64], d: [u64]) -> Estimate? {
+  spec heads = heads_of(width, u, d)
+  proved require u.size == d.size + 1, are_words(width, u), are_words(width, d)
+  proved require heads.is_valid(), v == heads.v()
+  claim if result is some(estimate) { estimate.records(heads) } else { heads.are_equal() }
+
+  if u[1..] == d { return none }
+  if d.size == 1 { return two_by_one(width, v, u[1], u[0], d[0]) }
+  three_by_two(width, v, u[2], (u[1], u[0]), (d[1], d[0]))
+}
+
+fn two_by_one(width: Width, v: u64, top: u64, low: u64, d: u64) -> Estimate {
+  (whole, fraction) = scale(width, v, top, low)
+  (partial, _) = word.subtract(width, low, word.multiply(width, whole, d).1)
+  (r, _) = word.subtract(width, partial, d)
+
+  lowered = r > fraction
+  rest = if lowered { word.add(width, r, d).0 } else { r }
+  Estimate { whole, fraction, tied: false, lowered, rest: (0, rest), raised: rest >= d }
+}
+
+fn three_by_two(width: Width, v: u64, top: u64, low: Pair, d: Pair) -> Estimate {
+  (whole, fraction) = scale(width, v, top, low.0)
+  product = add(width, word.multiply(width, whole, d.1), (word.multiply(width, whole, d.0).1, 0))
+  r = subtract(width, subtract(width, low, product), d)
+
+  lowered = r.0 >= fraction
+  rest = if lowered { add(width, r, d) } else { r }
+  Estimate { whole, fraction, tied: r.0 == fraction, lowered, rest, raised: rest >= d }
+}
+
+// Returns P, which always fits in two words.
+fn scale(width: Width, v: u64, top: u64, second: u64) -> Pair {
+  add(width, word.multiply(width, v, top), (top, second))
+}
+
+// Returns the sum modulo B^2.
+fn add(width: Width, a: Pair, b: Pair) -> Pair {
+  (low, carried) = word.add(width, a.1, b.1)
+  (high, _) = word.add(width, a.0, b.0)
+  (word.add(width, high, u64(carried)).0, low)
+}
+
+// Returns the difference modulo B^2.
+fn subtract(width: Width, a: Pair, b: Pair) -> Pair {
+  (low, borrowed) = word.subtract(width, a.1, b.1)
+  (high, _) = word.subtract(width, a.0, b.0)
+  (word.subtract(width, high, u64(borrowed)).0, low)
+}
