@@ -61,6 +61,7 @@ pub spec fn happens(event: Event, shape: Shape, first: Nat, second: Nat) -> Bool
 pub spec fn division_run(shape: Shape, first: Nat, second: Nat) -> division_meanings.Run {
   (m, n) = (shape.first, shape.second)
   division_meanings.Run {
+    algorithm: shape.algorithm,
     width: shape.width,
     dividend: first.value(),
     m,
@@ -99,6 +100,7 @@ pub fn divide(shape: Shape, take dividend: Nat, take divisor: Nat, take origin: 
 
   width = shape.width
   trace = division.divide(
+    shape.algorithm,
     width,
     word.from_number(width, dividend, shape.first),
     word.from_number(width, divisor, shape.second),

@@ -1,10 +1,13 @@
 // The reference division: Knuth's Algorithm D (The Art of Computer Programming, 4.3.1), with a
-// record of what each quotient digit took. D1 to D8 are the names of Knuth's steps.
+// record of what each quotient digit took. D1 to D8 are the names of Knuth's steps. D3 is either
+// Knuth's own, or the reciprocal step.
 part proofs/division
 
 import big { power }
-import ./division_meanings { Pass, Run, Sum }
+import ./division_meanings { Pass, Run, Sum, reciprocal_of }
+import ./events { Algorithm }
 import ./proofs/numbers
+import ./reciprocal
 import ./word { Width, are_words, has_length, place, radix, value, word_at }
 
 pub type Trace {
@@ -12,6 +15,7 @@ pub type Trace {
   pub readonly shift: Int,          // how many bits D1 shifted both operands by
   pub readonly spill: u64,          // the word that the shift added on top of the dividend
   pub readonly divisor: List<u64>,  // after the shift
+  pub readonly inverse: Inverse?,   // none with Knuth's D3
   pub readonly steps: List<Step>,   // in the order they ran, so the top digit is first
   pub readonly quotient: List<u64>,
   pub readonly remainder: List<u64>,
@@ -26,21 +30,28 @@ pub type Trace {
     and @spill == @run.dividend * @run.scale() / place(@run.width, @run.m)
   claim @divisor.size == @run.n and are_words(@run.width, @divisor)
   claim value(@run.width, @divisor) == @run.divisor * @run.scale()
-  claim @steps.size == @run.m - @run.n + 1
-  claim every i, step in @steps {
-    step.position == @run.m - @run.n - i and step.records(@run.pass(step.position))
+  claim if @inverse is some(inverse) {
+    @run.algorithm is :reciprocal
+      and inverse.records(@run.width, @run.divisor * @run.scale(), @run.n)
+  } else {
+    @run.algorithm is :knuth
   }
 
-// The work for one quotient digit.
-pub data Step {
-  position: Size,
-  estimate: Estimate,
-  subtraction: Chain,
-  add_back: Chain?,
-  digit: u64,
-}
+  claim @steps.size == @run.m - @run.n + 1
+  claim every i, step in @steps {
+    step.position == @run.m - @run.n - i and step.records(@run.algorithm, @run.pass(step.position))
+  }
 
-// What D3 did.
+// The reciprocal v, and what it would be for the divisor's top word alone.
+pub data Inverse { v: u64, of_top_word: u64 }
+
+// The work for one quotient digit.
+pub data Step { position: Size, choice: Choice, subtraction: Chain, add_back: Chain?, digit: u64 }
+
+// How D3 chose what D4 multiplies by. The last two are the reciprocal step's ways.
+pub type Choice = tested(Estimate) | adjusted(reciprocal.Estimate) | top_words_equal
+
+// What Knuth's D3 did.
 pub data Estimate {
   first: i128,          // the top two words over the divisor's top word, which can be B or B + 1
   corrected: u64,       // what D4 multiplies by
@@ -57,8 +68,31 @@ pub data Chain {
 
 pub fn Estimate.corrections(self) -> i128 { @first - @corrected }
 
-pub spec fn Step.records(self, pass: Pass) -> Bool {
-  @estimate.records(pass)
+// Returns what D4 multiplies by.
+pub fn Choice.tried(self, width: Width) -> i128 {
+  match self {
+    :tested(estimate) => estimate.corrected
+    :adjusted(estimate) => estimate.adjusted()
+    :top_words_equal => word.all_ones(width)
+  }
+}
+
+pub spec fn Inverse.records(self, width: Width, divisor: Int, n: Int) -> Bool {
+  k = min(n, 2)
+  @v == reciprocal_of(width, k, divisor / place(width, n - k))
+    and @of_top_word == reciprocal_of(width, 1, divisor / place(width, n - 1))
+}
+
+pub spec fn Choice.records(self, algorithm: Algorithm, pass: Pass) -> Bool {
+  match self {
+    :tested(estimate) => algorithm is :knuth and estimate.records(pass)
+    :adjusted(estimate) => algorithm is :reciprocal and estimate.records(pass.heads())
+    :top_words_equal => algorithm is :reciprocal and pass.heads().are_equal()
+  }
+}
+
+pub spec fn Step.records(self, algorithm: Algorithm, pass: Pass) -> Bool {
+  @choice.records(algorithm, pass)
     and @subtraction.records(pass.subtraction(), pass.n)
     and (if @add_back is some(chain) {
       pass.adds_back() and chain.records(pass.addition(), pass.n)
@@ -84,8 +118,9 @@ pub spec fn Chain.records(self, sum: Sum, size: Int) -> Bool {
     and if @first_wrap is some(index) { index < size and sum.wraps(index) }
 }
 
-pub spec fn run_of(width: Width, dividend: [u64], divisor: [u64]) -> Run {
+pub spec fn run_of(algorithm: Algorithm, width: Width, dividend: [u64], divisor: [u64]) -> Run {
   Run {
+    algorithm,
     width,
     dividend: value(width, dividend),
     m: dividend.size,
@@ -105,10 +140,10 @@ spec fn is_window(width: Width, window: [u64], divisor: [u64]) -> Bool {
     and pass_of(width, window, divisor).is_valid()
 }
 
-pub fn divide(width: Width, dividend: [u64], divisor: [u64]) -> Trace {
+pub fn divide(algorithm: Algorithm, width: Width, dividend: [u64], divisor: [u64]) -> Trace {
   require 1 <= divisor.size <= dividend.size, divisor[divisor.size - 1] != 0
   proved require are_words(width, dividend), are_words(width, divisor)
-  spec run = run_of(width, dividend, divisor)
+  spec run = run_of(algorithm, width, dividend, divisor)
   claim result.run == run
   claim never panics
   claim terminates
@@ -128,6 +163,7 @@ pub fn divide(width: Width, dividend: [u64], divisor: [u64]) -> Trace {
   prove value(width, normalized) == run.divisor * run.scale()
   var rest = shift_left(width, dividend, shift)
   spill = rest[dividend.size]
+  inverse: Inverse? = if algorithm is :reciprocal { invert(width, normalized) } else { none }
 
   spec start = rest
   spec shifted = run.dividend * run.scale()
@@ -141,14 +177,15 @@ pub fn divide(width: Width, dividend: [u64], divisor: [u64]) -> Trace {
       == shifted / place(width, position) % (run.divisor * run.scale())
     invariant steps.size == count - position
     invariant every i, step in steps {
-      step.position == count - 1 - i and step.records(run.pass(step.position))
+      step.position == count - 1 - i and step.records(algorithm, run.pass(step.position))
     }
 
     proof window_follows(run, position)
     proof numbers.word_of_value(width, start, position)
     proof numbers.lowest_word_splits(width, rest[position..position + size + 1])
     prove pass_of(width, rest[position..position + size + 1], normalized) == run.pass(position)
-    steps.push(find_digit(width, edit rest[position..position + size + 1], normalized, position))
+    edit window = rest[position..position + size + 1]
+    steps.push(find_digit(width, edit window, normalized, inverse, position))
   }
 
   quotient = steps.map(step => step.digit).reversed()
@@ -160,20 +197,46 @@ pub fn divide(width: Width, dividend: [u64], divisor: [u64]) -> Trace {
   proof scaling_keeps_quotient(run.dividend, run.divisor, run.scale())
   remainder = shift_right(width, rest[..size], shift)
   proof numbers.top_word(width, start)
-  Trace { run: proof_only(run), shift, spill, divisor: normalized, steps, quotient, remainder }
+  Trace {
+    run: proof_only(run),
+    shift,
+    spill,
+    divisor: normalized,
+    inverse,
+    steps,
+    quotient,
+    remainder,
+  }
 }
 
 // D3 to D6. The window is one word longer than the divisor, and is left holding the remainder.
-fn find_digit(width: Width, edit window: [u64], divisor: [u64], position: Size) -> Step {
+fn find_digit(
+  width: Width,
+  edit window: [u64],
+  divisor: [u64],
+  inverse: Inverse?,
+  position: Size,
+) -> Step {
   proved require is_window(width, window, divisor)
+  proved require if inverse is some(known) {
+    known.records(width, value(width, divisor), divisor.size)
+  }
+
   spec pass = pass_of(width, old window, divisor)
   claim are_words(width, window)
   claim value(width, window[..divisor.size]) == pass.window % pass.divisor
-  claim result.position == position and result.records(pass)
+  claim result.position == position
+    and result.records(if inverse is none { :knuth } else { :reciprocal }, pass)
 
   proof estimate_is_close(pass)
-  estimate = estimate_digit(width, window, divisor)
-  subtraction = subtract_multiple(width, edit window, divisor, estimate.corrected)
+  choice: Choice = if inverse is some(known) {
+    choose_by_reciprocal(width, window, divisor, known.v)
+  } else {
+    :tested(estimate_digit(width, window, divisor))
+  }
+
+  tried = u64(choice.tried(width))
+  subtraction = subtract_multiple(width, edit window, divisor, tried)
   proof numbers.value_is_below(width, window)
   prove subtraction.escapes == (pass.tried() > pass.digit()) by {
     big.at_most_quotient(pass.tried(), pass.window, pass.divisor)
@@ -181,12 +244,46 @@ fn find_digit(width: Width, edit window: [u64], divisor: [u64], position: Size) 
 
   if not subtraction.escapes {
     proof numbers.parts_of_value(width, window, divisor.size)
-    return Step { position, estimate, subtraction, add_back: none, digit: estimate.corrected }
+    return Step { position, choice, subtraction, add_back: none, digit: tried }
   }
 
   add_back = add_divisor(width, edit window, divisor)
   prove value(width, window) == pass.window % pass.divisor
-  Step { position, estimate, subtraction, add_back, digit: estimate.corrected - 1 }
+  Step { position, choice, subtraction, add_back, digit: tried - 1 }
+}
+
+fn invert(width: Width, divisor: [u64]) -> Inverse {
+  proved require are_words(width, divisor), divisor.size >= 1
+  proved require 2 * divisor[divisor.size - 1] >= radix(width)
+  claim result.records(width, value(width, divisor), divisor.size)
+
+  Inverse {
+    v: invert_head(width, divisor.last_items(2)),
+    of_top_word: invert_head(width, divisor.last_items(1)),
+  }
+}
+
+// The reciprocal is B^(k + 1) - 1 - B * d over d. That's one digit, and with a divisor this short,
+// Knuth's D3 finds it exactly.
+fn invert_head(width: Width, d: [u64]) -> u64 {
+  proved require are_words(width, d), 1 <= d.size <= 2, 2 * d[d.size - 1] >= radix(width)
+  claim result == reciprocal_of(width, d.size, value(width, d))
+
+  ones = word.all_ones(width)
+  window = List.filled_by(d.size + 1, index => if index == 0 { ones } else { ones - d[index - 1] })
+  estimate_digit(width, window, d).corrected
+}
+
+// D3, as the reciprocal step.
+fn choose_by_reciprocal(width: Width, window: [u64], divisor: [u64], v: u64) -> Choice {
+  spec pass = pass_of(width, window, divisor)
+  proved require is_window(width, window, divisor), v == pass.heads().v()
+  claim result.records(:reciprocal, pass)
+
+  low = max(divisor.size - 2, 0)
+  :adjusted(
+    reciprocal.estimate(width, v, window[low..], divisor[low..]) else return :top_words_equal
+  )
 }
 
 // D3. Knuth calls the guess q-hat, and the rest r-hat.

@@ -1,7 +1,7 @@
 // Reads the events out of a division's trace.
 part proofs/division_events
 
-import ./division { Step, Trace }
+import ./division { Choice, Estimate, Step, Trace }
 import ./events { Event, Finding, Operation, lists, literal, when, words_up_to }
 import ./proofs/numbers
 import ./word { Width }
@@ -43,19 +43,26 @@ fn explain(width: Width, trace: Trace, event: Event) -> Text? {
     :shift_spills =>
       when(trace.spill != 0, "the dividend gains the top word {literal(width, trace.spill)}")
 
-    :estimate_base => story(width, trace, step => step.estimate.first == base)
-    :estimate_above_base => story(width, trace, step => step.estimate.first > base)
-    :one_correction => story(width, trace, step => corrections_below(base, step) == 1)
-    :two_corrections => story(width, trace, step => corrections_below(base, step) == 2)
+    :estimate_base => tested_story(width, trace, estimate => estimate.first == base)
+    :estimate_above_base => tested_story(width, trace, estimate => estimate.first > base)
+    :one_correction =>
+      tested_story(width, trace, estimate => corrections_below(base, estimate) == 1)
+    :two_corrections =>
+      tested_story(width, trace, estimate => corrections_below(base, estimate) == 2)
     :base_corrected_twice =>
-      story(width, trace, step => step.estimate.first == base and step.estimate.corrections() == 2)
+      tested_story(width, trace, estimate => estimate.first == base and estimate.corrections() == 2)
     :rest_overflows => {
-      step = try trace.steps.first_where(step => step.estimate.rest_misleads)
+      step = try trace.steps.first_where(
+        step => step.choice is :tested(estimate) and estimate.rest_misleads
+      )
       at(step, "r-hat passes B - 1, so D3 has to stop at {literal(width, step.digit)}")
     }
     :test_ties => {
       step = try trace.steps.first_where(step => {
-        step.estimate.tied and step.add_back is none and step.digit != 0
+        step.choice is :tested(estimate)
+          and estimate.tied
+          and step.add_back is none
+          and step.digit != 0
       })
 
       at(step, "D3's test is a tie, and {literal(width, step.digit)} has to be kept")
@@ -63,7 +70,7 @@ fn explain(width: Width, trace: Trace, event: Event) -> Text? {
 
     :largest_product => {
       index = try trace.divisor.find(ones)
-      step = try trace.steps.first_where(step => step.estimate.corrected == ones)
+      step = try trace.steps.first_where(step => step.choice.tried(width) == ones)
       at(step, "B - 1 is multiplied by word {index} of the normalized divisor, which is B - 1 too")
     }
     :borrow_ripples => {
@@ -80,8 +87,12 @@ fn explain(width: Width, trace: Trace, event: Event) -> Text? {
     :add_back_first => add_back_story(width, trace, step => step.position == trace.steps.size - 1)
     :add_back_last => add_back_story(width, trace, step => step.position == 0)
     :add_back_to_zero => add_back_story(width, trace, step => step.digit == 0)
-    :add_back_corrected => add_back_story(width, trace, step => corrections_below(base, step) > 0)
-    :add_back_from_base => add_back_story(width, trace, step => step.estimate.first == base)
+    :add_back_corrected => add_back_story(width, trace, step => {
+      step.choice is :tested(estimate) and corrections_below(base, estimate) > 0
+    })
+    :add_back_from_base => add_back_story(width, trace, step => {
+      step.choice is :tested(estimate) and estimate.first == base
+    })
     :add_back_twice => {
       for index in 1..trace.steps.size {
         (higher, lower) = (trace.steps[index - 1], trace.steps[index])
@@ -127,8 +138,8 @@ fn explain(width: Width, trace: Trace, event: Event) -> Text? {
 }
 
 // Returns how often D3 lowered the estimate, or 0 if it began at B or above.
-fn corrections_below(base: i128, step: Step) -> i128 {
-  if step.estimate.first < base { step.estimate.corrections() } else { 0 }
+fn corrections_below(base: i128, estimate: Estimate) -> i128 {
+  if estimate.first < base { estimate.corrections() } else { 0 }
 }
 
 // Losing a carry out of the top word often does no harm, so a wrap there makes a poor test.
@@ -140,22 +151,42 @@ fn wrap_below_top(chain: division.Chain, size: Size) -> Size? {
 // Tells how the first step that matches got from its first estimate to its digit.
 fn story(width: Width, trace: Trace, matches: fn(Step) -> Bool) -> Text? {
   step = try trace.steps.first_where(matches)
-  estimate = step.estimate
-  var text = match estimate.first - word.base(width) {
-    0 => "estimated B"
-    1 => "estimated B + 1"
-    else => "estimated {literal(width, u64(estimate.first))}"
-  }
-
-  if estimate.corrections() > 0 {
-    text.add(", lowered to {literal(width, estimate.corrected)}")
-  }
-
+  var text = choice_story(width, step.choice)
   if step.add_back is not none {
     text.add(", added back to give {literal(width, step.digit)}")
   }
 
   at(step, text)
+}
+
+fn choice_story(width: Width, choice: Choice) -> Text {
+  tried = literal(width, u64(choice.tried(width)))
+  match choice {
+    :tested(estimate) => {
+      var text = estimated(width, estimate.first)
+      if estimate.corrections() > 0 { text.add(", lowered to {tried}") }
+      text
+    }
+    :adjusted(estimate) => {
+      var text = estimated(width, estimate.first())
+      if estimate.lowered { text.add(", lowered to {literal(width, estimate.whole)}") }
+      if estimate.raised { text.add(", raised to {tried}") }
+      text
+    }
+    :top_words_equal => "took {tried}"
+  }
+}
+
+fn estimated(width: Width, first: i128) -> Text {
+  match first - word.base(width) {
+    0 => "estimated B"
+    1 => "estimated B + 1"
+    else => "estimated {literal(width, u64(first))}"
+  }
+}
+
+fn tested_story(width: Width, trace: Trace, matches: fn(Estimate) -> Bool) -> Text? {
+  story(width, trace, step => step.choice is :tested(estimate) and matches(estimate))
 }
 
 fn add_back_story(width: Width, trace: Trace, matches: fn(Step) -> Bool) -> Text? {

@@ -145,7 +145,7 @@ fn words(width: Width, number: Int, size: Size) -> List<u64> {
 }
 
 fn expect_as_model(width: Width, u: Int, m: Int, v: Int, n: Int) {
-  findings = find(width, division.divide(width, words(width, u, m), words(width, v, n)))
+  findings = find(width, division.divide(:knuth, width, words(width, u, m), words(width, v, n)))
   found = Map.of(findings, finding => (finding.event, finding.detail))
   expect (u, v, found) == (u, v, model(width, u, m, v, n))
 }
@@ -169,7 +169,7 @@ test "they're also the plain version's just below each multiple of a longer divi
 }
 
 test "an explanation has the run's own numbers" {
-  findings = find(4, division.divide(4, [7, 0, 0, 4], [1, 0, 8]))
+  findings = find(4, division.divide(:knuth, 4, [7, 0, 0, 4], [1, 0, 8]))
   expect findings.map(finding => "{finding.event.name}: {finding.detail}") == [
     "no_shift: the divisor is already normalized",
     "borrow_ripples: digit 0: word 0 borrows, and that ripples through words 1 to 2",

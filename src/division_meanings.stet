@@ -1,11 +1,18 @@
 // What Algorithm D does, and what each of its events means, in whole numbers. It has no lists of
 // words, and shares no code with the reference division, which is proved to agree with it.
 import big { bit_size, power }
-import ./events { Event }
+import ./events { Algorithm, Event }
 import ./word { Width, has_length, place, radix, word_at }
 
 // The dividend has m words, and the divisor has n.
-pub spec data Run { width: Width, dividend: Int, m: Int, divisor: Int, n: Int }
+pub spec data Run {
+  algorithm: Algorithm,
+  width: Width,
+  dividend: Int,
+  m: Int,
+  divisor: Int,
+  n: Int,
+}
 
 // The work for one digit. The window and the divisor are as they are after D1.
 pub spec data Pass { width: Width, window: Int, divisor: Int, n: Int }
@@ -105,7 +112,8 @@ pub spec fn Pass.rest(self, guess: Int) -> Int { @window_head(1) - guess * @divi
 // A guess fails D3's test if this is negative.
 pub spec fn Pass.margin(self, guess: Int) -> Int { @window_head(2) - guess * @divisor_head(2) }
 
-// What D3's test leaves: three words over two, but at most B - 1.
+// What D3's test leaves: three words over two, but at most B - 1. The reciprocal step is proved to
+// leave the same, so D4 to D8 don't depend on the algorithm.
 pub spec fn Pass.tried(self) -> Int {
   if @n == 1 { return @first() }
   min(ratio(@window_head(2), @divisor_head(2)), radix(@width) - 1)
@@ -123,6 +131,11 @@ pub spec fn Pass.rest_misleads(self) -> Bool {
     and rest >= base
     and @tried() * word_at(@width, @divisor, @n - 2)
       > rest % base * base + word_at(@width, @window, @n - 2)
+}
+
+pub spec fn Pass.heads(self) -> Heads {
+  k = min(@n, 2)
+  Heads { width: @width, k, d: @divisor_head(k), u: @window_head(k) }
 }
 
 // With one word, d is the whole divisor, so the window's top word is below it.

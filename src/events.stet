@@ -40,6 +40,9 @@ pub table Event        | operation: Operation | meaning: Str {
 
 pub type Operation = divide | multiply
 
+// Knuth's algorithm as he gives it, or his division with a reciprocal step as its D3.
+pub type Algorithm = knuth | reciprocal
+
 pub fn Operation.events(self) -> List<Event> { Event.all.filter(event => event.operation == self) }
 
 // An event that a run triggered, and an explanation with the numbers from that run.

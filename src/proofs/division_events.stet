@@ -3,7 +3,22 @@ part of division_events
 
 // The test that `explain` makes of each step, for the events that can happen at any digit.
 spec fn shows(trace: Trace, step: Step, event: Event) -> Bool {
-  (base, size, estimate) = (word.radix(trace.run.width), trace.divisor.size, step.estimate)
+  (base, size) = (word.radix(trace.run.width), trace.divisor.size)
+  match event {
+    :largest_product => step.choice.tried(trace.run.width) == base - 1
+      and any next in trace.divisor { next == base - 1 }
+    :borrow_ripples => size >= 2 and step.subtraction.ripple == size - 1
+    :subtrahend_wraps => step.subtraction.first_wrap is some(index) and index < size - 1
+    :add_back => step.add_back is not none
+    :add_back_to_zero => step.add_back is not none and step.digit == 0
+    :add_back_ripples => size >= 3 and step.add_back is some(chain) and chain.ripple >= size - 2
+    :addend_wraps =>
+      step.add_back is some(chain) and chain.first_wrap is some(index) and index < size - 1
+    else => step.choice is :tested(estimate) and test_shows(base, step, estimate, event)
+  }
+}
+
+spec fn test_shows(base: Int, step: Step, estimate: Estimate, event: Event) -> Bool {
   corrections = if estimate.first < base { estimate.first - estimate.corrected } else { 0 }
   match event {
     :estimate_base => estimate.first == base
@@ -13,17 +28,8 @@ spec fn shows(trace: Trace, step: Step, event: Event) -> Bool {
     :base_corrected_twice => estimate.first == base and estimate.corrected == base - 2
     :rest_overflows => estimate.rest_misleads
     :test_ties => estimate.tied and step.add_back is none and step.digit != 0
-    :largest_product => estimate.corrected == base - 1
-      and any next in trace.divisor { next == base - 1 }
-    :borrow_ripples => size >= 2 and step.subtraction.ripple == size - 1
-    :subtrahend_wraps => step.subtraction.first_wrap is some(index) and index < size - 1
-    :add_back => step.add_back is not none
-    :add_back_to_zero => step.add_back is not none and step.digit == 0
     :add_back_corrected => step.add_back is not none and corrections > 0
     :add_back_from_base => step.add_back is not none and estimate.first == base
-    :add_back_ripples => size >= 3 and step.add_back is some(chain) and chain.ripple >= size - 2
-    :addend_wraps =>
-      step.add_back is some(chain) and chain.first_wrap is some(index) and index < size - 1
     else => false
   }
 }
@@ -35,7 +41,7 @@ proof fn step_shows(trace: Trace, index: Int, event: Event) {
   claim shows(trace, trace.steps[index], event) == trace.run.pass(position).triggers(event)
 
   pass = trace.run.pass(position)
-  prove trace.steps[index].records(pass)
+  prove trace.steps[index].records(trace.run.algorithm, pass)
   division.window_follows(trace.run, position)
   division.first_is_bounded(pass)
   prove every i in 0..pass.n {
