@@ -66,6 +66,12 @@ pub data Chain {
   escapes: Bool = false,     // a carry left the top of the window
 }
 
+pub fn Trace.algorithm(self) -> Algorithm {
+  claim result == @run.algorithm
+
+  if @inverse is none { :knuth } else { :reciprocal }
+}
+
 pub fn Estimate.corrections(self) -> i128 { @first - @corrected }
 
 // Returns what D4 multiplies by.

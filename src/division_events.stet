@@ -4,6 +4,7 @@ part proofs/division_events
 import ./division { Choice, Estimate, Step, Trace }
 import ./events { Event, Finding, Operation, lists, literal, when, words_up_to }
 import ./proofs/numbers
+import ./reciprocal { Pair }
 import ./word { Width }
 
 // An event that happens at several digits is explained at the first of them.
@@ -11,7 +12,7 @@ pub fn find(width: Width, trace: Trace) -> List<Finding> {
   proved require width == trace.run.width
   claim every event: Event { lists(result, event) == trace.run.triggers(event) }
 
-  wanted = Operation.divide.events()
+  wanted = Operation.divide.events(trace.algorithm())
   var findings = List<Finding>()
   for index, event in wanted {
     invariant every other: Event {
@@ -133,9 +134,88 @@ fn explain(width: Width, trace: Trace, event: Event) -> Text? {
       when(is_largest, "a dividend that's 1 larger would divide exactly")
     }
 
+    else => explain_reciprocal(width, trace, event)
+  }
+}
+
+fn explain_reciprocal(width: Width, trace: Trace, event: Event) -> Text? {
+  inverse = try trace.inverse
+  (size, v) = (trace.divisor.size, literal(width, inverse.v))
+  d: Pair = if size == 1 {
+    (0, trace.divisor[0])
+  } else {
+    (trace.divisor[size - 1], trace.divisor[size - 2])
+  }
+
+  head = if size == 1 { literal(width, d.1) } else { spell(width, d) }
+  inverted = "the normalized divisor's head d is {head}, so v is {v}"
+
+  match event {
+    :reciprocal_largest => when(inverse.v == word.all_ones(width), inverted)
+    :reciprocal_zero => when(inverse.v == 0, inverted)
+    :reciprocal_drops_four => when(
+      i128(inverse.v) + 4 == inverse.of_top_word,
+      "{inverted}, down from {literal(width, inverse.of_top_word)}",
+    )
+    :top_words_equal => {
+      step = try trace.steps.first_where(step => step.choice is :top_words_equal)
+      at(
+        step,
+        "the top two words and d are both {head}, so the digit is {literal(width, step.digit)}",
+      )
+    }
+    :estimate_wraps => story(width, trace, step => {
+      step.choice is :adjusted(estimate) and estimate.whole == word.all_ones(width)
+    })
+    :add_back_raised =>
+      add_back_story(width, trace, step => step.choice is :adjusted(estimate) and estimate.raised)
+
+    :unadjusted => "{try final_story(width, trace, lowered: false, raised: false)}, which is right"
+    :lowered => final_story(width, trace, lowered: true, raised: false)
+    :raised => final_story(width, trace, lowered: false, raised: true)
+    :lowered_and_raised => final_story(width, trace, lowered: true, raised: true)
+
+    // A tie always lowers the estimate, and only one that was too high stays lowered.
+    :lowering_ties => {
+      (step, estimate) = try first_final(trace, estimate => estimate.tied and not estimate.raised)
+      "{step_story(width, step)}, as r's top word and f are both {literal(width, estimate.fraction)}"
+    }
+    :raising_ties => {
+      (step, _) = try first_final(trace, estimate => estimate.rest == d)
+      at(step, "r and d are both {head}, so the digit is raised to {literal(width, step.digit)}")
+    }
+    :raising_nearly => {
+      (step, estimate) = try first_final(trace, estimate => {
+        size >= 2 and estimate.rest.0 == d.0 and not estimate.raised
+      })
+
+      r = spell(width, estimate.rest)
+      at(step, "r is {r} and d is {head}, so {literal(width, step.digit)} is kept")
+    }
+
     else => panic("{event.name} isn't an event of division")
   }
 }
+
+// Returns the first step whose estimate from the reciprocal matches, and that has no add-back.
+fn first_final(
+  trace: Trace,
+  matches: fn(reciprocal.Estimate) -> Bool,
+) -> (Step, reciprocal.Estimate)? {
+  step = try trace.steps.first_where(step => {
+    step.add_back is none and step.choice is :adjusted(estimate) and matches(estimate)
+  })
+
+  if step.choice is :adjusted(estimate) { (step, estimate) } else { none }
+}
+
+fn final_story(width: Width, trace: Trace, lowered: Bool, raised: Bool) -> Text? {
+  (step, _) =
+    try first_final(trace, estimate => estimate.lowered == lowered and estimate.raised == raised)
+  step_story(width, step)
+}
+
+fn spell(width: Width, pair: Pair) -> Text { "{literal(width, pair.0)} {literal(width, pair.1)}" }
 
 // Returns how often D3 lowered the estimate, or 0 if it began at B or above.
 fn corrections_below(base: i128, estimate: Estimate) -> i128 {
@@ -148,9 +228,12 @@ fn wrap_below_top(chain: division.Chain, size: Size) -> Size? {
   if index < size - 1 { index } else { none }
 }
 
-// Tells how the first step that matches got from its first estimate to its digit.
 fn story(width: Width, trace: Trace, matches: fn(Step) -> Bool) -> Text? {
-  step = try trace.steps.first_where(matches)
+  step_story(width, try trace.steps.first_where(matches))
+}
+
+// Tells how the step got from its first estimate to its digit.
+fn step_story(width: Width, step: Step) -> Text {
   var text = choice_story(width, step.choice)
   if step.add_back is not none {
     text.add(", added back to give {literal(width, step.digit)}")

@@ -1,3 +1,5 @@
+import ./events { Algorithm }
+
 // The explanation of each event, from the first place where it happened.
 type Told { details: Map<Event, Text> = Map() }
 
@@ -7,7 +9,7 @@ fn Told.add(edit self, event: Event, take detail: Text) {
 
 // A plain version, written from the events' meanings. It works on whole numbers and has no carries
 // of its own, so it only suits operands that fit in an Int, and words of one hexadecimal digit.
-fn model(width: Width, u: Int, m: Int, v: Int, n: Int) -> Map<Event, Text> {
+fn model(algorithm: Algorithm, width: Width, u: Int, m: Int, v: Int, n: Int) -> Map<Event, Text> {
   b = 1 << width
   var told = Told {}, shift = 0
   while v << shift < b.pow(n) / 2 { shift += 1 }
@@ -28,9 +30,11 @@ fn model(width: Width, u: Int, m: Int, v: Int, n: Int) -> Map<Event, Text> {
     told.add(:largest_remainder, "a dividend that's 1 larger would divide exactly")
   }
 
+  if algorithm is :reciprocal { model_inverse(edit told, b, divisor, n) }
+
   var previous_added_back = false
   for j in reverse 0..m - n + 1 {
-    here = model_digit(b, dividend / b.pow(j) % (divisor * b), divisor, n)
+    here = model_digit(algorithm, b, dividend / b.pow(j) % (divisor * b), divisor, n)
     for event, detail in here { told.add(event, "digit {j}: {detail}") }
     if here.get(:add_back) is some(story) {
       if j == m - n { told.add(:add_back_first, "digit {j}: {story}") }
@@ -50,8 +54,8 @@ fn model(width: Width, u: Int, m: Int, v: Int, n: Int) -> Map<Event, Text> {
   told.details
 }
 
-fn model_digit(b: Int, window: Int, v: Int, n: Int) -> Map<Event, Text> {
-  var told = Told {}
+// Both versions of D3 return what D4 multiplies by, and how the digit came about.
+fn model_test(edit told: Told, b: Int, window: Int, v: Int, n: Int) -> (Int, Text) {
   (digit, v1) = (window / v, v / b.pow(n - 1))
   first = window / b.pow(n - 1) / v1
   var tried = digit
@@ -75,7 +79,85 @@ fn model_digit(b: Int, window: Int, v: Int, n: Int) -> Map<Event, Text> {
   if first < b and first - tried == 2 { told.add(:two_corrections, story) }
   if first == b and tried == b - 2 { told.add(:base_corrected_twice, story) }
 
-  product = tried * v
+  if tried > digit and first > tried {
+    told.add(if first < b { :add_back_corrected } else { :add_back_from_base }, story)
+  }
+
+  (tried, story)
+}
+
+fn model_inverse(edit told: Told, b: Int, divisor: Int, n: Int) {
+  k = min(n, 2)
+  d = divisor / b.pow(n - k)
+  v = (b.pow(k + 1) - 1) / d - b
+  inverted = "the normalized divisor's head d is {hex_words(b, d, k)}, so v is {hex(v)}"
+  if v == b - 1 { told.add(:reciprocal_largest, inverted) }
+  if v == 0 { told.add(:reciprocal_zero, inverted) }
+  if k == 2 and v == (b * b - 1) / (d / b) - b - 4 {
+    told.add(:reciprocal_drops_four, "{inverted}, down from {hex(v + 4)}")
+  }
+}
+
+fn model_reciprocal(edit told: Told, b: Int, window: Int, divisor: Int, n: Int) -> (Int, Text) {
+  k = min(n, 2)
+  (u, d) = (window / b.pow(n - k), divisor / b.pow(n - k))
+  head = hex_words(b, d, k)
+  if u / b == d {
+    told.add(
+      :top_words_equal,
+      "the top two words and d are both {head}, so the digit is {hex(b - 1)}",
+    )
+    return (b - 1, "")
+  }
+
+  p = ((b.pow(k + 1) - 1) / d - b) * (u / b.pow(k)) + u / b.pow(k - 1)
+  (estimate, f) = (p / b + 1, p % b)
+  first_r = (u - estimate * d).floor_mod(b.pow(k))
+  lowers = if k == 1 { first_r > f } else { first_r / b >= f }
+  r = if lowers { (first_r + d) % b.pow(k) } else { first_r }
+  raises = r >= d
+  tried = estimate - Int(lowers) + Int(raises)
+  adds_back = tried * divisor > window
+
+  var story = "estimated {if estimate == b { "B" } else { hex(estimate) }}"
+  if lowers { story.add(", lowered to {hex(estimate - 1)}") }
+  if raises { story.add(", raised to {hex(tried)}") }
+  if adds_back { story.add(", added back to give {hex(tried - 1)}") }
+
+  if estimate == b { told.add(:estimate_wraps, story) }
+  if adds_back and raises { told.add(:add_back_raised, story) }
+  if adds_back { return (tried, story) }
+
+  match (lowers, raises) {
+    (false, false) => told.add(:unadjusted, "{story}, which is right")
+    (true, false) => told.add(:lowered, story)
+    (false, true) => told.add(:raised, story)
+    (true, true) => told.add(:lowered_and_raised, story)
+  }
+
+  if k == 2 and first_r / b == f and estimate * d > u {
+    told.add(:lowering_ties, "{story}, as r's top word and f are both {hex(f)}")
+  }
+
+  if r == d {
+    told.add(:raising_ties, "r and d are both {head}, so the digit is raised to {hex(tried)}")
+  }
+
+  if k == 2 and r < d and r / b == d / b {
+    told.add(:raising_nearly, "r is {hex_words(b, r, k)} and d is {head}, so {hex(tried)} is kept")
+  }
+
+  (tried, story)
+}
+
+fn model_digit(algorithm: Algorithm, b: Int, window: Int, v: Int, n: Int) -> Map<Event, Text> {
+  var told = Told {}
+  (tried, story) = match algorithm {
+    :knuth => model_test(edit told, b, window, v, n)
+    :reciprocal => model_reciprocal(edit told, b, window, v, n)
+  }
+
+  (digit, product) = (window / v, tried * v)
   var borrow_ripples = n >= 2 and window % b < product % b
   for i in 0..n {
     place = b.pow(i)
@@ -103,9 +185,6 @@ fn model_digit(b: Int, window: Int, v: Int, n: Int) -> Map<Event, Text> {
 
   told.add(:add_back, story)
   if digit == 0 { told.add(:add_back_to_zero, story) }
-  if first > tried {
-    told.add(if first < b { :add_back_corrected } else { :add_back_from_base }, story)
-  }
 
   negative = window - product + b.pow(n + 1)
   var carry_ripples = negative % b + v % b >= b
@@ -140,14 +219,20 @@ fn ripples(last: Int) -> Text {
 
 fn hex(number: Int) -> Text { "0x{number.hex(1)}" }
 
+fn hex_words(b: Int, number: Int, size: Int) -> Text {
+  if size == 1 { hex(number) } else { "{hex(number / b)} {hex(number % b)}" }
+}
+
 fn words(width: Width, number: Int, size: Size) -> List<u64> {
   List.filled_by(size, index => u64((number >> (index * width)) % (1 << width)))
 }
 
 fn expect_as_model(width: Width, u: Int, m: Int, v: Int, n: Int) {
-  findings = find(width, division.divide(:knuth, width, words(width, u, m), words(width, v, n)))
-  found = Map.of(findings, finding => (finding.event, finding.detail))
-  expect (u, v, found) == (u, v, model(width, u, m, v, n))
+  for algorithm in Algorithm.all {
+    trace = division.divide(algorithm, width, words(width, u, m), words(width, v, n))
+    found = Map.of(find(width, trace), finding => (finding.event, finding.detail))
+    expect (u, v, found) == (u, v, model(algorithm, width, u, m, v, n))
+  }
 }
 
 test "the events and their explanations are the plain version's, for all small operands" {
@@ -164,6 +249,17 @@ test "they're also the plain version's just below each multiple of a longer divi
   for v in 0x40..0x200 by 3 {
     for u in v - 1..0x8000 by v {
       if u >= 0x1000 { expect_as_model(3, u, 5, v, 3) }
+    }
+  }
+}
+
+// An estimate can only be raised without being lowered if words have four bits or more.
+test "they're also the plain version's around the largest multiples of a divisor near B/2" {
+  set_time_limit(120s)
+  n = each(2, 3)
+  for v in 0x80 << (4 * (n - 2))..0xb0 << (4 * (n - 2)) {
+    for digit in 12..=16 {
+      for u in digit * v - 2..digit * v + 20 { expect_as_model(4, u, n + 1, v, n) }
     }
   }
 }

@@ -26,8 +26,9 @@ pub spec data Sum { width: Width, left: Int, right: Int, subtracts: Bool }
 pub spec fn Run.triggers(self, event: Event) -> Bool {
   opaque
 
-  claim if result { event.operation is :divide }
+  claim if result { event.belongs_to(:divide, @algorithm) }
 
+  if not event.belongs_to(:divide, @algorithm) { return false }
   (top, remainder) = (@m - @n, rest_of(@dividend, @divisor))
   match event {
     :no_shift => @shift() == 0
@@ -45,7 +46,7 @@ pub spec fn Run.triggers(self, event: Event) -> Bool {
   }
 }
 
-// The events that can happen at any digit.
+// The events that can happen at any digit, of both algorithms.
 pub spec fn Pass.triggers(self, event: Event) -> Bool {
   (base, first, tried) = (radix(@width), @first(), @tried())
   match event {
@@ -70,6 +71,29 @@ pub spec fn Pass.triggers(self, event: Event) -> Bool {
       and @n >= 3
       and every i in 1..@n - 1 { @addition().passes_on(i) }
     :addend_wraps => @adds_back() and any i in 0..@n - 1 { @addition().wraps(i) }
+    else => @heads().triggers(event, @adds_back())
+  }
+}
+
+// The reciprocal step's events. An add-back can hide a slip, so most only count without one.
+pub spec fn Heads.triggers(self, event: Event, adds_back: Bool) -> Bool {
+  (base, runs) = (radix(@width), not @are_equal())
+  counts = runs and not adds_back
+  match event {
+    :reciprocal_largest => @v() == base - 1
+    :reciprocal_zero => @v() == 0
+    :reciprocal_drops_four => @k == 2 and @v() == reciprocal_of(@width, 1, @d / base) - 4
+    :top_words_equal => @are_equal()
+    :estimate_wraps => runs and @estimate() == base
+    :add_back_raised => runs and @raises() and adds_back
+
+    :unadjusted => counts and not @lowers() and not @raises()
+    :lowered => counts and @lowers() and not @raises()
+    :raised => counts and not @lowers() and @raises()
+    :lowered_and_raised => counts and @lowers() and @raises()
+    :lowering_ties => counts and @k == 2 and @r() / base == @f() and @estimate() * @d > @u
+    :raising_ties => counts and @later_r() == @d
+    :raising_nearly => counts and @k == 2 and @later_r() < @d and @later_r() / base == @d / base
     else => false
   }
 }

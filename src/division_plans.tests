@@ -97,7 +97,7 @@ test "the sentences on how a division was built are true of its numbers, for eve
 test "each aimed plan triggers its event often" {
   shape = Shape { operation: :divide, width: each(16, 32, 64), first: 9, second: each(3, 4, 7) }
   var rng = random.new(1)
-  for event in shape.operation.events() {
+  for event in shape.events() {
     var hits = 0
     for _ in 0..100 {
       if aim(event, shape).build(shape, edit rng) is some(case) and case.triggers(event) {

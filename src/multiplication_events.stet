@@ -9,7 +9,7 @@ pub fn find(width: Width, trace: Trace) -> List<Finding> {
   proved require width == trace.run.width, trace.run.m >= 1
   claim every event: Event { lists(result, event) == trace.run.triggers(event) }
 
-  wanted = Operation.multiply.events()
+  wanted = Operation.multiply.events(:knuth)
   var findings = List<Finding>()
   for index, event in wanted {
     invariant every other: Event {

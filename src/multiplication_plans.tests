@@ -90,7 +90,7 @@ test "each aimed plan triggers its event often" {
   }
 
   var rng = random.new(1)
-  for event in shape.operation.events() {
+  for event in shape.events() {
     var hits = 0
     for _ in 0..100 {
       if aim(event).build(shape, edit rng) is some(case) and case.triggers(event) { hits += 1 }

@@ -101,6 +101,14 @@ fn needs(event: Event) -> List<Need> {
     // The digit after an add-back is also at least B / 2, and an add-back leaves at most B - 2.
     :add_back_twice => [:three_word_divisor, :longer_dividend, :five_word_dividend, :two_bits]
 
+    // The reciprocal step. With one word, v is at least 1.
+    :reciprocal_largest | :unadjusted | :lowered | :estimate_wraps => []
+    :raised | :lowered_and_raised | :raising_ties => []
+    :reciprocal_zero | :reciprocal_drops_four | :lowering_ties | :raising_nearly => [
+      :two_word_divisor,
+    ]
+    :top_words_equal | :add_back_raised => [:three_word_divisor]
+
     :zero_word => [:two_rows]
 
     // In base 2 a product has no high word, and a step's sum is at most 3. A row that nearly

@@ -39,7 +39,7 @@ pub fn why_unreached(event: Event, shape: Shape) -> Text {
 
 pub fn text(outcome: Outcome) -> Text {
   shape = outcome.shape
-  reached = shape.operation.events().filter(event => not outcome.unreached.has(event))
+  reached = shape.events().filter(event => not outcome.unreached.has(event))
   case_count = outcome.cases.size.with_noun("case", "cases")
   var out = """
     {title(shape)}, in base B = 2^{shape.width} (seed {outcome.seed})

@@ -24,15 +24,15 @@ pub type Outcome {
 }
   claim every case in @cases { case.shape == @shape }
 
-  // An event of the operation is listed beside a case or named as not reached, and never both.
+  // An event of the algorithm is listed beside a case or named as not reached, and never both.
   claim every event: Event {
     @unreached.has(event)
-      == (event.operation == @shape.operation and not cover.reaches(@cases, event))
+      == (event.belongs_to(@shape.operation, @shape.algorithm) and not cover.reaches(@cases, event))
   }
 
-  // No case lists an event of the other operation.
+  // No case lists an event of another operation or algorithm.
   claim every event: Event {
-    if event.operation != @shape.operation { not cover.reaches(@cases, event) }
+    if not event.belongs_to(@shape.operation, @shape.algorithm) { not cover.reaches(@cases, event) }
   }
 
   // No case is spare.
@@ -45,7 +45,7 @@ pub fn run(shape: Shape, seed: Int) -> Outcome {
   claim covers_every_try(result.cases)
 
   kept = cover.trim(gather(shape, seed))
-  unreached = cover.unreached(kept, shape.operation.events())
+  unreached = cover.unreached(kept, shape.events())
   Outcome { shape, seed, cases: kept, unreached }
 }
 
@@ -73,7 +73,7 @@ fn gather(shape: Shape, seed: Int) -> List<Case> {
   affordable = min(work_budget / work_per_case(shape), max_tries)
 
   // In each loop, a try either joins the pool or has no event that the pool lacks.
-  for event in shape.operation.events() {
+  for event in shape.events() {
     invariant covers_every_try(pool)
 
     if obstacles.lacking(event, shape) is not none or cover.reaches(pool, event) { continue }

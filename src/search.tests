@@ -7,7 +7,7 @@ type Few = Int where 1 <= it <= 6
 
 // Returns the events that no operands of this shape trigger, by trying them all.
 fn impossible_events(shape: Shape) -> List<Event> {
-  var left = shape.operation.events()
+  var left = shape.events()
   for a in all_numbers(shape.width, shape.first) {
     for b in all_numbers(shape.width, shape.second) {
       case = match shape.operation {
@@ -28,7 +28,7 @@ fn all_numbers(width: Int, size: Int) -> List<Nat> {
 }
 
 fn ruled_out(shape: Shape) -> List<Event> {
-  shape.operation.events().filter(event => obstacles.lacking(event, shape) is not none)
+  shape.events().filter(event => obstacles.lacking(event, shape) is not none)
 }
 
 test "with small operands, the search finds all that trying everything does" {

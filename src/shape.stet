@@ -1,4 +1,4 @@
-import ./events { Algorithm, Operation }
+import ./events { Algorithm, Event, Operation }
 import ./word { Width }
 
 // The upper limit only keeps counts of bits and of steps far from overflowing.
@@ -12,3 +12,5 @@ pub data Shape {
   first: Length,
   second: Length,
 } where if operation is :divide { first >= second } else { algorithm is :knuth }
+
+pub fn Shape.events(self) -> List<Event> { @operation.events(@algorithm) }
