@@ -37,6 +37,10 @@ pub fn aim(event: Event, shape: Shape) -> Plan {
   steep = Plan { divisor: :steep, shift, top_digit: :most, lower_digits: :almost_ones }
   notched = Plan { divisor: :notched, shift: :most, top_digit: :most, lower_digits: :ones }
 
+  // An estimate from the reciprocal is lowest when the digit is large, and d is a little over half
+  // of what it can be.
+  falls_short = Plan { ..steep, divisor: :low_mixed }
+
   match event {
     :no_shift => Plan {}
     :full_shift | :shift_spills => Plan { shift: :most }
@@ -52,6 +56,23 @@ pub fn aim(event: Event, shape: Shape) -> Plan {
     :add_back_corrected => Plan { ..just_short, divisor: :steep }
     :rest_overflows => Plan { divisor: :ones, shift }
     :test_ties => Plan { divisor: :tailless, shift, remainder: :least }
+
+    :reciprocal_largest => Plan { divisor: :notched }
+    :reciprocal_zero => Plan { divisor: :ones }
+    :reciprocal_drops_four => Plan { divisor: :low_steep }
+    :top_words_equal => Plan { ..just_short, lower_digits: :ones }
+    :estimate_wraps => Plan { ..just_short, divisor: :tailless, lower_digits: :ones }
+    :unadjusted | :lowered => Plan { shift }
+    :raised => Plan { ..falls_short, remainder: :least }
+    :lowered_and_raised => falls_short
+    :add_back_raised => Plan { ..falls_short, remainder: :most }
+
+    // If U's top word is 0, f is its second. So is r's top word, if d is nearly B^2.
+    :lowering_ties => Plan { divisor: :ones, top_digit: :least }
+
+    // With zeros below d, r ends as the top of the remainder.
+    :raising_ties => Plan { ..falls_short, divisor: :low_tailless, remainder: :least }
+    :raising_nearly => Plan { ..just_short, divisor: :tailless }
 
     :largest_product => if shift is :most {
       notched
@@ -82,7 +103,7 @@ pub fn aim(event: Event, shape: Shape) -> Plan {
 
 pub fn any_plan(edit rng: Rng) -> Plan {
   Plan {
-    divisor: pick(Pattern.all, edit rng),
+    divisor: patterns.any_pattern(edit rng),
     shift: pick(Amount.all, edit rng),
     top_digit: pick(Amount.all, edit rng),
     lower_digits: pick(Digits.all, edit rng),

@@ -108,3 +108,20 @@ test "each aimed plan triggers its event often" {
     expect (event, hits >= 15) == (event, true)
   }
 }
+
+test "with a reciprocal, each aimed plan triggers its event as often as the search counts on" {
+  set_time_limit(120s)
+  (width, second) = (each(8, 32, 64), each(3, 7))
+  shape = Shape { operation: :divide, algorithm: :reciprocal, width, first: 9, second }
+  var rng = random.new(1)
+  for event in shape.events() {
+    var hits = 0
+    for _ in 0..1000 {
+      if aim(event, shape).build(shape, edit rng) is some(case) and case.triggers(event) {
+        hits += 1
+      }
+    }
+
+    expect (event, hits >= if event is :lowered_and_raised { 10 } else { 100 }) == (event, true)
+  }
+}

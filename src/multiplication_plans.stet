@@ -40,8 +40,8 @@ pub fn aim(event: Event) -> Plan {
 
 pub fn any_plan(edit rng: Rng) -> Plan {
   Plan {
-    multiplicand: pick(Pattern.all, edit rng),
-    multiplier: pick(Pattern.all, edit rng),
+    multiplicand: patterns.any_pattern(edit rng),
+    multiplier: patterns.any_pattern(edit rng),
     shift: pick(Amount.all, edit rng),
     target: if rng.chance(0.5) { pick(Target.all, edit rng) } else { none },
   }

@@ -4,22 +4,41 @@ import random { Rng }
 import ./proofs/numbers
 import ./word { Width, are_words, place, radix }
 
-pub type Pattern = mixed | extreme | ones | hollow | round | tailless | steep | notched
+pub type Pattern =
+  | mixed
+  | extreme
+  | ones
+  | hollow
+  | round
+  | tailless
+  | steep
+  | notched
+  | low_mixed
+  | low_tailless
+  | low_steep
+
+// The last three patterns are only for aiming. Drawing them too would change every seed's cases.
+pub fn any_pattern(edit rng: Rng) -> Pattern { pick(Pattern.all[..Pattern.all.size - 3], edit rng) }
 
 // Describes an operand of `size` words from its top word down. A short one has only what fits.
 table description(pattern: Pattern, size: Size) -> Str {
-  :mixed or :hollow or :round or :tailless | 1 => "one random word"
-  :steep or :notched                       | 1 => "the one word B/2"
-  :hollow or :tailless                     | 2 => "two random words"
-  :notched                                 | 2 => "B/2, then 0"
-  :mixed                                   | _ => "random words"
-  :extreme                                 | _ => "words near 0, B/2 and B"
-  :ones                                    | _ => "all ones"
-  :hollow                                  | _ => "zeros between two random words"
-  :round                                   | _ => "one random word, then zeros"
-  :tailless                                | _ => "two random words, then zeros"
-  :steep                                   | _ => "B/2, then all ones"
-  :notched                                 | _ => "B/2, 0, then all ones"
+  :mixed or :hollow or :round or :tailless  | 1 => "one random word"
+  :steep or :notched                        | 1 => "the one word B/2"
+  :low_mixed or :low_tailless or :low_steep | 1 => "one word from B/2 to 5B/8"
+  :low_mixed or :low_tailless               | 2 => "a word from B/2 to 5B/8, then a random word"
+  :hollow or :tailless                      | 2 => "two random words"
+  :notched                                  | 2 => "B/2, then 0"
+  :mixed                                    | _ => "random words"
+  :extreme                                  | _ => "words near 0, B/2 and B"
+  :ones                                     | _ => "all ones"
+  :hollow                                   | _ => "zeros between two random words"
+  :round                                    | _ => "one random word, then zeros"
+  :tailless                                 | _ => "two random words, then zeros"
+  :steep                                    | _ => "B/2, then all ones"
+  :notched                                  | _ => "B/2, 0, then all ones"
+  :low_mixed                                | _ => "a word from B/2 to 5B/8, then random words"
+  :low_steep                                | _ => "a word from B/2 to 5B/8, then all ones"
+  :low_tailless                             | _ => "a word from B/2 to 5B/8, a random word, then zeros"
 }
 
 // Describes what `operand` returns.
@@ -61,6 +80,10 @@ fn Pattern.draw(self, width: Width, size: Size, edit rng: Rng) -> Nat {
       :tailless => if depth < 2 { any_word(width, edit rng) } else { 0 }
       :steep => if depth < 1 { 0 } else { ones }
       :notched => if depth < 2 { 0 } else { ones }
+      :low_mixed | :low_tailless | :low_steep if depth < 1 => any_word(width, edit rng) / 8
+      :low_mixed => any_word(width, edit rng)
+      :low_tailless => if depth < 2 { any_word(width, edit rng) } else { 0 }
+      :low_steep => ones
     })
   }
 

@@ -13,7 +13,10 @@ const work_budget = 50_000_000
 const max_tries = 4000
 
 // At the usual widths an aimed plan hits at least one time in ten, so this many rarely all miss.
-const min_aimed_tries = 200
+// The one exception hits about one time in fifty.
+fn min_aimed_tries(event: Event) -> Int {
+  if event is :lowered_and_raised { 1000 } else { 200 }
+}
 
 // Only this module can make or change one, so nothing can drop a case on the way to the report.
 pub type Outcome {
@@ -77,7 +80,7 @@ fn gather(shape: Shape, seed: Int) -> List<Case> {
     invariant covers_every_try(pool)
 
     if obstacles.lacking(event, shape) is not none or cover.reaches(pool, event) { continue }
-    for _ in 0..max(affordable, min_aimed_tries) {
+    for _ in 0..max(affordable, min_aimed_tries(event)) {
       invariant covers_every_try(pool)
 
       // A try that misses its event may hit another. One with nothing new would only take memory.

@@ -88,3 +88,18 @@ test "the set is small, and depends only on the seed" {
   expect run(shape, 7).cases.map(case => case.origin) == outcome.cases.map(case => case.origin)
   expect run(shape, 8).cases.map(case => case.origin) != outcome.cases.map(case => case.origin)
 }
+
+test "with a reciprocal, five words by three reach all 29 events at widths 8 to 64" {
+  set_time_limit(120s)
+  width = each(8..=64)
+  shape = Shape { operation: :divide, algorithm: :reciprocal, width, first: 5, second: 3 }
+  expect shape.events().size == 29 and run(shape, width).unreached == []
+}
+
+test "with a reciprocal, two words by one reach step 4 in each way at widths 8 to 64" {
+  set_time_limit(120s)
+  width = each(8..=64)
+  shape = Shape { operation: :divide, algorithm: :reciprocal, width, first: 2, second: 1 }
+  missed = run(shape, width).unreached
+  expect missed.filter(event => event is :raised | :lowered_and_raised | :raising_ties) == []
+}

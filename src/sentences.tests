@@ -24,6 +24,7 @@ pub fn expect_operand(phrase: Str, width: Width, operand: Nat) {
       :extreme => is_extreme(width, next, lost)
       :ones => next >> lost == ones >> lost
       :half => next == half
+      :low => half <= next and 8 * i128(next) <= 5 * word.base(width)
       :zero => next == 0
     }
 
@@ -31,7 +32,7 @@ pub fn expect_operand(phrase: Str, width: Width, operand: Nat) {
   }
 }
 
-type Kind = random | extreme | ones | half | zero
+type Kind = random | extreme | ones | half | low | zero
 
 // Returns the words that a reader expects, top word first. A part in the plural takes the rest of
 // the `size` words, but it always stands for at least one.
@@ -41,6 +42,8 @@ fn kinds_named(pattern: Str, size: Size) -> List<Kind> {
     "two random words" => [:random, :random]
     "the one word B/2" => [:half]
     "B/2, then 0" => [:half, :zero]
+    "one word from B/2 to 5B/8" => [:low]
+    "a word from B/2 to 5B/8, then a random word" => [:low, :random]
     "random words" => repeated(:random, size)
     "words near 0, B/2 and B" => repeated(:extreme, size)
     "all ones" => repeated(:ones, size)
@@ -49,6 +52,10 @@ fn kinds_named(pattern: Str, size: Size) -> List<Kind> {
     "two random words, then zeros" => [Kind.random, :random] + repeated(:zero, size - 2)
     "B/2, then all ones" => [Kind.half] + repeated(:ones, size - 1)
     "B/2, 0, then all ones" => [Kind.half, :zero] + repeated(:ones, size - 2)
+    "a word from B/2 to 5B/8, then random words" => [Kind.low] + repeated(:random, size - 1)
+    "a word from B/2 to 5B/8, then all ones" => [Kind.low] + repeated(:ones, size - 1)
+    "a word from B/2 to 5B/8, a random word, then zeros" =>
+      [Kind.low, :random] + repeated(:zero, size - 2)
     else => panic("unknown pattern")
   }
 }
