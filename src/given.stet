@@ -2,6 +2,7 @@
 import big { Nat }
 import json { Json }
 import ./cases { Case }
+import ./events { Algorithm }
 import ./shape { Shape }
 import ./word { Width }
 
@@ -16,7 +17,7 @@ pub table Refusal    | message: LogLine {
 data Summary is Json { quotient: Text, remainder: Text, events: List<Text> }
 
 // Each operand has the fewest words that hold it.
-pub fn divide(width: Width, dividend_hex: Str, divisor_hex: Str) -> Case {
+pub fn divide(algorithm: Algorithm, width: Width, dividend_hex: Str, divisor_hex: Str) -> Case {
   dividend = parse(dividend_hex) else fail Refusal.malformed_dividend
   divisor = parse(divisor_hex) else fail Refusal.malformed_divisor
   (first, second) = (word.count(width, dividend), word.count(width, divisor))
@@ -24,7 +25,8 @@ pub fn divide(width: Width, dividend_hex: Str, divisor_hex: Str) -> Case {
   if second == 0 { fail Refusal.zero_divisor }
   if first < second { fail Refusal.short_dividend }
 
-  cases.divide(Shape { operation: :divide, width, first, second }, dividend, divisor, "")
+  shape = Shape { operation: :divide, algorithm, width, first, second }
+  cases.divide(shape, dividend, divisor, "")
 }
 
 fn parse(hex: Str) -> Nat? {

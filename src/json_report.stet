@@ -2,7 +2,7 @@
 // many JSON readers round anything over 2^53.
 import json { Json }
 import ./cases { Case }
-import ./events { Event, Operation, literal }
+import ./events { Algorithm, Event, Operation, literal }
 import ./obstacles
 import ./report
 import ./search { Outcome }
@@ -11,6 +11,7 @@ import ./word
 
 data Document is Json {
   operation: Operation,
+  algorithm: Algorithm?,  // left out for Knuth's
   width: Int,
   lengths: List<Int>,
   seed: Int,
@@ -30,6 +31,7 @@ pub fn text(outcome: Outcome) -> Text {
   shape = outcome.shape
   document = Document {
     operation: shape.operation,
+    algorithm: if shape.algorithm is :knuth { none } else { shape.algorithm },
     width: shape.width,
     lengths: [shape.first, shape.second],
     seed: outcome.seed,

@@ -1,5 +1,6 @@
 import cli
 import io
+import ./events { Algorithm }
 import ./given
 import ./json_report
 import ./report
@@ -12,6 +13,7 @@ data Options {
   command: Command,
   width: Width = 64,  // bits in a word, from 1 to 64
   seed: Int = 0,      // another seed gives other cases
+  reciprocal: Bool,   // divide with Möller and Granlund's reciprocal step as D3
   json: Bool,         // print JSON for a test harness
 }
 
@@ -25,18 +27,24 @@ Options is cli.Cli {
 }
 
 fn Options.output(self) -> Text {
+  algorithm: Algorithm = if @reciprocal { :reciprocal } else { :knuth }
   match @command {
     :divide(first, second) => {
       if first < second {
         fail cli.invalid("rarecarry", "the dividend can't be shorter than the divisor")
       }
 
-      @search(Shape { operation: :divide, width: @width, first, second })
+      @search(Shape { operation: :divide, algorithm, width: @width, first, second })
     }
-    :multiply(first, second) =>
+    :multiply(first, second) => {
+      if @reciprocal {
+        fail cli.invalid("rarecarry", "--reciprocal is only for division")
+      }
+
       @search(Shape { operation: :multiply, width: @width, first, second })
+    }
     :events(dividend, divisor) => {
-      case = given.divide(@width, dividend, divisor) catch refusal {
+      case = given.divide(algorithm, @width, dividend, divisor) catch refusal {
         fail cli.invalid("rarecarry", refusal.message)
       }
 

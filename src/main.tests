@@ -105,12 +105,25 @@ test "an event that narrower words reach isn't said to need longer operands" wit
   })
 }
 
+test "a report says so if it's for a reciprocal" with scenarios {
+  with_tool(() => {
+    expect run_command("divide 5 3 --reciprocal").stdout.starts_with("""
+      Dividing 5 words by 3 with a reciprocal, in base B = 2^64 (seed 0)
+      Reached 29 of 29 events
+      """)
+    expect run_command("divide 1 1 --reciprocal --json").stdout
+      .starts_with(`{"operation":"divide","algorithm":"reciprocal","width":64,`)
+    expect run_command("divide 1 1 --json").stdout.starts_with(`{"operation":"divide","width":64,`)
+  })
+}
+
 test "a wrong command line is refused" with scenarios {
   with_tool(() => {
     expect run_command("divide 2 3") == refusal("the dividend can't be shorter than the divisor")
     expect run_command("divide 2 0") == refusal("DIVISOR-WORDS must be 1 to 1000000000")
     expect run_command("divide 3 2 -w 0") == refusal("--width: must be 1 to 64")
     expect run_command("divide 3 2 -w 65") == refusal("--width: must be 1 to 64")
+    expect run_command("multiply 3 2 --reciprocal") == refusal("--reciprocal is only for division")
     expect run_command("") == refusal("a command is needed")
   })
 }
@@ -128,6 +141,33 @@ test "events prints a division's answer, and its events in alphabetical order" w
     )
     expect run_command("events 0b 7 -w 8 --json").stdout
       == `{"quotient":"0x1","remainder":"0x4","events":["shift_spills"]}` + "\n"
+  })
+}
+
+test "events follows the reciprocal step if it's asked to" with scenarios {
+  with_tool(() => {
+    expect run_command("events 0b 7 -w 8 --reciprocal")
+      == printed("0x1", "0x4", "lowered shift_spills")
+    expect run_command("events 0x82e3c317af2dc705fa3879d0a1a471f2 0x82e3c317af2dc707 --reciprocal")
+      == printed("0xfffffffffffffffe", "0x0", "lowered no_shift raised raising_ties zero_remainder")
+    expect run_command("events 0041EC6370 81D181 -w 8 --reciprocal") == printed(
+      "0x81",
+      "0x81d16f",
+      "add_back add_back_last add_back_raised borrow_ripples lowered no_shift reciprocal_drops_four",
+    )
+    expect run_command("events 0xa63480005711bf50d334 0xa6348000e7f0 -w 16 --reciprocal")
+      == printed(
+        "0xffffffff",
+        "0x15563f51bb24",
+        "add_back add_back_first add_back_to_zero borrow_ripples lowered_and_raised no_shift top_words_equal",
+      )
+    expect run_command(
+      "events 0xffffffff2322ad5978b65cc1 0xffffffff7fffffff -w 32 --reciprocal --json"
+    ).stdout
+      == `{"quotient":"0xffffffff","remainder":"0xa322ad59f8b65cc0","events":["estimate_wraps",`
+        + `"largest_product","lowered","lowering_ties","no_shift","raising_nearly","reciprocal_zero"]}`
+        + "\n"
+    expect run_command("events 0x1234 0x0 --reciprocal") == refusal("the divisor can't be zero")
   })
 }
 

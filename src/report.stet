@@ -75,6 +75,7 @@ pub fn text(outcome: Outcome) -> Text {
 fn title(shape: Shape) -> Text {
   lengths = "{shape.first.with_noun("word", "words")} by {shape.second.with_commas()}"
   match shape.operation {
+    :divide if shape.algorithm is :reciprocal => "Dividing {lengths} with a reciprocal"
     :divide => "Dividing {lengths} with Knuth's Algorithm D"
     :multiply => "Multiplying {lengths} with Knuth's Algorithm M"
   }
