@@ -38,8 +38,9 @@ pub fn aim(event: Event, shape: Shape) -> Plan {
   notched = Plan { divisor: :notched, shift: :most, top_digit: :most, lower_digits: :ones }
 
   // An estimate from the reciprocal is lowest when the digit is large, and d is a little over half
-  // of what it can be.
-  falls_short = Plan { ..steep, divisor: :low_mixed }
+  // of what it can be. With the narrowest words, a digit of B - 2 may not do, so any is tried.
+  large: Digits = if shape.width < 5 { :mixed } else { :almost_ones }
+  falls_short = Plan { ..steep, divisor: :low_mixed, lower_digits: large }
 
   match event {
     :no_shift => Plan {}

@@ -17,13 +17,17 @@ pub spec fn is_impossible(event: Event, shape: Shape) -> Bool {
 pub table Need        | description: Str {
   two_bits            | "words of 2 or more bits"
   three_bits          | "words of 3 or more bits"
+  four_bits           | "words of 4 or more bits"
+  five_bits           | "words of 5 or more bits"
   divisor_above_one   | "a divisor that's more than 1"
   two_word_divisor    | "a divisor of 2 or more words"
   three_word_divisor  | "a divisor of 3 or more words"
+  two_word_dividend   | "a dividend of 2 or more words"
   three_word_dividend | "a dividend of 3 or more words"
   five_word_dividend  | "a dividend of 5 or more words"
   longer_dividend     | "a dividend that's longer than the divisor"
   room_for_product    | "a longer dividend, operands of 4 or more words, or words of 1 bit"
+  room_for_raise      | "a divisor of 2 or more words, or words of 5 or more bits"
   two_word_rows       | "a multiplicand of 2 or more words"
   three_word_rows     | "a multiplicand of 3 or more words"
   two_rows            | "a multiplier of 2 or more words"
@@ -34,14 +38,17 @@ pub fn Need.is_met(self, shape: Shape) -> Bool {
   match self {
     :two_bits => width >= 2
     :three_bits => width >= 3
+    :four_bits => width >= 4
+    :five_bits => width >= 5
     :divisor_above_one => width >= 2 or n >= 2
     :two_word_divisor | :two_rows => n >= 2
     :three_word_divisor => n >= 3
-    :two_word_rows => m >= 2
+    :two_word_dividend | :two_word_rows => m >= 2
     :three_word_dividend | :three_word_rows => m >= 3
     :five_word_dividend => m >= 5
     :longer_dividend => m > n
     :room_for_product => m > n or n >= 4 or width == 1
+    :room_for_raise => n >= 2 or width >= 5
   }
 }
 
@@ -101,13 +108,19 @@ fn needs(event: Event) -> List<Need> {
     // The digit after an add-back is also at least B / 2, and an add-back leaves at most B - 2.
     :add_back_twice => [:three_word_divisor, :longer_dividend, :five_word_dividend, :two_bits]
 
-    // The reciprocal step. With one word, v is at least 1.
-    :reciprocal_largest | :unadjusted | :lowered | :estimate_wraps => []
-    :raised | :lowered_and_raised | :raising_ties => []
-    :reciprocal_zero | :reciprocal_drops_four | :lowering_ties | :raising_nearly => [
-      :two_word_divisor,
-    ]
-    :top_words_equal | :add_back_raised => [:three_word_divisor]
+    // With a divisor of one word, v is at least 1.
+    :reciprocal_largest | :unadjusted | :lowered => []
+    :reciprocal_zero | :lowering_ties | :raising_nearly => [:two_word_divisor]
+    :reciprocal_drops_four => [:two_word_divisor, :five_bits]
+
+    // A window is below B times the divisor, and the first one's top word is below B / 2.
+    :top_words_equal => [:three_word_divisor, :longer_dividend]
+    :estimate_wraps => [:longer_dividend, :divisor_above_one]
+
+    // Step 4 needs P / B to be more than 1 short of U / d, which the smallest operands can't do.
+    :raised => [:two_word_dividend, :room_for_raise, :four_bits]
+    :lowered_and_raised | :raising_ties => [:two_word_dividend, :room_for_raise, :three_bits]
+    :add_back_raised => [:three_word_divisor, :three_bits]
 
     :zero_word => [:two_rows]
 

@@ -1,9 +1,15 @@
 import big { Nat }
 import ./cases
-import ./events { Operation }
+import ./events { Algorithm, Operation }
 
 type Bits = Int where 1 <= it <= 8
 type Few = Int where 1 <= it <= 6
+
+const methods: List<(Operation, Algorithm)> = [
+  (:divide, :knuth),
+  (:divide, :reciprocal),
+  (:multiply, :knuth),
+]
 
 // Returns the events that no operands of this shape trigger, by trying them all.
 fn impossible_events(shape: Shape) -> List<Event> {
@@ -33,10 +39,11 @@ fn ruled_out(shape: Shape) -> List<Event> {
 
 test "with small operands, the search finds all that trying everything does" {
   set_time_limit(120s)
-  (operation, width, first, second) = (each(Operation.all), each(1..=4), each(1..=5), each(1..=4))
+  (operation, algorithm) = each(methods)
+  (width, first, second) = (each(1..=4), each(1..=5), each(1..=4))
   if (operation is :divide and first < second) or width * (first + second) > 16 { return }
 
-  shape = Shape { operation, width, first, second }
+  shape = Shape { operation, algorithm, width, first, second }
   impossible = impossible_events(shape)
   expect run(shape, 0).unreached == impossible
   expect ruled_out(shape).filter(event => not impossible.has(event)) == []
@@ -44,29 +51,33 @@ test "with small operands, the search finds all that trying everything does" {
 
 test "at the usual widths, just the events with an obstacle are missed" {
   set_time_limit(120s)
-  (operation, first, second) = (each(Operation.all), each(1..=6), each(1..=5))
+  (operation, algorithm) = each(methods)
+  (first, second) = (each(1..=6), each(1..=5))
   if operation is :divide and first < second { return }
 
-  shape = Shape { operation, width: each(8, 30, 64), first, second }
+  shape = Shape { operation, algorithm, width: each(8, 30, 64), first, second }
   expect run(shape, 0).unreached == ruled_out(shape)
 }
 
 test "with long operands of narrow words, every missed event has an obstacle" {
   set_time_limit(120s)
   (first, second) = each((30, 9), (900, 300))
-  shape = Shape { operation: each(Operation.all), width: each(1..=3), first, second }
+  (operation, algorithm) = each(methods)
+  shape = Shape { operation, algorithm, width: each(1..=3), first, second }
   expect run(shape, 0).unreached == ruled_out(shape)
 }
 
 // The search skips an event that's ruled out, so this checks the obstacles on other operands.
 test "no operands trigger an event that's ruled out" (
   operation: Operation,
+  wanted: Algorithm,
   bits: Bits,
   a: Few,
   b: Few,
   seed: Int,
 ) {
-  shape = Shape { operation, width: bits, first: max(a, b), second: min(a, b) }
+  algorithm: Algorithm = if operation is :divide { wanted } else { :knuth }
+  shape = Shape { operation, algorithm, width: bits, first: max(a, b), second: min(a, b) }
   var rng = random.new(seed)
   for _ in 0..20 {
     case = build_any(shape, edit rng) else continue
@@ -87,6 +98,23 @@ test "the set is small, and depends only on the seed" {
   expect outcome.unreached.is_empty() and outcome.cases.size <= 6
   expect run(shape, 7).cases.map(case => case.origin) == outcome.cases.map(case => case.origin)
   expect run(shape, 8).cases.map(case => case.origin) != outcome.cases.map(case => case.origin)
+}
+
+test "with a reciprocal, the events that need a longer divisor are ruled out" {
+  (width, second) = (each(8, 64), each(1..=3))
+  shape = Shape { operation: :divide, algorithm: :reciprocal, width, first: 6, second }
+  expect ruled_out(shape).filter(event => event.only_in is not none) == match second {
+    1 => [
+      :reciprocal_zero,
+      :reciprocal_drops_four,
+      :top_words_equal,
+      :lowering_ties,
+      :raising_nearly,
+      :add_back_raised,
+    ]
+    2 => [:top_words_equal, :add_back_raised]
+    else => []
+  }
 }
 
 test "with a reciprocal, five words by three reach all 29 events at widths 8 to 64" {
