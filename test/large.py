@@ -8,6 +8,9 @@ for operation, m, n, width in (
     ("divide", 8000, 4000, 64),
     ("divide", 200_000, 3, 64),
     ("divide", 4000, 2000, 3),
+    ("divide --reciprocal", 8000, 4000, 64),
+    ("divide --reciprocal", 200_000, 3, 64),
+    ("divide --reciprocal", 4000, 2000, 8),
     ("multiply", 5000, 5000, 64),
     ("multiply", 3, 200_000, 32),
     ("multiply", 4000, 2000, 2),
@@ -18,7 +21,14 @@ for operation, m, n, width in (
     for case in document["cases"]:
         u, v, *answer = (int(number["hex"], 16) for number in case["numbers"].values())
         assert [-(-number.bit_length() // width) for number in (u, v)] == [m, n], arguments
-        if operation == "divide":
+        if operation.startswith("divide"):
             assert answer[0] * v + answer[1] == u and answer[1] < v, arguments
         else:
             assert answer == [u * v], arguments
+
+# Linux passes at most 128 KiB in one argument, with the zero byte that ends it.
+u, v = 3**330_000, 7**90_000
+for options in ([], ["--reciprocal"]):
+    command = [os.environ["PROGRAM"], "events", hex(u), hex(v), "--json", *options]
+    summary = json.loads(subprocess.check_output(command))
+    assert (summary["quotient"], summary["remainder"]) == (hex(u // v), hex(u % v)), options

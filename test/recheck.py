@@ -6,8 +6,9 @@ The tests in src/ do this for all small operands. This covers real word widths, 
 import json
 import os
 import subprocess
+from functools import partial
 
-EVENT_COUNTS = {"divide": 25, "multiply": 8}
+EVENT_COUNTS = {("divide", False): 25, ("divide", True): 29, ("multiply", False): 8}
 
 # The definitions that the versions below were written from. If one changes, they have to follow.
 with open(os.path.join(os.path.dirname(__file__), "meanings.txt")) as file:
@@ -17,15 +18,19 @@ with open(os.path.join(os.path.dirname(__file__), "meanings.txt")) as file:
 NEEDS = {
     "words of 2 or more bits": lambda w, m, n: w >= 2,
     "words of 3 or more bits": lambda w, m, n: w >= 3,
+    "words of 4 or more bits": lambda w, m, n: w >= 4,
+    "words of 5 or more bits": lambda w, m, n: w >= 5,
     "a divisor that's more than 1": lambda w, m, n: w * n > 1,
     "a divisor of 2 or more words": lambda w, m, n: n >= 2,
     "a divisor of 3 or more words": lambda w, m, n: n >= 3,
+    "a dividend of 2 or more words": lambda w, m, n: m >= 2,
     "a dividend of 3 or more words": lambda w, m, n: m >= 3,
     "a dividend of 5 or more words": lambda w, m, n: m >= 5,
     "a dividend that's longer than the divisor": lambda w, m, n: m > n,
     "a longer dividend, operands of 4 or more words, or words of 1 bit": (
         lambda w, m, n: m > n or n >= 4 or w == 1
     ),
+    "a divisor of 2 or more words, or words of 5 or more bits": lambda w, m, n: n >= 2 or w >= 5,
     "a multiplicand of 2 or more words": lambda w, m, n: m >= 2,
     "a multiplicand of 3 or more words": lambda w, m, n: m >= 3,
     "a multiplier of 2 or more words": lambda w, m, n: n >= 2,
@@ -54,7 +59,8 @@ def words_up_to(last):
     return "word 1" if last == 1 else f"words 1 to {last}"
 
 
-def digit_events(width, n, window, v):
+# Both versions of D3 return what D4 multiplies by, how the digit came about, and their events.
+def knuth_d3(width, n, window, v):
     def word(number, i):
         return number // b**i % b
 
@@ -72,18 +78,14 @@ def digit_events(width, n, window, v):
             break
         guess, rest = guess - 1, rest + top
 
-    product = guess * v
-    back = product > window
-    negative = (window - product) % b ** (n + 1)
-    middle = range(1, n - 1)
-
+    back = guess * v > window
     story = "estimated " + {b: "B", b + 1: "B + 1"}.get(first, literal(width, first))
     if guess < first:
         story += f", lowered to {literal(width, guess)}"
     if back:
         story += f", added back to give {literal(width, window // v)}"
 
-    return explained(
+    return guess, story, explained(
         estimate_base=first == b and story,
         estimate_above_base=first == b + 1 and story,
         one_correction=first < b and guess == first - 1 and story,
@@ -95,6 +97,89 @@ def digit_events(width, n, window, v):
         and guess > 0
         and not back
         and f"D3's test is a tie, and {literal(width, guess)} has to be kept",
+        add_back_corrected=back and guess < first < b and story,
+        add_back_from_base=back and first == b and story,
+    )
+
+
+def head_and_reciprocal(width, n, divisor, k):
+    d = divisor >> width * (n - k)
+    return d, (2 ** (width * (k + 1)) - 1) // d - 2**width
+
+
+def spelled(width, number, k):
+    return " ".join(literal(width, word) for word in divmod(number, 2**width)[-k:])
+
+
+def reciprocal_events(width, n, divisor):
+    k = min(n, 2)
+    d, v = head_and_reciprocal(width, n, divisor, k)
+    _, alone = head_and_reciprocal(width, n, divisor, 1)
+    told = f"the normalized divisor's head d is {spelled(width, d, k)}, so v is {literal(width, v)}"
+    return explained(
+        reciprocal_largest=v == 2**width - 1 and told,
+        reciprocal_zero=v == 0 and told,
+        reciprocal_drops_four=k == 2
+        and v == alone - 4
+        and f"{told}, down from {literal(width, alone)}",
+    )
+
+
+def reciprocal_d3(width, n, window, divisor):
+    b, k = 2**width, min(n, 2)
+    d, v = head_and_reciprocal(width, n, divisor, k)
+    u, head = window // b ** (n - k), spelled(width, d, k)
+    if u // b == d:
+        told = f"the top two words and d are both {head}, so the digit is {literal(width, b - 1)}"
+        return b - 1, None, explained(top_words_equal=told)
+
+    whole, f = divmod(v * (u // b**k) + u // b ** (k - 1), b)
+    guess = estimate = whole + 1
+    r = first_r = (u - estimate * d) % b**k
+    story = "estimated " + ("B" if estimate == b else literal(width, estimate))
+    if lowers := (r > f if k == 1 else r // b >= f):
+        guess, r = guess - 1, (r + d) % b**k
+        story += f", lowered to {literal(width, guess)}"
+    if raises := (r >= d):
+        guess += 1
+        story += f", raised to {literal(width, guess)}"
+    if guess * divisor > window:
+        story += f", added back to give {literal(width, guess - 1)}"
+        return guess, story, explained(
+            estimate_wraps=estimate == b and story, add_back_raised=raises and story
+        )
+
+    return guess, story, explained(
+        estimate_wraps=estimate == b and story,
+        unadjusted=not lowers and not raises and f"{story}, which is right",
+        lowered=lowers and not raises and story,
+        raised=raises and not lowers and story,
+        lowered_and_raised=lowers and raises and story,
+        lowering_ties=k == 2
+        and first_r // b == f
+        and estimate * d > u
+        and f"{story}, as r's top word and f are both {literal(width, f)}",
+        raising_ties=r == d
+        and f"r and d are both {head}, so the digit is raised to {literal(width, guess)}",
+        raising_nearly=k == 2
+        and r < d
+        and r // b == d // b
+        and f"r is {spelled(width, r, k)} and d is {head}, so {literal(width, guess)} is kept",
+    )
+
+
+def digit_events(d3, width, n, window, v):
+    def word(number, i):
+        return number // b**i % b
+
+    b = 2**width
+    guess, story, events = d3(width, n, window, v)
+    product = guess * v
+    back = product > window
+    negative = (window - product) % b ** (n + 1)
+    middle = range(1, n - 1)
+
+    return events | explained(
         largest_product=first_of(
             f"B - 1 is multiplied by word {i} of the normalized divisor, which is B - 1 too"
             for i in range(n)
@@ -111,8 +196,6 @@ def digit_events(width, n, window, v):
         ),
         add_back=back and story,
         add_back_to_zero=back and guess == 1 and story,
-        add_back_corrected=back and guess < first < b and story,
-        add_back_from_base=back and first == b and story,
         add_back_ripples=back
         and negative % b + v % b >= b
         and all(word(negative, i) + word(v, i) == b - 1 for i in middle)
@@ -125,11 +208,12 @@ def digit_events(width, n, window, v):
     )
 
 
-def division_events(width, m, n, u, v, q, r):
+def division_events(width, m, n, u, v, q, r, reciprocal=False):
     assert q * v + r == u and 0 <= r < v
     b, shift = 2**width, n * width - v.bit_length()
     windows = [(u << shift) // b**j % (b * v << shift) for j in range(m - n + 1)]
-    digits = [digit_events(width, n, window, v << shift) for window in windows]
+    d3 = reciprocal_d3 if reciprocal else knuth_d3
+    digits = [digit_events(d3, width, n, window, v << shift) for window in windows]
     digits = [{name: f"digit {j}: {at[name]}" for name in at} for j, at in enumerate(digits)]
     backs = [events.get("add_back") for events in digits]
     spill = (u << shift) // b**m
@@ -153,6 +237,8 @@ def division_events(width, m, n, u, v, q, r):
         zero_remainder=r == 0 and "nothing is left over",
         largest_remainder=0 < r == v - 1 and "a dividend that's 1 larger would divide exactly",
     )
+    if reciprocal:
+        events |= reciprocal_events(width, n, v << shift)
     for at in digits:  # The top digit is worked out first, so its explanations are kept.
         events |= at
     return events
@@ -194,10 +280,14 @@ def multiplication_events(width, m, n, u, v, product):
     return events
 
 
-def check(operation, width, m, n, seed):
-    arguments = (operation, m, n, "--width", width, "--seed", seed)
+def check(operation, width, m, n, seed, reciprocal=False):
+    options = ("--width", width, "--seed", seed, *["--reciprocal"] * reciprocal)
+    arguments = (operation, m, n, *options)
     document = json.loads(run(*arguments, "--json"))
-    model = division_events if operation == "divide" else multiplication_events
+    assert document.get("algorithm", "left out") == ("reciprocal" if reciprocal else "left out")
+    model = partial(division_events, reciprocal=reciprocal)
+    if operation == "multiply":
+        model = multiplication_events
     listed = []
     for case in document["cases"]:
         values = []
@@ -214,12 +304,13 @@ def check(operation, width, m, n, seed):
 
         if operation == "divide":
             u, v, q, r = map(hex, values)
-            summary = json.loads(run("events", u, v, "--width", width, "--json"))
+            summary = json.loads(run("events", u, v, *options, "--json"))
             assert summary == dict(quotient=q, remainder=r, events=sorted(listed[-1])), arguments
 
     reached = set().union(*listed)
     missed = {event["event"] for event in document["unreached"]}
-    assert not reached & missed and len(reached | missed) == EVENT_COUNTS[operation], arguments
+    assert not reached & missed, arguments
+    assert len(reached | missed) == EVENT_COUNTS[operation, reciprocal], arguments
     for index, events in enumerate(listed):
         assert events.difference(*listed[:index], *listed[index + 1 :]), arguments
     if width >= 8:
@@ -254,9 +345,10 @@ def text_lines(document):
     """Returns the whole text that goes with this JSON, without the spaces that line it up."""
     (m, n), cases, unreached = document["lengths"], document["cases"], document["unreached"]
     verb, letter = ("Dividing", "D") if document["operation"] == "divide" else ("Multiplying", "M")
+    method = "a reciprocal" if "algorithm" in document else f"Knuth's Algorithm {letter}"
     reached = {event["event"]: event["meaning"] for case in cases for event in case["events"]}
     lines = [
-        f"{verb} {m:,} word{'s' * (m > 1)} by {n:,} with Knuth's Algorithm {letter}, "
+        f"{verb} {m:,} word{'s' * (m > 1)} by {n:,} with {method}, "
         f"in base B = 2^{document['width']} (seed {document['seed']})",
         f"Reached {len(reached)} of {len(reached) + len(unreached)} events "
         f"with {len(cases)} case{'s' * (len(cases) != 1)}.",
@@ -283,6 +375,7 @@ stated_needs, not_found, shapes_that_reach = set(), set(), {}
 for width in (1, 2, 3, 7, 8, 15, 30, 32, 33, 52, 63, 64):
     for m, n in ((1, 1), (3, 1), (2, 2), (4, 2), (3, 3), (4, 3), (5, 4), (8, 4), (17, 9)):
         check("divide", width, m, n, seed=width + m)
+        check("divide", width, m, n, seed=width + m, reciprocal=True)
         check("multiply", width, m, n, seed=width + m)
     check("multiply", width, 2, 5, seed=-1)
 
