@@ -5,7 +5,59 @@ import os
 import subprocess
 
 
-def divide(u, v, width, bug):
+# Both versions of D3 return a digit, and whether the library wrongly trusts it.
+def knuth_d3(window, v, b, bug):
+    guess, rest = divmod(window[-1] * b + window[-2], v[-1])
+    if bug == "truncates the estimate":
+        guess %= b
+    trusted = bug == "trusts B - 1" and guess >= b
+    if trusted:
+        guess = b - 1
+
+    def is_too_high():
+        too_large = guess == b if bug == "only expects an estimate of B" else guess >= b
+        tie = 1 if bug == "lowers on a tie" and guess > 0 else 0
+        return too_large or guess % b * v[-2] + tie > rest * b + window[-3]
+
+    for _ in range(3):  # Two rounds are enough, and some of the bugs would go on for ever.
+        if trusted or rest >= b or not is_too_high():
+            break
+        guess, rest = guess - 1, rest + v[-1]
+        if bug == "truncates r-hat":
+            rest %= b
+    return guess % b, trusted
+
+
+def reciprocal_d3(window, divisor, b, bug):
+    k = min(len(divisor), 2)
+    d = sum(word * b**i for i, word in enumerate(divisor[-k:]))
+    u = sum(word * b**i for i, word in enumerate(window[-k - 1 :]))
+    v = (b ** (k + 1) - 1) // d - b
+    if u // b == d and bug != "skips step 1":
+        return b - 1, False
+
+    whole, f = divmod(v * window[-1] + window[-1] * b + window[-2], b)
+    guess = min(whole + 1, b - 1) if bug == "stops the estimate at B - 1" else whole + 1
+    r = (u - (whole + 1) * d) % b**k
+    lowers = r > f if k == 1 else r // b >= f + (bug == "doesn't lower on a tie")
+    if lowers and bug != "skips step 3":
+        guess, r = guess - 1, (r + d) % b**k
+
+    raises = {
+        "skips step 4": False,
+        "doesn't raise on a tie": r > d,
+        "doesn't raise after lowering": r >= d and not lowers,
+        "only raises after lowering": r >= d and lowers,
+        "raises by the top word alone": r // b ** (k - 1) >= divisor[-1],
+    }.get(bug, r >= d)
+    guess, r = (guess + raises) % b, (r - raises * d) % b**k
+
+    # Such a library keeps r as the top of the remainder, so D4 has to leave that there.
+    window[-k - 1 :] = [(guess * d + r) // b**i % b for i in range(k + 1)]
+    return guess, raises and bug == "trusts a raised digit"
+
+
+def divide(u, v, width, bug, d3=knuth_d3):
     b, n = 2**width, len(v)
     shift = width - v[-1].bit_length()
 
@@ -19,25 +71,9 @@ def divide(u, v, width, bug):
 
     added_back = False
     for j in reversed(range(len(u) - n)):
-        guess, rest = divmod(u[j + n] * b + u[j + n - 1], v[-1])
-        if bug == "truncates the estimate":
-            guess %= b
-        trusted = bug == "trusts B - 1" and guess >= b
-        if trusted:
-            guess = b - 1
-
-        def is_too_high():
-            too_large = guess == b if bug == "only expects an estimate of B" else guess >= b
-            tie = 1 if bug == "lowers on a tie" and guess > 0 else 0
-            return too_large or guess % b * v[-2] + tie > rest * b + u[j + n - 2]
-
-        for _ in range(3):  # Two rounds are enough, and some of the bugs would go on for ever.
-            if trusted or rest >= b or not is_too_high():
-                break
-            guess, rest = guess - 1, rest + v[-1]
-            if bug == "truncates r-hat":
-                rest %= b
-        guess %= b
+        window = u[j : j + n + 1]
+        guess, trusted = d3(window, v, b, bug)
+        u[j : j + n + 1] = window
 
         carry = borrow = 0
         for i, factor in enumerate(v + [0]):
@@ -72,6 +108,10 @@ def divide(u, v, width, bug):
     return [q, remainder]
 
 
+def divide_by_reciprocal(u, v, width, bug):
+    return divide(u, v, width, bug, reciprocal_d3)
+
+
 def multiply(u, v, width, bug):
     b, total = 2**width, [0] * len(u) + [1] * len(v)  # The top starts as leftovers, as in M1.
     for j, digit in enumerate(v):
@@ -94,37 +134,63 @@ def multiply(u, v, width, bug):
     return [total]
 
 
-BUGS = {
-    divide: [
-        "shifts by the whole width",
-        "drops the bits shifted out",
-        "truncates the estimate",
-        "trusts B - 1",
-        "only expects an estimate of B",
-        "lowers on a tie",
-        "truncates r-hat",
-        "adds the borrow in one word",
-        "doesn't pass a borrow on",
-        "never adds back",
-        "doesn't add back at the last digit",
-        "doesn't add back twice running",
-        "adds back, but keeps the digit",
-        "adds the carry in one word",
-        "doesn't pass a carry on",
-    ],
-    multiply: [
-        "skips a row without clearing its top",
-        "keeps one carry of two",
-        "misses a sum of exactly B",
-        "carries from B - 1",
-        "expects carries below B - 1",
-    ],
-}
+DIVISION_BUGS = [
+    "shifts by the whole width",
+    "drops the bits shifted out",
+    "adds the borrow in one word",
+    "doesn't pass a borrow on",
+    "never adds back",
+    "doesn't add back at the last digit",
+    "doesn't add back twice running",
+    "adds back, but keeps the digit",
+    "adds the carry in one word",
+    "doesn't pass a carry on",
+]
+KNUTH_BUGS = [
+    "truncates the estimate",
+    "trusts B - 1",
+    "only expects an estimate of B",
+    "lowers on a tie",
+    "truncates r-hat",
+]
+RECIPROCAL_BUGS = [
+    "stops the estimate at B - 1",
+    "skips step 3",
+    "skips step 4",
+    "doesn't raise on a tie",
+    "doesn't raise after lowering",
+    "only raises after lowering",
+]
+LONG_RECIPROCAL_BUGS = [
+    "skips step 1",
+    "doesn't lower on a tie",
+    "raises by the top word alone",
+    "trusts a raised digit",
+]
+MULTIPLICATION_BUGS = [
+    "skips a row without clearing its top",
+    "keeps one carry of two",
+    "misses a sum of exactly B",
+    "carries from B - 1",
+    "expects carries below B - 1",
+]
 
-for library, bugs in BUGS.items():
-    for width, m, n in ((16, 5, 3), (30, 6, 3), (32, 8, 4), (64, 5, 4), (64, 12, 7)):
+LONG = ((16, 5, 3), (30, 6, 3), (32, 8, 4), (64, 5, 4), (64, 12, 7))
+SHORT = ((64, 4, 1), (64, 4, 2), (8, 2, 1))
+for library, command, shapes, bugs in (
+    (divide, "divide", LONG, DIVISION_BUGS + KNUTH_BUGS),
+    (divide_by_reciprocal, "divide --reciprocal", SHORT, RECIPROCAL_BUGS),
+    (
+        divide_by_reciprocal,
+        "divide --reciprocal",
+        LONG,
+        DIVISION_BUGS + RECIPROCAL_BUGS + LONG_RECIPROCAL_BUGS,
+    ),
+    (multiply, "multiply", LONG, MULTIPLICATION_BUGS),
+):
+    for width, m, n in shapes:
         for seed in range(4):
-            arguments = f"{library.__name__} {m} {n} --width {width} --seed {seed} --json"
+            arguments = f"{command} {m} {n} --width {width} --seed {seed} --json"
             output = subprocess.check_output([os.environ["PROGRAM"], *arguments.split()])
             cases = [
                 [[int(word, 16) for word in number["words"]] for number in case["numbers"].values()]
