@@ -24,6 +24,17 @@ mv out first
 expect_exit 0 "$PROGRAM" divide 6 3 --width 32
 diff first out
 
+# Without --reciprocal, the output is what it was before there was that option.
+for width in 1 3 8 30 64; do
+  for lengths in '1 1' '4 1' '4 2' '5 3' '40 17'; do
+    for operation in divide multiply; do
+      "$PROGRAM" $operation $lengths --width $width
+      "$PROGRAM" $operation $lengths --width $width --seed 11 --json
+    done
+  done
+done | cksum > out
+expect_text out '1274111122 513247'
+
 expect_exit 2 "$PROGRAM" divide 2 3
 expect_text err 'shorter than the divisor'
 
