@@ -169,6 +169,7 @@ pub fn divide(algorithm: Algorithm, width: Width, dividend: [u64], divisor: [u64
   prove value(width, normalized) == run.divisor * run.scale()
   var rest = shift_left(width, dividend, shift)
   spill = rest[dividend.size]
+  proof numbers.top_word(width, normalized)
   inverse: Inverse? = if algorithm is :reciprocal { invert(width, normalized) } else { none }
 
   spec start = rest
@@ -241,6 +242,8 @@ fn find_digit(
     :tested(estimate_digit(width, window, divisor))
   }
 
+  proof reciprocal_gives_tried(pass)
+  prove choice.tried(width) == pass.tried()
   tried = u64(choice.tried(width))
   subtraction = subtract_multiple(width, edit window, divisor, tried)
   proof numbers.value_is_below(width, window)
@@ -263,6 +266,8 @@ fn invert(width: Width, divisor: [u64]) -> Inverse {
   proved require 2 * divisor[divisor.size - 1] >= radix(width)
   claim result.records(width, value(width, divisor), divisor.size)
 
+  proof numbers.parts_of_value(width, divisor, max(divisor.size - 2, 0))
+  proof numbers.parts_of_value(width, divisor, divisor.size - 1)
   Inverse {
     v: invert_head(width, divisor.last_items(2)),
     of_top_word: invert_head(width, divisor.last_items(1)),
@@ -277,6 +282,7 @@ fn invert_head(width: Width, d: [u64]) -> u64 {
 
   ones = word.all_ones(width)
   window = List.filled_by(d.size + 1, index => if index == 0 { ones } else { ones - d[index - 1] })
+  proof window_gives_reciprocal(width, window, d)
   estimate_digit(width, window, d).corrected
 }
 
@@ -287,6 +293,7 @@ fn choose_by_reciprocal(width: Width, window: [u64], divisor: [u64], v: u64) -> 
   claim result.records(:reciprocal, pass)
 
   low = max(divisor.size - 2, 0)
+  proof heads_are_slices(width, window, divisor, low)
   :adjusted(
     reciprocal.estimate(width, v, window[low..], divisor[low..]) else return :top_words_equal
   )

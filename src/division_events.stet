@@ -1,7 +1,7 @@
 // Reads the events out of a division's trace.
 part proofs/division_events
 
-import ./division { Choice, Estimate, Step, Trace }
+import ./division { Choice, Estimate, Inverse, Step, Trace }
 import ./events { Event, Finding, Operation, lists, literal, when, words_up_to }
 import ./proofs/numbers
 import ./reciprocal { Pair }
@@ -19,7 +19,13 @@ pub fn find(width: Width, trace: Trace) -> List<Finding> {
       lists(findings, other) == (wanted[..index].has(other) and trace.run.triggers(other))
     }
 
-    if explain(width, trace, event) is some(detail) { findings.push(Finding { event, detail }) }
+    explanation = if event.only_in == :reciprocal {
+      explain_reciprocal(width, trace, event)
+    } else {
+      explain(width, trace, event)
+    }
+
+    if explanation is some(detail) { findings.push(Finding { event, detail }) }
   }
 
   findings
@@ -27,7 +33,7 @@ pub fn find(width: Width, trace: Trace) -> List<Finding> {
 
 // Returns none if the event didn't happen.
 fn explain(width: Width, trace: Trace, event: Event) -> Text? {
-  proved require width == trace.run.width
+  proved require width == trace.run.width, is_shared_or_tested(trace, event)
   claim (result is not none) == trace.run.triggers(event) by { cases event }
 
   proof some_step_shows(trace, event)
@@ -134,11 +140,14 @@ fn explain(width: Width, trace: Trace, event: Event) -> Text? {
       when(is_largest, "a dividend that's 1 larger would divide exactly")
     }
 
-    else => explain_reciprocal(width, trace, event)
+    else => panic("{event.name} isn't an event of division")
   }
 }
 
 fn explain_reciprocal(width: Width, trace: Trace, event: Event) -> Text? {
+  proved require width == trace.run.width, event.only_in == :reciprocal
+  claim (result is not none) == trace.run.triggers(event) by { cases event }
+
   inverse = try trace.inverse
   (size, v) = (trace.divisor.size, literal(width, inverse.v))
   d: Pair = if size == 1 {
@@ -146,6 +155,12 @@ fn explain_reciprocal(width: Width, trace: Trace, event: Event) -> Text? {
   } else {
     (trace.divisor[size - 1], trace.divisor[size - 2])
   }
+
+  prove is_head(trace, d) by {
+    numbers.parts_of_value(width, trace.divisor, max(size - 2, 0))
+  }
+
+  proof some_reciprocal_step_shows(trace, inverse, d, event)
 
   head = if size == 1 { literal(width, d.1) } else { spell(width, d) }
   inverted = "the normalized divisor's head d is {head}, so v is {v}"
@@ -193,7 +208,7 @@ fn explain_reciprocal(width: Width, trace: Trace, event: Event) -> Text? {
       at(step, "r is {r} and d is {head}, so {literal(width, step.digit)} is kept")
     }
 
-    else => panic("{event.name} isn't an event of division")
+    else => panic("{event.name} isn't an event of the reciprocal step")
   }
 }
 

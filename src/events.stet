@@ -62,6 +62,8 @@ pub fn Event.belongs_to(self, operation: Operation, algorithm: Algorithm) -> Boo
 }
 
 pub fn Operation.events(self, algorithm: Algorithm) -> List<Event> {
+  claim every event: Event { result.has(event) == event.belongs_to(self, algorithm) }
+
   Event.all.filter(event => event.belongs_to(self, algorithm))
 }
 

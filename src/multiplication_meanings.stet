@@ -12,7 +12,7 @@ pub spec data Pass { width: Width, total: Int, multiplicand: Int, m: Int, digit:
 pub spec fn Run.triggers(self, event: Event) -> Bool {
   opaque
 
-  claim if result { event.operation is :multiply }
+  claim if result { event.belongs_to(:multiply, :knuth) }
 
   match event {
     :first_row_ripples => @n >= 1 and @pass(0).leaves_all(0)

@@ -1,7 +1,11 @@
 // The reference reciprocal step, which can take the place of D3: Möller and Granlund's division of
 // two words by one, or of three by two (Improved division by invariant integers, 2011).
+part proofs/reciprocal
+
+import big
 import ./division_meanings { Heads }
-import ./word { Width, are_words, radix, value }
+import ./proofs/numbers
+import ./word { Width, are_words, place, radix, value }
 
 // A high word and a low word. With a divisor of one word, the high words of d and r are 0.
 pub type Pair = (u64, u64)
@@ -29,8 +33,14 @@ pub spec fn Estimate.records(self, heads: Heads) -> Bool {
     and @raised == heads.raises()
 }
 
-pub spec fn holds(width: Width, pair: Pair, number: Int) -> Bool {
-  pair.0 < radix(width) and pair.1 < radix(width) and pair.0 * radix(width) + pair.1 == number
+pub spec fn is_pair(width: Width, pair: Pair) -> Bool {
+  pair.0 < radix(width) and pair.1 < radix(width)
+}
+
+pub spec fn number(width: Width, pair: Pair) -> Int { pair.0 * radix(width) + pair.1 }
+
+pub spec fn holds(width: Width, pair: Pair, whole: Int) -> Bool {
+  is_pair(width, pair) and number(width, pair) == whole
 }
 
 pub spec fn heads_of(width: Width, u: [u64], d: [u64]) -> Heads {
@@ -44,15 +54,22 @@ pub fn estimate(width: Width, v: u64, u: [u64], d: [u64]) -> Estimate? {
   proved require heads.is_valid(), v == heads.v()
   claim if result is some(estimate) { estimate.records(heads) } else { heads.are_equal() }
 
+  proof heads_in_words(width, u, d)
   if u[1..] == d { return none }
   if d.size == 1 { return two_by_one(width, v, u[1], u[0], d[0]) }
   three_by_two(width, v, u[2], (u[1], u[0]), (d[1], d[0]))
 }
 
 fn two_by_one(width: Width, v: u64, top: u64, low: u64, d: u64) -> Estimate {
+  spec heads = Heads { width, k: 1, d, u: top * radix(width) + low }
+  proved require heads.is_valid(), v == heads.v(), top < d, low < radix(width)
+  claim result.records(heads)
+
+  proof p_in_words(heads, top, low)
   (whole, fraction) = scale(width, v, top, low)
   (partial, _) = word.subtract(width, low, word.multiply(width, whole, d).1)
   (r, _) = word.subtract(width, partial, d)
+  proof r_in_words(heads, top, low, word.multiply(width, whole, d).1, partial, r)
 
   lowered = r > fraction
   rest = if lowered { word.add(width, r, d).0 } else { r }
@@ -60,22 +77,66 @@ fn two_by_one(width: Width, v: u64, top: u64, low: u64, d: u64) -> Estimate {
 }
 
 fn three_by_two(width: Width, v: u64, top: u64, low: Pair, d: Pair) -> Estimate {
+  spec b = radix(width)
+  spec heads = Heads { width, k: 2, d: number(width, d), u: top * b * b + number(width, low) }
+  proved require is_pair(width, low), is_pair(width, d), top < b
+  proved require heads.is_valid(), v == heads.v(), not heads.are_equal()
+  claim result.records(heads)
+
+  proof p_in_words(heads, top, low.0)
   (whole, fraction) = scale(width, v, top, low.0)
-  product = add(width, word.multiply(width, whole, d.1), (word.multiply(width, whole, d.0).1, 0))
-  r = subtract(width, subtract(width, low, product), d)
+  product = multiply(width, whole, d)
+  partial = subtract(width, low, product)
+  r = subtract(width, partial, d)
+  proof r_in_words(
+    heads,
+    top,
+    number(width, low),
+    number(width, product),
+    number(width, partial),
+    number(width, r),
+  )
+  proof pair_splits(width, r)
 
   lowered = r.0 >= fraction
   rest = if lowered { add(width, r, d) } else { r }
+  proof pairs_compare(width, rest, d)
   Estimate { whole, fraction, tied: r.0 == fraction, lowered, rest, raised: rest >= d }
 }
 
 // Returns P, which always fits in two words.
 fn scale(width: Width, v: u64, top: u64, second: u64) -> Pair {
-  add(width, word.multiply(width, v, top), (top, second))
+  spec p = v * top + top * radix(width) + second
+  proved require v < radix(width),
+    top < radix(width),
+    second < radix(width),
+    p < radix(width) * radix(width)
+  claim result.0 == p / radix(width) and result.1 == p % radix(width) and result.0 < radix(width)
+
+  product = word.multiply(width, v, top)
+  proof numbers.step_fits(radix(width), v, top, 0, 0, product.0, product.1)
+  proof small_places(width)
+  sum = add(width, product, (top, second))
+  proof pair_splits(width, sum)
+  sum
+}
+
+// Returns the product modulo B^2.
+fn multiply(width: Width, factor: u64, pair: Pair) -> Pair {
+  proved require factor < radix(width), is_pair(width, pair)
+  claim holds(width, result, factor * number(width, pair) % place(width, 2))
+
+  (lost, middle) = word.multiply(width, factor, pair.0)
+  lower = word.multiply(width, factor, pair.1)
+  proof product_wraps(width, factor, pair, lost, middle, lower)
+  add(width, lower, (middle, 0))
 }
 
 // Returns the sum modulo B^2.
 fn add(width: Width, a: Pair, b: Pair) -> Pair {
+  proved require is_pair(width, a), is_pair(width, b)
+  claim holds(width, result, (number(width, a) + number(width, b)) % place(width, 2))
+
   (low, carried) = word.add(width, a.1, b.1)
   (high, _) = word.add(width, a.0, b.0)
   (word.add(width, high, u64(carried)).0, low)
@@ -83,6 +144,9 @@ fn add(width: Width, a: Pair, b: Pair) -> Pair {
 
 // Returns the difference modulo B^2.
 fn subtract(width: Width, a: Pair, b: Pair) -> Pair {
+  proved require is_pair(width, a), is_pair(width, b)
+  claim holds(width, result, (number(width, a) - number(width, b)).floor_mod(place(width, 2)))
+
   (low, borrowed) = word.subtract(width, a.1, b.1)
   (high, _) = word.subtract(width, a.0, b.0)
   (word.subtract(width, high, u64(borrowed)).0, low)

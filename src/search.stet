@@ -48,6 +48,14 @@ pub fn run(shape: Shape, seed: Int) -> Outcome {
   claim covers_every_try(result.cases)
 
   kept = cover.trim(gather(shape, seed))
+  prove every case in kept {
+    every event: Event {
+      if lists(case.findings, event) { event.belongs_to(shape.operation, shape.algorithm) }
+    }
+  } by {
+    cases.lists_own_events(case, event)
+  }
+
   unreached = cover.unreached(kept, shape.events())
   Outcome { shape, seed, cases: kept, unreached }
 }

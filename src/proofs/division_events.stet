@@ -1,6 +1,8 @@
 // Why the tests that `explain` makes on a trace say which events happened.
 part of division_events
 
+import big
+
 // The test that `explain` makes of each step, for the events that can happen at any digit.
 spec fn shows(trace: Trace, step: Step, event: Event) -> Bool {
   (base, size) = (word.radix(trace.run.width), trace.divisor.size)
@@ -34,8 +36,12 @@ spec fn test_shows(base: Int, step: Step, estimate: Estimate, event: Event) -> B
   }
 }
 
+spec fn is_shared_or_tested(trace: Trace, event: Event) -> Bool {
+  event.only_in is none or (event.only_in == :knuth and trace.run.algorithm is :knuth)
+}
+
 proof fn step_shows(trace: Trace, index: Int, event: Event) {
-  require 0 <= index < trace.steps.size
+  require 0 <= index < trace.steps.size, is_shared_or_tested(trace, event)
 
   spec position = trace.steps.size - 1 - index
   claim shows(trace, trace.steps[index], event) == trace.run.pass(position).triggers(event)
@@ -44,6 +50,8 @@ proof fn step_shows(trace: Trace, index: Int, event: Event) {
   prove trace.steps[index].records(trace.run.algorithm, pass)
   division.window_follows(trace.run, position)
   division.first_is_bounded(pass)
+  division.reciprocal_gives_tried(pass)
+  prove trace.steps[index].choice.tried(pass.width) == pass.tried()
   prove every i in 0..pass.n {
     word.word_at(pass.width, pass.divisor, i) == trace.divisor[i]
   } by {
@@ -52,6 +60,8 @@ proof fn step_shows(trace: Trace, index: Int, event: Event) {
 }
 
 proof fn some_step_shows(trace: Trace, event: Event) {
+  require is_shared_or_tested(trace, event)
+
   spec count = trace.steps.size
   claim (any step in trace.steps { shows(trace, step, event) })
     == any j in 0..count { trace.run.pass(j).triggers(event) }
@@ -89,4 +99,91 @@ proof fn whole_run_shows(trace: Trace) {
   claim word.value(run.width, [1]) == 1
 
   numbers.zeros_are_zero(run.width, trace.remainder)
+}
+
+// The test that `explain_reciprocal` makes of each step.
+spec fn reciprocal_shows(
+  trace: Trace,
+  inverse: Inverse,
+  d: Pair,
+  step: Step,
+  event: Event,
+) -> Bool {
+  base = word.radix(trace.run.width)
+  match event {
+    :reciprocal_largest => inverse.v == base - 1
+    :reciprocal_zero => inverse.v == 0
+    :reciprocal_drops_four => inverse.v + 4 == inverse.of_top_word
+    :top_words_equal => step.choice is :top_words_equal
+    :estimate_wraps => step.choice is :adjusted(estimate) and estimate.whole == base - 1
+    :add_back_raised =>
+      step.add_back is not none and step.choice is :adjusted(estimate) and estimate.raised
+    else => step.add_back is none and step.choice is :adjusted(estimate) and match event {
+      :unadjusted => not estimate.lowered and not estimate.raised
+      :lowered => estimate.lowered and not estimate.raised
+      :raised => not estimate.lowered and estimate.raised
+      :lowered_and_raised => estimate.lowered and estimate.raised
+      :lowering_ties => estimate.tied and not estimate.raised
+      :raising_ties => estimate.rest == d
+      :raising_nearly => trace.divisor.size >= 2 and estimate.rest.0 == d.0 and not estimate.raised
+      else => false
+    }
+  }
+}
+
+spec fn is_head(trace: Trace, d: Pair) -> Bool {
+  run = trace.run
+  reciprocal.holds(
+    run.width,
+    d,
+    run.divisor * run.scale() / word.place(run.width, run.n - min(run.n, 2)),
+  )
+}
+
+proof fn reciprocal_step_shows(trace: Trace, inverse: Inverse, d: Pair, index: Int, event: Event) {
+  require trace.inverse == inverse, is_head(trace, d), event.only_in == :reciprocal
+  require 0 <= index < trace.steps.size
+
+  spec pass = trace.run.pass(trace.steps.size - 1 - index)
+  claim reciprocal_shows(trace, inverse, d, trace.steps[index], event) == pass.triggers(event)
+
+  (step, heads) = (trace.steps[index], pass.heads())
+  prove step.records(:reciprocal, pass)
+  division.window_follows(trace.run, trace.steps.size - 1 - index)
+  division.reciprocal_gives_tried(pass)
+  reciprocal.step_is_exact(heads)
+  reciprocal.pair_splits(pass.width, d)
+  prove pass.triggers(event) == heads.triggers(event, step.add_back is not none)
+  prove reciprocal.holds(pass.width, d, heads.d) and inverse.v == heads.v()
+  prove (inverse.v + 4 == inverse.of_top_word) == heads.triggers(:reciprocal_drops_four, false) by {
+    if pass.n >= 2 {
+      big.division_by_product(
+        pass.divisor,
+        word.place(pass.width, pass.n - 2),
+        word.radix(pass.width),
+      )
+    }
+  }
+
+  if step.choice is :adjusted(estimate) {
+    reciprocal.pair_splits(pass.width, estimate.rest)
+    reciprocal.pairs_compare(pass.width, estimate.rest, d)
+  }
+}
+
+proof fn some_reciprocal_step_shows(trace: Trace, inverse: Inverse, d: Pair, event: Event) {
+  require trace.inverse == inverse, is_head(trace, d), event.only_in == :reciprocal
+  claim (any step in trace.steps { reciprocal_shows(trace, inverse, d, step, event) })
+    == trace.run.triggers(event)
+  claim trace.steps.size > 0
+
+  count = trace.steps.size
+  prove every i in 0..count {
+    reciprocal_shows(trace, inverse, d, trace.steps[i], event)
+      == trace.run.pass(count - 1 - i).triggers(event)
+  } by {
+    reciprocal_step_shows(trace, inverse, d, i, event)
+  }
+
+  prove trace.run.triggers(event) == any j in 0..count { trace.run.pass(j).triggers(event) }
 }

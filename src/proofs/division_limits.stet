@@ -3,8 +3,10 @@ import big { power }
 import ../division
 import ../division_meanings { Pass, Run }
 import ../events { Event }
+import ../reciprocal
 import ../word { place, radix, word_at }
 import ./numbers
+import ./reciprocal_limits
 
 pub proof fn needs(run: Run, event: Event) {
   require run.is_valid(), run.triggers(event)
@@ -51,12 +53,31 @@ spec fn has_room(run: Run, event: Event) -> Bool {
     :add_back | :add_back_to_zero | :add_back_ripples | :addend_wraps | :subtrahend_wraps => n >= 3
     :add_back_corrected => n >= 3 and width >= 3
     :add_back_from_base => n >= 3 and m > n and width >= 2
+    :reciprocal_zero | :lowering_ties | :raising_nearly => n >= 2
+    :reciprocal_drops_four => n >= 2 and width >= 5
+    :top_words_equal => n >= 3 and m > n
+    :estimate_wraps => m > n and (width >= 2 or n >= 2)
+    :raised => m >= 2 and (n >= 2 or width >= 5) and width >= 4
+    :lowered_and_raised | :raising_ties => m >= 2 and (n >= 2 or width >= 5) and width >= 3
+    :add_back_raised => n >= 3 and width >= 3
     else => true
   }
 }
 
 proof fn pass_needs(run: Run, position: Int, event: Event) {
   require run.is_valid(), 0 <= position <= run.m - run.n, run.pass(position).triggers(event)
+  claim has_room(run, event)
+
+  if event.only_in == :reciprocal {
+    reciprocal_needs(run, position, event)
+  } else {
+    knuth_needs(run, position, event)
+  }
+}
+
+proof fn knuth_needs(run: Run, position: Int, event: Event) {
+  require run.is_valid(), 0 <= position <= run.m - run.n, run.pass(position).triggers(event)
+  require event.only_in != :reciprocal
   claim has_room(run, event)
 
   pass = run.pass(position)
@@ -208,4 +229,61 @@ proof fn twice_needs(run: Run, position: Int) {
     mul_monotonic(2 * higher.tried() * low, base * base, base)
     mul_monotonic(base, 2 * higher.divisor_head(1), base * base)
   }
+}
+
+proof fn reciprocal_needs(run: Run, position: Int, event: Event) {
+  require run.is_valid(), 0 <= position <= run.m - run.n, run.pass(position).triggers(event)
+  require event.only_in == :reciprocal
+  claim has_room(run, event)
+
+  (pass, base) = (run.pass(position), radix(run.width))
+  heads = pass.heads()
+  prove heads.triggers(event, pass.adds_back())
+  division.window_follows(run, position)
+  division.estimate_is_close(pass)
+  division.reciprocal_gives_tried(pass)
+  reciprocal.small_places(run.width)
+  reciprocal_limits.least_reciprocal(heads)
+  reciprocal_limits.drop_needs_width(heads)
+  reciprocal_limits.raise_needs_width(heads)
+  reciprocal_limits.small_top_word(heads)
+  prove if run.n <= 2 { not heads.are_equal() } by { quotient_bound(heads.u, base, heads.d) }
+  prove if run.width == 1 and run.n == 1 { base == 2 and heads.u / place(run.width, heads.k) == 0 }
+  if run.m == run.n { first_top_word_is_small(run) }
+  if run.m == 1 { one_word_is_not_raised(run) }
+}
+
+proof fn first_top_word_is_small(run: Run) {
+  require run.is_valid(), run.m == run.n
+
+  spec heads = run.pass(0).heads()
+  claim 2 * (heads.u / place(run.width, heads.k) + 1) <= radix(run.width)
+
+  first_digit_is_small(run)
+  (window, k) = (run.pass(0).window, heads.k)
+  numbers.places_multiply(run.width, run.n - k, k)
+  big.division_by_product(window, place(run.width, run.n - k), place(run.width, k))
+  quotient_bound(window, place(run.width, run.n), run.scale())
+}
+
+// The shift splits the dividend's bits between U's two words, so they add up to less than B.
+proof fn one_word_is_not_raised(run: Run) {
+  require run.is_valid(), run.m == 1
+  claim not run.pass(0).heads().raises()
+
+  (pass, base, scale) = (run.pass(0), radix(run.width), run.scale())
+  first_digit_is_small(run)
+  division.quotient_fits(run)
+  division.reciprocal_gives_tried(pass)
+  reciprocal.small_places(run.width)
+  quotient_bound(run.dividend * scale, base, pass.divisor)
+  prove pass.heads().u == run.dividend * scale
+
+  division.shift_normalizes(run)
+  room = power(2, run.width - run.shift())
+  big.exponents_add(2, run.width - run.shift(), run.shift())
+  division.scaling_keeps_quotient(run.dividend, room, scale)
+  mul_monotonic(run.dividend % room, room - 1, scale)
+  quotient_bound(run.dividend * scale, base, scale)
+  reciprocal.step_is_exact(pass.heads())
 }
