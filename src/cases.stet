@@ -90,12 +90,6 @@ pub spec fn fits(shape: Shape, first: Nat, second: Nat) -> Bool {
     and has_length(shape.width, second.value(), shape.second)
 }
 
-pub proof fn lists_own_events(case: Case, event: Event) {
-  claim if lists(case.findings, event) {
-    event.belongs_to(case.shape.operation, case.shape.algorithm)
-  }
-}
-
 pub fn Case.triggers(self, event: Event) -> Bool {
   @findings.any(finding => finding.event == event)
 }

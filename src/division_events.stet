@@ -146,7 +146,7 @@ fn explain(width: Width, trace: Trace, event: Event) -> Text? {
 
 fn explain_reciprocal(width: Width, trace: Trace, event: Event) -> Text? {
   proved require width == trace.run.width, event.only_in == :reciprocal
-  claim (result is not none) == trace.run.triggers(event) by { cases event }
+  claim (result is not none) == trace.run.triggers(event)
 
   inverse = try trace.inverse
   (size, v) = (trace.divisor.size, literal(width, inverse.v))

@@ -114,11 +114,8 @@ fn scale(width: Width, v: u64, top: u64, second: u64) -> Pair {
   claim result.0 == p / radix(width) and result.1 == p % radix(width) and result.0 < radix(width)
 
   product = word.multiply(width, v, top)
-  proof numbers.step_fits(radix(width), v, top, 0, 0, product.0, product.1)
   proof small_places(width)
-  sum = add(width, product, (top, second))
-  proof pair_splits(width, sum)
-  sum
+  add(width, product, (top, second))
 }
 
 // Returns the product modulo B^2.

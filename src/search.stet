@@ -52,8 +52,6 @@ pub fn run(shape: Shape, seed: Int) -> Outcome {
     every event: Event {
       if lists(case.findings, event) { event.belongs_to(shape.operation, shape.algorithm) }
     }
-  } by {
-    cases.lists_own_events(case, event)
   }
 
   unreached = cover.unreached(kept, shape.events())

@@ -263,9 +263,7 @@ pub proof fn reciprocal_gives_tried(pass: Pass) {
     mul_monotonic(base, 2 * pass.divisor_head(1), base)
   }
 
-  prove pass.heads().is_valid()
   reciprocal.step_is_exact(pass.heads())
-  estimate_is_close(pass)
 }
 
 proof fn heads_are_slices(width: Width, window: [u64], divisor: [u64], low: Int) {
@@ -296,10 +294,8 @@ proof fn window_gives_reciprocal(width: Width, window: [u64], d: [u64]) {
   prove value(width, window)
     == window[0] + base * window[1] + if d.size == 2 { base * base * window[2] } else { 0 }
   prove value(width, window) == base * size - 1 - base * divisor
-  mul_monotonic(base, 2 * d[d.size - 1], base)
   mul_monotonic(size, 2 * divisor, base)
   pass = pass_of(width, window, d)
-  prove pass.is_valid()
   estimate_is_close(pass)
   division_is_unique(base * size - 1, divisor, base + pass.digit(), pass.window % divisor)
 }

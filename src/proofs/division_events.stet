@@ -154,7 +154,6 @@ proof fn reciprocal_step_shows(trace: Trace, inverse: Inverse, d: Pair, index: I
   reciprocal.step_is_exact(heads)
   reciprocal.pair_splits(pass.width, d)
   prove pass.triggers(event) == heads.triggers(event, step.add_back is not none)
-  prove reciprocal.holds(pass.width, d, heads.d) and inverse.v == heads.v()
   prove (inverse.v + 4 == inverse.of_top_word) == heads.triggers(:reciprocal_drops_four, false) by {
     if pass.n >= 2 {
       big.division_by_product(

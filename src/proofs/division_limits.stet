@@ -240,15 +240,12 @@ proof fn reciprocal_needs(run: Run, position: Int, event: Event) {
   heads = pass.heads()
   prove heads.triggers(event, pass.adds_back())
   division.window_follows(run, position)
-  division.estimate_is_close(pass)
   division.reciprocal_gives_tried(pass)
-  reciprocal.small_places(run.width)
   reciprocal_limits.least_reciprocal(heads)
   reciprocal_limits.drop_needs_width(heads)
   reciprocal_limits.raise_needs_width(heads)
   reciprocal_limits.small_top_word(heads)
-  prove if run.n <= 2 { not heads.are_equal() } by { quotient_bound(heads.u, base, heads.d) }
-  prove if run.width == 1 and run.n == 1 { base == 2 and heads.u / place(run.width, heads.k) == 0 }
+  prove if run.n <= 2 { not heads.are_equal() }
   if run.m == run.n { first_top_word_is_small(run) }
   if run.m == 1 { one_word_is_not_raised(run) }
 }

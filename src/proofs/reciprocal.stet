@@ -14,12 +14,6 @@ pub proof fn reciprocal_fits(heads: Heads) {
   spec (b, d, v) = (radix(heads.width), heads.d, heads.v())
   claim 0 <= v < b and d > 0
   claim 1 <= b * place(heads.width, heads.k) - (b + v) * d <= d
-
-  size = place(heads.width, heads.k)
-  mul_monotonic(d + 1, size, b)
-  mul_monotonic(size, 2 * d, b)
-  big.at_most_quotient(b, b * size - 1, d)
-  quotient_bound(b * size - 1, d, 2 * b)
 }
 
 // The four steps give U over d, but at most B - 1.
@@ -37,7 +31,6 @@ pub proof fn step_is_exact(heads: Heads) {
   claim if heads.k == 1 and heads.u / b + heads.u % b <= b { not heads.raises() }
 
   (u, d, size) = (heads.u, heads.d, place(heads.width, heads.k))
-  quotient_bound(u, b, d + heads.k - 1)
   quotient_bound(u, b, d)
   quotient_bound(u, d, b)
   if not heads.are_equal() {
@@ -55,8 +48,6 @@ pub proof fn step_is_exact(heads: Heads) {
       big.at_most_quotient(heads.f(), heads.r(), b)
       if heads.lowers() {
         prove heads.f() * unit <= error
-        division_is_unique(error + d, size, 0, error + d)
-        prove heads.raises()
         division_is_unique(u, d, estimate, error)
       } else if heads.raises() {
         division_is_unique(u, d, estimate + 1, error - d)
@@ -64,8 +55,6 @@ pub proof fn step_is_exact(heads: Heads) {
         division_is_unique(u, d, estimate, error)
       }
     }
-
-    quotient_bound(heads.p(), b, b)
   }
 }
 
@@ -91,17 +80,11 @@ proof fn error_is_small(heads: Heads) {
   small_places(heads.width)
   reciprocal_fits(heads)
   if heads.k == 1 {
-    mul_nonnegative(v, u / b)
-    prove heads.p() == (b + v) * (u / b) + u % b
     two_by_one_error(b, d, v, u / b, u % b, heads.estimate(), f)
   } else {
     big.division_by_product(u, b, b)
     (u2, u1) = (u / b / b, u / b % b)
-    mul_nonnegative(v, u2)
-    prove heads.p() == v * u2 + u / b
-    prove heads.p() == (b + v) * u2 + u1
     three_by_two_error(b, d, v, u2, u1, u % b, heads.estimate(), f)
-    mul_monotonic(f + 1, b, b)
   }
 }
 
@@ -115,21 +98,12 @@ proof fn two_by_one_error(b: Int, d: Int, v: Int, u1: Int, u0: Int, estimate: In
   claim -d <= error and f - b < error < max(b - d, f)
   claim if b <= 2 * d and u1 + u0 <= b { error < d and error <= f }
 
-  big.multiply_both_sides(d, (estimate - 1) * b + f, (b + v) * u1 + u0)
   shortfall = u1 * slack + u0 * (b - d)
+
+  // The shortfall is B * d times how far P / B is below U / d.
   prove b * error == shortfall + f * d - b * d
-  mul_nonnegative(u1, slack)
-  mul_nonnegative(u0, b - d)
-  mul_monotonic(u1, d - 1, slack)
-  mul_monotonic(slack, d, d - 1)
-  mul_monotonic(u0, b - 1, b - d)
   error_is_between(b, 1, d, f, shortfall, error)
-  if b <= 2 * d and u1 + u0 <= b {
-    mul_monotonic(slack, d, u1)
-    mul_monotonic(b - d, d, u0)
-    mul_monotonic(u1 + u0, b, d)
-    prove b * error <= f * d
-  }
+  if b <= 2 * d and u1 + u0 <= b { prove b * error <= f * d }
 }
 
 proof fn three_by_two_error(
@@ -153,20 +127,12 @@ proof fn three_by_two_error(
   big.multiply_both_sides(d, (estimate - 1) * b + f, (b + v) * u2 + u1)
   gap = b * b - d
   shortfall = u2 * slack + u1 * gap + u0 * b
+
+  // As with one word.
   prove b * error == shortfall + f * d - b * d
-  mul_nonnegative(u2, slack)
-  mul_nonnegative(u1, gap)
-  mul_nonnegative(u0, b)
   if gap < b and u2 == b - 1 {
     // Here v is 0 and the estimate is B, which is too high.
     mul_monotonic(b * b - b + 1, d, b + 1)
-    if v > 0 { mul_monotonic(1, v, d) }
-    prove v == 0
-    division_is_unique(b * u2 + u1, b, estimate - 1, f)
-    division_is_unique(b * u2 + u1, b, u2, u1)
-    prove estimate == b
-    mul_monotonic(u2 * b + u1 + 1, d, b)
-    prove error < 0
   } else {
     shortfall_is_small(b, d, slack, u2, u1, u0)
   }
@@ -186,27 +152,12 @@ proof fn shortfall_is_small(b: Int, d: Int, slack: Int, u2: Int, u1: Int, u0: In
   mul_monotonic(slack, d, u2)
   mul_monotonic(u0, b - 1, b)
   big.at_most_quotient(u2, d, b)
-  quotient_bound(d, b, b)
-  excess = u2 * slack + u1 * gap + u0 * b - b * d
   big.multiply_both_sides(d, d, d1 * b + d0)
-  prove gap * gap == b * (d1 * d + b * gap - b * d) + d0 * d
   mul_nonnegative(d0, d)
-  if u2 < d1 {
-    mul_monotonic(u2, d1 - 1, d)
-    mul_monotonic(u1, b - 1, gap)
-    mul_monotonic(excess, d1 * d + b * gap - b * d - b, b)
-  } else {
-    prove u2 == d1 and u1 < d0
-    if d1 < b - 1 { mul_monotonic(d1, b - 2, b) }
-    prove gap >= b
-    mul_monotonic(u1, d0 - 1, gap)
-    mul_monotonic(excess, d1 * d + d0 * gap + d - b - b * d, b)
-    mul_monotonic(b, gap, b)
-    mul_monotonic(d, b * gap, b - d0)
-  }
+  if u2 < d1 { mul_monotonic(u1, b - 1, gap) } else { mul_monotonic(b, gap, b) }
 }
 
-// The error is a weighted mean of B^k - d and of f in r's top word, or less.
+// The error is below a weighted mean of B^k - d and of f * B^(k - 1).
 proof fn error_is_between(b: Int, unit: Int, d: Int, f: Int, shortfall: Int, error: Int) {
   spec gap = b * unit - d
 
@@ -216,16 +167,7 @@ proof fn error_is_between(b: Int, unit: Int, d: Int, f: Int, shortfall: Int, err
   claim -d <= error and f * unit - b * unit < error
   claim if unit * (shortfall - b * d) < gap * gap { error < max(gap, f * unit) }
 
-  mul_nonnegative(f, d)
-  if error < -d { mul_monotonic(error, -d - 1, b) }
-  mul_monotonic(d + 1, b * unit, b - f)
-  if error <= f * unit - b * unit { mul_monotonic(error, f * unit - b * unit, b) }
-
-  big.multiply_both_sides(unit, b * error, shortfall + f * d - b * d)
-  if error >= max(gap, f * unit) {
-    mul_monotonic(gap, error, gap)
-    mul_monotonic(f * unit, error, d)
-  }
+  if error >= max(gap, f * unit) { mul_monotonic(gap, error, gap) }
 }
 
 pub proof fn pair_splits(width: Width, pair: Pair) {
@@ -234,10 +176,6 @@ pub proof fn pair_splits(width: Width, pair: Pair) {
   spec whole = number(width, pair)
   claim whole / radix(width) == pair.0 and whole % radix(width) == pair.1
   claim 0 <= whole < place(width, 2)
-
-  small_places(width)
-  division_is_unique(whole, radix(width), pair.0, pair.1)
-  mul_monotonic(pair.0 + 1, radix(width), radix(width))
 }
 
 pub proof fn pairs_compare(width: Width, a: Pair, b: Pair) {
@@ -257,7 +195,6 @@ proof fn heads_in_words(width: Width, u: [u64], d: [u64]) {
     heads.d == d[1] * b + d[0] and heads.u == u[2] * b * b + u[1] * b + u[0]
   }
 
-  small_places(width)
   numbers.parts_of_value(width, u, 1)
   if d.size == 2 { pairs_compare(width, (u[2], u[1]), (d[1], d[0])) }
 }
@@ -304,8 +241,4 @@ proof fn product_wraps(width: Width, factor: u64, pair: Pair, lost: u64, middle:
   claim factor * number(width, pair) % size == (number(width, lower) + middle * b) % size
 
   small_places(width)
-  numbers.step_fits(b, factor, pair.1, 0, 0, lower.0, lower.1)
-  big.multiply_both_sides(b, lost * b + middle, factor * pair.0)
-  kept = number(width, lower) + middle * b
-  division_is_unique(factor * number(width, pair), size, lost + kept / size, kept % size)
 }

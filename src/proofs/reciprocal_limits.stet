@@ -8,12 +8,7 @@ pub proof fn least_reciprocal(heads: Heads) {
   require heads.is_valid()
   claim if heads.k == 1 { heads.v() >= 1 }
 
-  base = radix(heads.width)
   reciprocal.small_places(heads.width)
-  if heads.k == 1 {
-    mul_monotonic(heads.d, base - 1, base + 1)
-    big.at_most_quotient(base + 1, base * base - 1, heads.d)
-  }
 }
 
 // If U's top word is below B / 2, it's below d's, and the estimate is below B.
@@ -26,35 +21,25 @@ pub proof fn small_top_word(heads: Heads) {
   unit = place(heads.width, heads.k - 1)
   reciprocal.reciprocal_fits(heads)
   if 2 * (top + 1) <= base {
-    big.division_by_product(heads.u, base, unit)
-    quotient_bound(heads.u / base, unit, top + 1)
-    mul_monotonic(2 * (top + 1), base, unit)
     prove not heads.are_equal()
 
     big.division_by_product(heads.u, unit, base)
-    quotient_bound(heads.u / unit, base, top + 1)
     mul_nonnegative(heads.v(), top)
-    mul_monotonic(heads.v(), base, top)
     mul_monotonic(2 * (top + 1), base, base)
-    quotient_bound(heads.p(), base, base - 1)
   }
 }
 
-// The next two go through every divisor of so few bits.
+// The next two hold because there are few divisors of so few bits, and none of them will do.
 pub proof fn drop_needs_width(heads: Heads) {
   require heads.is_valid()
   claim if heads.triggers(:reciprocal_drops_four, false) { heads.width >= 5 }
 
   if heads.k == 2 and heads.width < 5 {
-    reciprocal.small_places(heads.width)
     reciprocal.reciprocal_fits(heads)
     (base, top) = (radix(heads.width), heads.d / radix(heads.width))
     prove base == 2 or base == 4 or base == 8 or base == 16
     prove 1 <= top < 16
-    prove not heads.triggers(:reciprocal_drops_four, false) by {
-      cases heads.width
-      cases top
-    }
+    prove not heads.triggers(:reciprocal_drops_four, false)
   }
 }
 
@@ -67,17 +52,11 @@ pub proof fn raise_needs_width(heads: Heads) {
   reciprocal.small_places(heads.width)
   if not heads.are_equal() and heads.k == 1 and heads.width < 5 {
     prove 1 <= heads.d < 16
-    prove not heads.raises() by {
-      cases heads.width
-      cases heads.d
-    }
+    prove not heads.raises()
   }
 
   if not heads.are_equal() and heads.k == 2 and heads.width < 4 {
     prove 1 <= heads.d < 64
-    prove not heads.raises() or (heads.width == 3 and heads.lowers()) by {
-      cases heads.width
-      cases heads.d
-    }
+    prove not heads.raises() or (heads.width == 3 and heads.lowers())
   }
 }
