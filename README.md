@@ -5,11 +5,13 @@ operands that drive long division and multiplication through their rarest paths:
 quotient digits, add-back steps, and carries that ripple through every word. It prints a few cases
 that cover those events, each with its answer and an explanation, and names any event that it
 didn't reach. The reference algorithms are Knuth's D and M (*The Art of Computer Programming*, 4.3.1).
+For libraries that divide by a reciprocal, Möller and Granlund's step can take the place of D3.
 
     stet build -o tmp/rarecarry
     tmp/rarecarry divide 4 3 --width 16     # a dividend of 4 words, and a divisor of 3
     tmp/rarecarry multiply 8 8 --seed 5     # words have 64 bits unless you say otherwise
     tmp/rarecarry divide 8 4 -w 32 --json   # for a test harness
+    tmp/rarecarry divide 5 3 --reciprocal   # NOTES.md spells out the step, and its v, d, r and f
 
 One of the first command's cases is:
 
@@ -30,10 +32,20 @@ One of the first command's cases is:
 
 The output ends by defining each event. There are 25 for division and 8 for multiplication. With
 words of 3 or more bits, `divide 5 3` and `multiply 3 2` are the shortest that can reach them all.
+With `--reciprocal` there are 29, and `divide 5 3` can reach them all with words of 5 or more bits.
+A divisor of one word takes another form of that step, so also try a shape such as `divide 4 1`.
 
 In JSON, each of `cases` has `numbers`, `construction` and `events`, and `unreached` lists the other
 events. Each number is given as `hex`, and as `words` with the **lowest** first. The text has the top
-word first.
+word first. With `--reciprocal`, JSON also has `"algorithm":"reciprocal"`.
+
+To see which paths one of your own tests takes, give `events` its dividend and divisor in hexadecimal.
+`--width`, `--reciprocal` and `--json` apply. Linux limits each operand to about 131,000 digits.
+
+    $ tmp/rarecarry events 0b 7 -w 8 --reciprocal
+    quotient 0x1
+    remainder 0x4
+    events lowered shift_spills
 
 The exit code is 0 even if some events weren't reached, 2 for a wrong command line, and 3 if the
 cases couldn't be written. It's 101 if the help couldn't be written, 102 if memory is refused, and
@@ -42,10 +54,12 @@ cases couldn't be written. It's 101 if the help couldn't be written, 102 if memo
 Operands of a few hundred words take about 0.1 s. The time grows with the square of the length, so
 `divide 20000 10000` takes 4 to 10 s, and twice those lengths take about four times as long. An
 event that's "not found" has had at least 200 tries, which can make a long run 20 times slower.
+A long run takes about twice as long with `--reciprocal`.
 
 ## What's proved
-These hold for every width, every pair of lengths and every seed. They're about the cases that the
-search hands to the report. Printing them is only tested.
+These hold for every width, every pair of lengths and every seed, with or without `--reciprocal`.
+They're about the cases that the search hands to the report, and the first two also cover the
+division that `events` runs. Reading its operands, and all printing, are only tested.
 
 - **Every answer is exact.** The quotient times the divisor, plus the remainder, is the dividend, and
   the remainder is less than the divisor. A product is the product of its factors. The reference
@@ -55,11 +69,13 @@ search hands to the report. Printing them is only tested.
 - **A case lists every event that happens with its operands, and no other.** What it means for an
   event to happen is defined in whole numbers, in src/division_meanings.stet and
   src/multiplication_meanings.stet. Those two files are what to read in order to trust this.
+- **The reciprocal step gives D4 the same digit as Knuth's D3 does.** So the 16 events that the two
+  share happen with the same operands.
 - **The operands have exactly the lengths that the search was asked for,** with no zero word on top.
 - **Trimming loses no event.** Each event of every case that the search tried is listed beside one
   that it kept, and each kept case has an event that no other has. The set isn't always the smallest
   possible.
-- **Each event of the operation is listed beside a case or named as not reached,** and never both.
+- **Each event of the algorithm is listed beside a case or named as not reached,** and never both.
 - **An event is only called impossible if no operands of that width and those lengths trigger it.**
   That covers the choice between "impossible" and "not found", and JSON's `impossible`, for the event
   and shape that they're given. An event that's "not found" may be impossible too.
@@ -73,16 +89,22 @@ explanations never panics.
 ## What's only tested
 - **The definitions match the meanings that are printed, and the explanations are true.** Two plain
   versions, written from the meanings, work out each event and its whole explanation. One in Stet is
-  compared on all operands of 13 small shapes, and one in Python on the cases printed at 12 widths up
+  compared on all operands of 13 small shapes, with both versions of D3, and one in Python on the cases printed at 12 widths up
   to 64 bits.
 - **The sentences on how a case was built are true.** Every plan is tried at 15 shapes, and each
   sentence is checked against the numbers.
 - **The search finds what can be found.** It's compared with trying all operands, for words of up to
   4 bits and lengths up to 5 and 4, with 16 bits in total. At larger shapes, samples miss only events
   that are impossible. But the search is random, and with long operands of narrow words a rare seed
-  misses one that another seed finds.
+  misses one that another seed finds. With `--reciprocal` and words of 3 to 6 bits, that's common at
+  some shapes, as only a few divisors lead to step 4. At each width from 8 to 64, `divide 5 3`
+  reaches all 29 events, and `divide 2 1` reaches the three that need step 4.
 - **The words for what an impossible event needs** name something that the shape lacks, and that the
   event had in each run that reached it.
 - **The command line, the text and the JSON.** The search gets the shape and seed that were typed,
-  the JSON has its cases, and the text says the same as the JSON, line by line.
-- **The cases find bugs.** They catch all 20 that test/planted_bugs.py plants in a small library.
+  the JSON has its cases, and the text says the same as the JSON, line by line. `events` gives
+  the printed divisions the same answers and events. Without `--reciprocal`, 100 command lines print
+  what they did before that option was added.
+- **The cases find bugs.** They catch all 30 that test/planted_bugs.py plants in a small library,
+  with the seeds that it tries. A reciprocal that's slightly wrong often still gives the right digit,
+  so compare yours with the v in the explanations too.
