@@ -40,7 +40,8 @@ events. Each number is given as `hex`, and as `words` with the **lowest** first.
 word first. With `--reciprocal`, JSON also has `"algorithm":"reciprocal"`.
 
 To see which paths one of your own tests takes, give `events` its dividend and divisor in hexadecimal.
-`--width`, `--reciprocal` and `--json` apply. Linux limits each operand to about 131,000 digits.
+`--width`, `--reciprocal` and `--json` apply. For a printed case, pass JSON's `hex`. Linux limits
+each operand to about 131,000 digits.
 
     $ tmp/rarecarry events 0b 7 -w 8 --reciprocal
     quotient 0x1

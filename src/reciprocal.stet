@@ -100,6 +100,10 @@ fn three_by_two(width: Width, v: u64, top: u64, low: Pair, d: Pair) -> Estimate 
 
   lowered = r.0 >= fraction
   rest = if lowered { add(width, r, d) } else { r }
+
+  // These steps make the proof much quicker.
+  prove lowered == heads.lowers()
+  prove holds(width, rest, heads.later_r())
   proof pairs_compare(width, rest, d)
   Estimate { whole, fraction, tied: r.0 == fraction, lowered, rest, raised: rest >= d }
 }
