@@ -9,12 +9,14 @@ None.
 2. Every answer is exact. The quotient times the divisor, plus the remainder, is the dividend, and
    the remainder is less than the divisor. A product is the product of its factors.
 3. No event of a case that the search tried is lost, and no case is left that could be dropped.
-4. Every event is either listed beside a case or named as not reached, and never both.
+4. Every event is either listed beside a case or named as not reached, and never both. With `--lines`,
+   standard output holds only cases, so the events that weren't reached are named on standard error.
 5. An event is only called impossible if no operands of that width and those lengths trigger it.
 6. The operands have exactly the lengths that I asked for, with no zero word at the top.
 7. What's said about a case is true of its numbers: each explanation, and how it was built.
 8. `events` gives any printed division case the same answer and events.
 9. Without `--reciprocal`, `divide` and `multiply` print what they did before there was that option.
+10. With `--lines`, a case's line has the same numbers and events as JSON gives for that case.
 
 ## Other rules
 - The reference algorithms are Knuth's D and M, unless `--reciprocal` is given. `multiply` refuses it.
