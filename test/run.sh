@@ -35,6 +35,20 @@ for width in 1 3 8 30 64; do
 done | cksum > out
 expect_text out '1274111122 513247'
 
+# Nor did --lines change what's printed with --reciprocal, or by events.
+for width in 1 3 8 30 64; do
+  for format in '' --json; do
+    for lengths in '1 1' '4 1' '5 3'; do
+      "$PROGRAM" divide $lengths --width $width --reciprocal $format
+    done
+    for operands in '7 5' '0b 7' '41ec6370 81d181' 'a63480005711bf50d334 a6348000e7f0'; do
+      "$PROGRAM" events $operands --width $width $format
+      "$PROGRAM" events $operands --width $width --reciprocal $format
+    done
+  done
+done | cksum > out
+expect_text out '2050186361 240376'
+
 expect_exit 2 "$PROGRAM" divide 2 3
 expect_text err 'shorter than the divisor'
 
