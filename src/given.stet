@@ -3,6 +3,7 @@ import big { Nat }
 import json { Json }
 import ./cases { Case }
 import ./events { Algorithm }
+import ./report
 import ./shape { Shape }
 import ./word { Width }
 
@@ -45,8 +46,8 @@ pub fn json_text(case: Case) -> Text { json.encode(summarize(case)) + "\n" }
 fn summarize(case: Case) -> Summary {
   :division(problem) = case.problem else panic("it isn't a division")
   Summary {
-    quotient: "0x{problem.quotient.to_radix(16)}",
-    remainder: "0x{problem.remainder.to_radix(16)}",
-    events: case.findings.map(finding => "{finding.event.name}").sorted(),
+    quotient: report.hex(problem.quotient),
+    remainder: report.hex(problem.remainder),
+    events: report.event_names(case),
   }
 }

@@ -48,7 +48,7 @@ fn entry(case: Case) -> Entry {
   for number in report.numbers(case) {
     words = word.from_number(width, number.value, number.size)
     numbers[number.name] = Number {
-      hex: "0x{number.value.to_radix(16)}",
+      hex: report.hex(number.value),
       words: words.map(next => literal(width, next)),
     }
   }

@@ -30,6 +30,13 @@ pub fn numbers(case: Case) -> List<Number> {
   }
 }
 
+pub fn hex(value: Nat) -> Text { "0x{value.to_radix(16)}" }
+
+// Returns the names of the case's events, in alphabetical order.
+pub fn event_names(case: Case) -> List<Text> {
+  case.findings.map(finding => "{finding.event.name}").sorted()
+}
+
 pub fn why_unreached(event: Event, shape: Shape) -> Text {
   claim result == not_found or obstacles.is_impossible(event, shape)
 
