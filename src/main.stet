@@ -3,6 +3,7 @@ import io
 import ./events { Algorithm }
 import ./given
 import ./json_report
+import ./line_report
 import ./report
 import ./search
 import ./shape { Length, Shape }
@@ -15,7 +16,8 @@ data Options {
   seed: Int = 0,      // another seed gives other cases
   reciprocal: Bool,   // divide with Möller and Granlund's reciprocal step as D3
   json: Bool,         // print JSON for a test harness
-}
+  lines: Bool,        // print one line for each case: its numbers in hexadecimal, then its events
+} where not (lines and json), "--lines and --json can't be used together"
 
 type Command =
   | divide(dividend_words: Length, divisor_words: Length)  // find cases for division
@@ -26,7 +28,10 @@ Options is cli.Cli {
   command as "COMMAND", width as "-w --width BITS", seed as "--seed N"
 }
 
-fn Options.output(self) -> Text {
+// The text goes to standard output, and the warnings go to standard error.
+data Output { text: Text, warnings: List<Text> = [] }
+
+fn Options.output(self) -> Output {
   algorithm: Algorithm = if @reciprocal { :reciprocal } else { :knuth }
   match @command {
     :divide(first, second) => {
@@ -48,23 +53,30 @@ fn Options.output(self) -> Text {
         fail cli.invalid("rarecarry", refusal.message)
       }
 
-      if @json { given.json_text(case) } else { given.text(case) }
+      if @lines { return Output { text: line_report.line(case) } }
+      Output { text: if @json { given.json_text(case) } else { given.text(case) } }
     }
   }
 }
 
-fn Options.search(self, shape: Shape) -> Text {
+fn Options.search(self, shape: Shape) -> Output {
   outcome = search.run(shape, @seed)
-  if @json { json_report.text(outcome) } else { report.text(outcome) }
+  if @lines {
+    return Output { text: line_report.text(outcome), warnings: line_report.warnings(outcome) }
+  }
+
+  Output { text: if @json { json_report.text(outcome) } else { report.text(outcome) } }
 }
 
 fn main() -> u8 {
   options = cli.read<Options>("rarecarry") catch e { return cli.report(e) }
   output = options.output() catch e { return cli.report(e) }
 
-  io.with_stdout(add => add(output)) catch e {
+  io.with_stdout(add => add(output.text)) catch e {
     return io.report(3, "rarecarry: the output is incomplete: {e}")
   }
+
+  for warning in output.warnings { io.print_error("rarecarry: {warning}") }
 
   0
 }

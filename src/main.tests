@@ -204,6 +204,86 @@ test "events refuses operands that it can't divide" with scenarios {
   })
 }
 
+fn only_prints(lines: Str) -> CommandResult { CommandResult { stdout: "{lines}\n" } }
+
+test "--lines prints each division on a line, and nothing else" with scenarios {
+  with_tool(() => {
+    expect run_command("divide 5 3 -w 8 --lines") == only_prints("""
+      0x101feee000 0x101fff 0xfffe 0x101ffe add_back,add_back_first,add_back_from_base,add_back_last,add_back_to_zero,addend_wraps,borrow_ripples,estimate_above_base,estimate_base,largest_product,largest_remainder,rest_overflows,subtrahend_wraps
+      0xff1f3e28f0 0x12788 0xdcfefe 0x0 base_corrected_twice,estimate_base,full_shift,one_correction,rest_overflows,shift_spills,test_ties,two_corrections,zero_remainder
+      0xff817d0000 0x8000ff 0x1fefe 0x8000fe add_back,add_back_last,add_back_ripples,add_back_twice,borrow_ripples,largest_product,largest_remainder,no_shift
+      0x409ff0376 0x407f7 0x10080 0x407f6 add_back,add_back_corrected,add_back_last,borrow_ripples,largest_remainder,one_correction,zero_digit
+      """)
+    expect run_command("divide 6 3 --reciprocal --seed 7 --lines") == only_prints("""
+      0xfffffffffffffffffffffffffffffffffffffffffffffffe000000000000000000000000000000000000000000000001 0xffffffffffffffffffffffffffffffffffffffffffffffff 0xffffffffffffffffffffffffffffffffffffffffffffffff 0x0 add_back,add_back_first,add_back_to_zero,addend_wraps,borrow_ripples,estimate_wraps,largest_product,lowered,no_shift,raising_nearly,reciprocal_zero,subtrahend_wraps,top_words_equal,unadjusted,zero_remainder
+      0xffffffffffffffff0000000000000000ffffffffffffffff000000000000000100000000000000000000000000000000 0x100000000000000000000000000000001 0xffffffffffffffff000000000000000000000000000000000000000000000000 0x100000000000000000000000000000000 add_back,add_back_last,add_back_ripples,add_back_to_zero,borrow_ripples,full_shift,largest_remainder,lowered,reciprocal_largest,shift_spills,unadjusted,zero_digit
+      0xffffffffffffffffffffffffffffffee0000000000000008000000000000000000000000000000000000000000000000 0x10000000000000003fffffffffffffffe 0xfffffffffffffffc000000000000000000000000000000000000000000000000 0x0 full_shift,lowered,raised,raising_ties,reciprocal_drops_four,shift_spills,zero_digit,zero_remainder
+      0x7ffffffffffffffffffffffffffffffefffffffffffffffdff22678c3dd89d68544c990a214c0f30cff13e4ab94b9a9f 0x80000000000000007fffffffffffffffffffffffffffffff 0xfffffffffffffffefffffffffffffffefffffffffffffffe 0x7f22678c3dd89d68544c990a214c0f2fcff13e4ab94b9a9d add_back,add_back_raised,add_back_twice,largest_product,lowered,no_shift,unadjusted
+      0x2d45509a8a8a78ad8f27729f1b8d460b373976f24ebb426a0e64c36bc39f3789374988775305a58e21ac795f37b31345 0xffffffffffffffffffffffffffffffffffffffffffffffff 0x2d45509a8a8a78ad8f27729f1b8d460b373976f24ebb426a 0x3baa14064e29b036c670fb166e92eb9958e5f051866e55af lowered,lowering_ties,no_shift,reciprocal_zero,subtrahend_wraps
+      0x81b431bfb5aec65e39061468093755205640c0c2a4d0c288c144148f5befe7dbfe8ce7199b5c0f711f2cd2e7384f4d06 0x81b431bfb5aec65ebaba4627bee61b7f92af38aa1965a468 0xfffffffffffffffefffffffffffffffefffffffffffffffe 0x1215f6e09f99348106b0ac13328dead8448b443b6b1a95d6 add_back,lowered,lowered_and_raised,no_shift,raising_nearly
+      """)
+  })
+}
+
+test "--lines prints each multiplication on a line, and nothing else" with scenarios {
+  with_tool(() => {
+    expect run_command("multiply 3 2 -w 30 --lines") == only_prints("""
+      0x3ffffffffffffffffffffff 0xfffffffffffffff 0x3ffffffffffffffbfffffff000000000000001 largest_carry,largest_step,row_nearly_ripples
+      0x3518666b8f56170bcc26aec 0xe629e6306730690 0x2fbc9cab0000000000000007e5cef24be1acc0 double_carry,last_row_ripples
+      0x1000000000000001 0x40000000 0x40000000000000040000000 short_product,zero_word
+      0x27242f2d5e0c135eaa8a761 0xc91c45da9316824 0x1ebfbbadf3d263a00daa39aeb065ed9647f1a4 first_row_ripples
+      """)
+  })
+}
+
+test "events --lines prints its division in the same form, with - for no events" with scenarios {
+  with_tool(() => {
+    expect run_command("events 0b 7 -w 8 --reciprocal --lines")
+      == only_prints("0xb 0x7 0x1 0x4 lowered,shift_spills")
+    expect run_command("events 0X0041EC6370 81D181 -w 8 --reciprocal --lines") == only_prints("""
+      0x41ec6370 0x81d181 0x81 0x81d16f add_back,add_back_last,add_back_raised,borrow_ripples,lowered,no_shift,reciprocal_drops_four
+      """)
+    expect run_command("events 7 5 -w 8 --lines") == only_prints("0x7 0x5 0x1 0x2 -")
+    expect run_command("events 3 7 --lines") == only_prints("0x3 0x7 0x0 0x3 -")
+  })
+}
+
+test "--lines names the events that weren't reached on standard error" with scenarios {
+  with_tool(() => {
+    result = run_command("divide 4 3 --lines")
+    expect result.exit_code == 0 and result.stdout.lines().all(line => line.starts_with("0x"))
+    expect result.stderr
+      == "rarecarry: add_back_twice wasn't reached "
+        + "(impossible, since it needs a dividend of 5 or more words)\n"
+
+    expect run_command("divide 3 3 -w 1 --lines").stderr
+      .contains("rarecarry: rest_overflows wasn't reached (not found, though it may be possible)\n")
+    expect run_command("divide 4 3").stderr == "" and run_command("divide 4 3 --json").stderr == ""
+  })
+}
+
+test "--lines can't be used with --json, and a wrong command line is still refused" with scenarios {
+  with_tool(() => {
+    for command in ["divide 5 3", "multiply 3 2", "events 7 5"] {
+      expect run_command("{command} --lines --json")
+        == refusal("--lines and --json can't be used together")
+    }
+
+    expect run_command("divide 2 3 --lines")
+      == refusal("the dividend can't be shorter than the divisor")
+    expect run_command("multiply 3 2 --reciprocal --lines")
+      == refusal("--reciprocal is only for division")
+    expect run_command("events 7 0 --lines") == refusal("the divisor can't be zero")
+  })
+}
+
+test "the help describes --lines" with scenarios {
+  with_tool(() => {
+    help = run_command(each("--help", "divide --help", "multiply --help", "events --help")).stdout
+    expect help.lines().any(line => line.contains("--lines") and line.contains("one line for each"))
+  })
+}
+
 test "a reader that goes away ends the tool with 141" with scenarios {
   with_tool(() => {
     process = start_command("divide 3 2")
