@@ -26,9 +26,20 @@ for operation, m, n, width in (
         else:
             assert answer == [u * v], arguments
 
+    if m + n > 200_000:  # These have the longest lines, and are quick enough to run again.
+        command = [os.environ["PROGRAM"], *arguments.replace("--json", "--lines").split()]
+        lines = subprocess.check_output(command, text=True).splitlines()
+        assert [line.split(" ")[:-1] for line in lines] == [
+            [number["hex"] for number in case["numbers"].values()] for case in document["cases"]
+        ], arguments
+
 # Linux passes at most 128 KiB in one argument, with the zero byte that ends it.
 u, v = 3**330_000, 7**90_000
 for options in ([], ["--reciprocal"]):
     command = [os.environ["PROGRAM"], "events", hex(u), hex(v), "--json", *options]
     summary = json.loads(subprocess.check_output(command))
     assert (summary["quotient"], summary["remainder"]) == (hex(u // v), hex(u % v)), options
+
+    command = [os.environ["PROGRAM"], "events", hex(u), hex(v), "--lines", *options]
+    fields = [*map(hex, (u, v, u // v, u % v)), ",".join(summary["events"]) or "-"]
+    assert subprocess.check_output(command, text=True) == " ".join(fields) + "\n", options

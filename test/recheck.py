@@ -37,9 +37,16 @@ NEEDS = {
 }
 
 
-def run(*arguments):
+def stdout_and_stderr(*arguments):
     command = [os.environ["PROGRAM"], *map(str, arguments)]
-    return subprocess.run(command, check=True, capture_output=True, text=True).stdout
+    result = subprocess.run(command, check=True, capture_output=True, text=True)
+    return result.stdout, result.stderr
+
+
+def run(*arguments):
+    stdout, stderr = stdout_and_stderr(*arguments)
+    assert stderr == "", arguments
+    return stdout
 
 
 def explained(**details):
@@ -306,6 +313,7 @@ def check(operation, width, m, n, seed, reciprocal=False):
             u, v, q, r = map(hex, values)
             summary = json.loads(run("events", u, v, *options, "--json"))
             assert summary == dict(quotient=q, remainder=r, events=sorted(listed[-1])), arguments
+            assert run("events", u, v, *options, "--lines") == case_line(case), arguments
 
     reached = set().union(*listed)
     missed = {event["event"] for event in document["unreached"]}
@@ -339,6 +347,21 @@ def check(operation, width, m, n, seed, reciprocal=False):
 
     lines = [" ".join(line.split()) for line in run(*arguments).splitlines()]
     assert lines == text_lines(document), arguments
+
+    stdout, stderr = stdout_and_stderr(*arguments, "--lines")
+    assert stdout == "".join(map(case_line, document["cases"])), arguments
+    assert stderr.splitlines() == [
+        f"rarecarry: {event['event']} wasn't reached ({event['reason']})"
+        for event in document["unreached"]
+    ], arguments
+
+
+def case_line(case):
+    """Returns the line that --lines prints for this case of the JSON."""
+    numbers = [number["hex"] for number in case["numbers"].values()]
+    assert numbers == [hex(int(number, 16)) for number in numbers]
+    events = ",".join(sorted(event["event"] for event in case["events"])) or "-"
+    return " ".join([*numbers, events]) + "\n"
 
 
 def text_lines(document):

@@ -49,12 +49,26 @@ for width in 1 3 8 30 64; do
 done | cksum > out
 expect_text out '2050186361 240376'
 
+# A shell loop can read the lines, and the event that wasn't reached isn't among them.
+expect_exit 0 "$PROGRAM" divide 4 3 --width 7 --lines
+expect_text err "add_back_twice wasn't reached"
+expect_text out add_back_last
+while read -r dividend divisor quotient remainder _; do
+  if [ $((dividend / divisor != quotient || dividend % divisor != remainder)) = 1 ]; then
+    echo "$dividend divided by $divisor isn't $quotient with $remainder left over"
+    exit 1
+  fi
+done < out
+
 expect_exit 2 "$PROGRAM" divide 2 3
 expect_text err 'shorter than the divisor'
 
 if [ -w /dev/full ]; then
   expect_exit 3 sh -c '"$PROGRAM" divide 3 2 > /dev/full'
   expect_text err 'the output is incomplete'
+  expect_exit 3 sh -c '"$PROGRAM" divide 3 2 --lines > /dev/full'
+  expect_text err 'the output is incomplete'
+  expect_exit 0 sh -c '"$PROGRAM" divide 3 2 --lines 2> /dev/full'
 fi
 
 expect_exit 0 "$PROGRAM" --help
