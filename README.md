@@ -11,6 +11,7 @@ For libraries that divide by a reciprocal, Möller and Granlund's step can take 
     tmp/rarecarry divide 4 3 --width 16     # a dividend of 4 words, and a divisor of 3
     tmp/rarecarry multiply 8 8 --seed 5     # words have 64 bits unless you say otherwise
     tmp/rarecarry divide 8 4 -w 32 --json   # for a test harness
+    tmp/rarecarry divide 5 3 -w 30 --lines  # one line for each case, for C or a shell script
     tmp/rarecarry divide 5 3 --reciprocal   # NOTES.md spells out the step, and its v, d, r and f
 
 One of the first command's cases is:
@@ -39,14 +40,27 @@ In JSON, each of `cases` has `numbers`, `construction` and `events`, and `unreac
 events. Each number is given as `hex`, and as `words` with the **lowest** first. The text has the top
 word first. With `--reciprocal`, JSON also has `"algorithm":"reciprocal"`.
 
+`--lines` prints the same cases in the same order, one on each line, and can't be used with `--json`.
+Each line ends with a newline, and has these fields, with one space between them:
+
+    dividend divisor quotient remainder events
+    multiplicand multiplier product events
+
+A number is written as JSON's `hex` is: `0x`, then lowercase digits with no leading zeros. Zero is
+`0x0`. The events are in alphabetical order and joined by commas, or `-` if there are none. Standard
+output holds nothing else, so each event that wasn't reached is named on standard error, with why.
+
 To see which paths one of your own tests takes, give `events` its dividend and divisor in hexadecimal.
-`--width`, `--reciprocal` and `--json` apply. For a printed case, pass JSON's `hex`. Linux limits
-each operand to about 131,000 digits.
+`--width`, `--reciprocal`, `--json` and `--lines` apply, so you can add your own tests to a file of
+lines. For a printed case, pass JSON's `hex` or a line's first two fields. Linux limits each operand
+to about 131,000 digits.
 
     $ tmp/rarecarry events 0b 7 -w 8 --reciprocal
     quotient 0x1
     remainder 0x4
     events lowered shift_spills
+    $ tmp/rarecarry events 0b 7 -w 8 --reciprocal --lines
+    0xb 0x7 0x1 0x4 lowered,shift_spills
 
 The exit code is 0 even if some events weren't reached, 2 for a wrong command line, and 3 if the
 cases couldn't be written. It's 101 if the help couldn't be written, 102 if memory is refused, and
@@ -106,6 +120,9 @@ explanations never panics.
   the JSON has its cases, and the text says the same as the JSON, line by line. `events` gives
   the printed divisions the same answers and events. Without `--reciprocal`, 100 command lines print
   what they did before that option was added.
+- **The lines.** At 12 widths, `--lines` has the JSON's cases, numbers and events, and names the
+  same events as not reached. `events --lines` gives each of those divisions the same line. Those
+  100 command lines, and 110 with `--reciprocal` or `events`, print what they did before `--lines`.
 - **The cases find bugs.** They catch all 30 that test/planted_bugs.py plants in a small library,
   with the seeds that it tries. A reciprocal that's slightly wrong often still gives the right digit,
   so compare yours with the v in the explanations too.
