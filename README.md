@@ -72,9 +72,10 @@ event that's "not found" has had at least 200 tries, which can make a long run 2
 A long run takes about twice as long with `--reciprocal`.
 
 ## What's proved
-These hold for every width, every pair of lengths and every seed, with or without `--reciprocal`.
-They're about the cases that the search hands to the report, and the first two also cover the
-division that `events` runs. Reading its operands, and all printing, are only tested.
+A *shape* is a word width and two operand lengths. These rules hold for every shape and every seed,
+with or without `--reciprocal`. The first three also hold for the division that `events` runs.
+They're proved of what the program works out. Reading the command line, and printing the results
+as text, JSON or lines, are only tested.
 
 - **Every answer is exact.** The quotient times the divisor, plus the remainder, is the dividend, and
   the remainder is less than the divisor. A product is the product of its factors. The reference
@@ -91,11 +92,11 @@ division that `events` runs. Reading its operands, and all printing, are only te
   that it kept, and each kept case has an event that no other has. The set isn't always the smallest
   possible.
 - **Each event of the algorithm is listed beside a case or named as not reached,** and never both.
-- **An event is only called impossible if no operands of that width and those lengths trigger it.**
-  That covers the choice between "impossible" and "not found", and JSON's `impossible`, for the event
-  and shape that they're given. An event that's "not found" may be impossible too.
-- **What an impossible event needs** is something that the shape lacks, and that all operands with
-  that event have, at every width and length. The words that name the need are only tested.
+- **An event is only called impossible if no operands of that shape trigger it.** An event that's
+  "not found" may be impossible too.
+- **The reason why it's impossible is true.** If it needs a divisor of 3 or more words, say, then
+  yours is shorter, and the event never happens with a shorter one. It may need other things too.
+  The reason's wording is only tested.
 
 The proofs take the big-integer library's own claims as given. They don't show that the search finds
 anything, that trimming comes to an end, or that the code which builds operands and words
