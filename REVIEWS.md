@@ -31,3 +31,36 @@ For the owner to decide. These look deliberate, and aren't counted as bugs:
 4. With words of 1 bit, `full_shift` is called impossible, though its printed meaning ("the divisor's
    top word is 1, so the shift is the largest there is") fits every divisor. Its definition also asks
    for a shift above 0. See `divide 1 1 -w 1`.
+
+## 2027-01-07, at 284054a
+**No bug found.** This review looked where the one above didn't.
+
+Tried, on the built program:
+- 360 searches with lengths up to 1,100 words and seeds from the whole range, through all the checks
+  in test/recheck.py.
+- About 5,000 searches for events left "not found": 100 seeds at short shapes with `--reciprocal`, and
+  long, equal or lopsided operands of up to 30,000 words. None with words of 4 or more bits had one.
+- Lopsided and nearly equal operands of a million words, which took at most 16 s. And
+  `divide 8500000 8500000 --lines`, whose 2.3 GB of output was whole and had exact answers.
+- A reader that waits 130 s, a pipe and a socket that don't block, a terminal, stopping and resuming,
+  and 12 runs appending to one file at once. Nothing was lost. A run that's interrupted while it
+  searches or prints ends by its signal, and not with exit code 0.
+- Other spellings of numbers and options, such as `1,000`, `010`, `1e3`, `0x0x7` and `-w16`.
+- The gaps that README.md names under "The cases find bugs", which gave points 1 and 2 below.
+
+For the owner to decide. README.md allows each of these, so they aren't counted as bugs:
+1. The cases seldom catch a library that works out its reciprocal wrongly. I planted slips in Möller
+   and Granlund's algorithm for the v of two words, and ran `divide 5 3 --reciprocal` with the seeds
+   0 to 49, at widths 16, 32 and 64.
+   - With any one of its last three decrements left out, the library gave every right answer in at
+     least 47 runs of 50. Comparing v with the explanations, as README.md advises, caught those in
+     every run. But `--lines` doesn't print v, and JSON only has it inside a sentence.
+   - With `p > d1` in place of `p >= d1`, it passed all 150 runs, even when v was compared. Yet with
+     words of 16 bits it gives 0xef77 for 0xd3fc7e5b1e7f / 0xe29fe5cf, whose quotient is 0xef76. No
+     event is aimed at that tie.
+2. A run that reaches every event can still miss one of the project's own planted bugs. The library
+   in test/planted_bugs.py that "only expects an estimate of B" passes every case of
+   `divide 8 4 -w 32 --seed 16`, though `estimate_above_base` is listed. It passed 14 of 800 runs, at
+   8 shapes with 100 seeds each. The other 29 bugs were always caught.
+3. `events` is slow with long operands of very narrow words. For 131,000 digits by 65,500, it took
+   0.3 s with words of 64 bits, 6 s with 8, 33 s with 3, and 6 minutes with 1. Each answer was right.
