@@ -171,6 +171,19 @@ test "events follows the reciprocal step if it's asked to" with scenarios {
   })
 }
 
+test "with words of 1 bit, a division has full_shift beside no_shift" with scenarios {
+  with_tool(() => {
+    expect run_command("events 0x5 0x3 -w 1") == printed(
+      "0x1",
+      "0x2",
+      "estimate_base full_shift largest_product largest_remainder no_shift one_correction",
+    )
+    expect run_command("divide 1 1 -w 1 --reciprocal --lines").stdout
+      == "0x1 0x1 0x1 0x0 "
+        + "full_shift,largest_product,no_shift,reciprocal_largest,unadjusted,zero_remainder\n"
+  })
+}
+
 test "a division may have no events, and a quotient of 0" with scenarios {
   with_tool(() => {
     expect run_command("events 3 7").stdout == "quotient 0x0\nremainder 0x3\nevents\n"
