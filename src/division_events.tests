@@ -16,7 +16,7 @@ fn model(algorithm: Algorithm, width: Width, u: Int, m: Int, v: Int, n: Int) -> 
   (dividend, divisor) = (u << shift, v << shift)
 
   if shift == 0 { told.add(:no_shift, "the divisor is already normalized") }
-  if shift > 0 and v / b.pow(n - 1) == 1 {
+  if v / b.pow(n - 1) == 1 {
     bits = if shift == 1 { "1 bit" } else { "{shift} bits" }
     told.add(:full_shift, "the divisor's top word is 1, so both operands shift by {bits}")
   }

@@ -1,5 +1,7 @@
 // What Algorithm D does, and what each of its events means, in whole numbers. It has no lists of
 // words, and shares no code with the reference division, which is proved to agree with it.
+part proofs/division_meanings
+
 import big { bit_size, power }
 import ./events { Algorithm, Event }
 import ./word { Width, has_length, place, radix, word_at }

@@ -226,8 +226,8 @@ def division_events(width, m, n, u, v, q, r, reciprocal=False):
     spill = (u << shift) // b**m
     events = explained(
         no_shift=shift == 0 and "the divisor is already normalized",
-        full_shift=0 < shift == width - 1
-        and f"the divisor's top word is 1, so both operands shift by {shift} bit{'s' * (shift > 1)}",
+        full_shift=v // b ** (n - 1) == 1
+        and f"the divisor's top word is 1, so both operands shift by {shift} bit{'s' * (shift != 1)}",
         shift_spills=spill > 0 and f"the dividend gains the top word {literal(width, spill)}",
         add_back_first=backs[-1],
         add_back_last=backs[0],
