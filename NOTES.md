@@ -15,7 +15,8 @@ None.
 6. The operands have exactly the lengths that I asked for, with no zero word at the top.
 7. What's said about a case is true of its numbers: each explanation, and how it was built.
 8. `events` gives any printed division case the same answer and events.
-9. Without `--reciprocal`, `divide` and `multiply` print what they did before there was that option.
+9. `multiply` prints what it did before there was `--reciprocal`. Without that option, so does `divide`
+   with words of 2 or more bits, and `events` keeps its output at those widths too.
 10. With `--lines`, a case's line has the same numbers and events as JSON gives for that case.
 
 ## Other rules
@@ -29,6 +30,8 @@ None.
 - A divisor of one word goes through Algorithm D too, without the test in Knuth's D3.
 - An answer is shown with all the words that the algorithm fills, so it may have zeros at the top.
 - An event that happens several times in a case is explained once, where it first happens.
+- With words of 1 bit, every division has both no_shift and full_shift.
+- A ripple needs at least one word to pass through.
 - D4 and D6 work on one word more than the divisor has. No ripple or wrap counts that word.
 - In a row of a multiplication, words are counted from the start of the row.
 - A missed event is called impossible, with what it needs, or else "not found".

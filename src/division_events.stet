@@ -44,7 +44,7 @@ fn explain(width: Width, trace: Trace, event: Event) -> Text? {
   match event {
     :no_shift => when(trace.shift == 0, "the divisor is already normalized")
     :full_shift => when(
-      trace.shift == width - 1 and trace.shift > 0,
+      trace.shift == width - 1,
       "the divisor's top word is 1, so both operands shift by {trace.shift.with_noun("bit", "bits")}",
     )
     :shift_spills =>

@@ -34,7 +34,7 @@ pub spec fn Run.triggers(self, event: Event) -> Bool {
   (top, remainder) = (@m - @n, rest_of(@dividend, @divisor))
   match event {
     :no_shift => @shift() == 0
-    :full_shift => @shift() == @width - 1 and @shift() > 0
+    :full_shift => @shift() == @width - 1
     :shift_spills => @dividend * @scale() >= place(@width, @m)
     :add_back_first => @pass(top).adds_back()
     :add_back_last => @pass(0).adds_back()

@@ -14,7 +14,7 @@ test "the only division of one bit by another" with scenarios {
     expect result.exit_code == 0 and result.stderr == ""
     expect result.stdout.starts_with("""
       Dividing 1 word by 1 with Knuth's Algorithm D, in base B = 2^1 (seed 0)
-      Reached 3 of 25 events with 1 case.
+      Reached 4 of 25 events with 1 case.
       Numbers are in hexadecimal, top word first. Words, digits and rows count up from 0.
 
       Case 1
@@ -72,8 +72,8 @@ test "JSON has each number whole and in words" with scenarios {
 test "JSON doesn't call an event impossible if it was only not found" with scenarios {
   with_tool(() => {
     missed = json.parse(run_command("divide 3 3 -w 1 --json").stdout).at("unreached")
-    (ruled_out, not_found) = (missed.item(0), missed.item(6))
-    expect ruled_out.at("event").text() == "full_shift" and ruled_out.at("impossible").bool()
+    (ruled_out, not_found) = (missed.item(0), missed.item(5))
+    expect ruled_out.at("event").text() == "shift_spills" and ruled_out.at("impossible").bool()
     expect not_found.at("event").text() == "rest_overflows"
       and not not_found.at("impossible").bool()
   })

@@ -79,8 +79,8 @@ pub fn lacking(event: Event, shape: Shape) -> Need? {
 
 fn needs(event: Event) -> List<Need> {
   match event {
-    :no_shift | :zero_remainder | :short_product => []
-    :full_shift | :shift_spills => [:two_bits]
+    :no_shift | :full_shift | :zero_remainder | :short_product => []
+    :shift_spills => [:two_bits]
     :largest_remainder => [:divisor_above_one]
     :zero_digit => [:longer_dividend]
 

@@ -13,7 +13,7 @@ pub proof fn needs(run: Run, event: Event) {
 
   spec (width, m, n) = (run.width, run.m, run.n)
   claim match event {
-    :full_shift | :shift_spills => width >= 2
+    :shift_spills => width >= 2
     :largest_remainder => width >= 2 or n >= 2
     :zero_digit => m > n
     :add_back_first | :add_back_last => n >= 3
