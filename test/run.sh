@@ -66,7 +66,8 @@ if [ -w /dev/full ]; then
   expect_text err 'the output is incomplete'
   expect_exit 3 sh -c '"$PROGRAM" divide 3 2 --lines > /dev/full'
   expect_text err 'the output is incomplete'
-  expect_exit 0 sh -c '"$PROGRAM" divide 3 2 --lines 2> /dev/full'
+  expect_exit 3 sh -c '"$PROGRAM" divide 3 2 --lines 2> /dev/full'
+  "$PROGRAM" divide 3 2 --lines 2> err | diff - out
 fi
 
 expect_exit 0 "$PROGRAM" --help
