@@ -1,5 +1,6 @@
 import cli
 import io
+import unix { Stderr }
 import ./events { Algorithm }
 import ./given
 import ./json_report
@@ -69,6 +70,11 @@ fn Options.search(self, shape: Shape) -> Output {
 }
 
 fn main() -> u8 {
+  // A run only reports success if nothing that it wrote to standard error was lost.
+  claim if result == 0 {
+    every Stderr.write(_) returned status { status is :done }
+  }
+
   options = cli.read<Options>("rarecarry") catch e { return cli.report(e) }
   output = options.output() catch e { return cli.report(e) }
 
