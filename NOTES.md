@@ -11,6 +11,7 @@ None.
 3. No event of a case that the search tried is lost, and no case is left that could be dropped.
 4. Every event is either listed beside a case or named as not reached, and never both. With `--lines`,
    standard output holds only cases, so the events that weren't reached are named on standard error.
+   If a search exits 0, every event that it missed has been named.
 5. An event is only called impossible if no operands of that width and those lengths trigger it.
 6. The operands have exactly the lengths that I asked for, with no zero word at the top.
 7. What's said about a case is true of its numbers: each explanation, and how it was built.
@@ -35,6 +36,8 @@ None.
 - D4 and D6 work on one word more than the divisor has. No ripple or wrap counts that word.
 - In a row of a multiplication, words are counted from the start of the row.
 - A missed event is called impossible, with what it needs, or else "not found".
+- If a missed event's name can't be written, the exit code is 3, and there's no message. It's 141 if
+  the reader of standard error closed its pipe. Either way, all the cases have been printed.
 - If a shape lacks several things that an event needs, only one is named, and lengths come first.
 - `events` takes hexadecimal operands in either case, with or without `0x` or `0X`. Each has the
   fewest words that hold it, so leading zeros don't count. It ignores `--seed`.

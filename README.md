@@ -62,9 +62,9 @@ to about 131,000 digits.
     $ tmp/rarecarry events 0b 7 -w 8 --reciprocal --lines
     0xb 0x7 0x1 0x4 lowered,shift_spills
 
-The exit code is 0 even if some events weren't reached, 2 for a wrong command line, and 3 if the
-cases couldn't be written. It's 101 if the help couldn't be written, 102 if memory is refused, and
-141 if the reader closes its pipe.
+The exit code is 0 even if some events weren't reached, so long as they were all named. It's 2 for a
+wrong command line, and 3 if the cases or a missed event's name couldn't be written. It's 101 if the
+help couldn't be written, 102 if memory is refused, and 141 if a reader closes its pipe.
 
 Operands of a few hundred words take about 0.1 s. The time grows with the square of the length, so
 `divide 20000 10000` takes 4 to 10 s, and twice those lengths take about four times as long. An

@@ -70,9 +70,10 @@ fn Options.search(self, shape: Shape) -> Output {
 }
 
 fn main() -> u8 {
-  // A run only reports success if nothing that it wrote to standard error was lost.
+  // A run only reports success if it made a write for each warning, and none of them was lost.
   claim if result == 0 {
-    every Stderr.write(_) returned status { status is :done }
+    (every Options.output(_) returned output { Stderr.write.calls.size == output.warnings.size })
+      and every Stderr.write(_) returned status { status is :done }
   }
 
   options = cli.read<Options>("rarecarry") catch e { return cli.report(e) }
@@ -82,7 +83,13 @@ fn main() -> u8 {
     return io.report(3, "rarecarry: the output is incomplete: {e}")
   }
 
-  for warning in output.warnings { io.print_error("rarecarry: {warning}") }
+  for warning in output.warnings {
+    match Stderr.write("rarecarry: {warning}\n") {
+      :done => {}
+      :failed(:closed) => return 141  // A closed pipe gives the same code on standard output.
+      :failed(_) => return 3
+    }
+  }
 
   0
 }
