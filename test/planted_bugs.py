@@ -28,11 +28,33 @@ def knuth_d3(window, v, b, bug):
     return guess % b, trusted
 
 
+def reciprocal_of(d, b, bug):
+    """Möller and Granlund's way to work out v, for a d of one or two words."""
+    if d < b:
+        return (b * b - 1) // d - b
+
+    def at_least(left, right, test):
+        return left > right if bug == f"misses the tie in {test}" else left >= right
+
+    d1, d0 = divmod(d, b)
+    v = reciprocal_of(d1, b, bug)
+    p = (d1 * v + d0) % b
+    if p < d0:
+        drop = 1 + at_least(p, d1, "p >= d1")
+        v, p = v - drop, (p - drop * d1) % b
+
+    t1, t0 = divmod(v * d0, b)
+    p = (p + t1) % b
+    if p < t1:
+        v -= 1 + (p * b + t0 >= d)
+    return v
+
+
 def reciprocal_d3(window, divisor, b, bug):
     k = min(len(divisor), 2)
     d = sum(word * b**i for i, word in enumerate(divisor[-k:]))
     u = sum(word * b**i for i, word in enumerate(window[-k - 1 :]))
-    v = (b ** (k + 1) - 1) // d - b
+    v = reciprocal_of(d, b, bug)
     if u // b == d and bug != "skips step 1":
         return b - 1, False
 
@@ -166,6 +188,7 @@ LONG_RECIPROCAL_BUGS = [
     "doesn't lower on a tie",
     "raises by the top word alone",
     "trusts a raised digit",
+    "misses the tie in p >= d1",
 ]
 MULTIPLICATION_BUGS = [
     "skips a row without clearing its top",
@@ -174,6 +197,11 @@ MULTIPLICATION_BUGS = [
     "carries from B - 1",
     "expects carries below B - 1",
 ]
+
+# The reference gives 0xef76.
+assert divide_by_reciprocal(
+    [0x1E7F, 0x7E5B, 0xD3FC], [0xE5CF, 0xE29F], 16, "misses the tie in p >= d1"
+)[0] == [0xEF77, 0]
 
 LONG = ((16, 5, 3), (30, 6, 3), (32, 8, 4), (64, 5, 4), (64, 12, 7))
 SHORT = ((64, 4, 1), (64, 4, 2), (8, 2, 1))
