@@ -39,14 +39,14 @@ def reciprocal_of(d, b, bug):
     d1, d0 = divmod(d, b)
     v = reciprocal_of(d1, b, bug)
     p = (d1 * v + d0) % b
-    if p < d0:
+    if not at_least(p, d0, "p < d0"):
         drop = 1 + at_least(p, d1, "p >= d1")
         v, p = v - drop, (p - drop * d1) % b
 
     t1, t0 = divmod(v * d0, b)
     p = (p + t1) % b
-    if p < t1:
-        v -= 1 + (p * b + t0 >= d)
+    if not at_least(p, t1, "p < t1"):
+        v -= 1 + at_least(p * b + t0, d, "(p, t0) >= d")
     return v
 
 
@@ -203,6 +203,40 @@ assert divide_by_reciprocal(
     [0x1E7F, 0x7E5B, 0xD3FC], [0xE5CF, 0xE29F], 16, "misses the tie in p >= d1"
 )[0] == [0xEF77, 0]
 
+
+def expect_caught(library, command, width, m, n, seed, bugs):
+    arguments = f"{command} {m} {n} --width {width} --seed {seed} --json"
+    output = subprocess.check_output([os.environ["PROGRAM"], *arguments.split()])
+    cases = [
+        [[int(word, 16) for word in number["words"]] for number in case["numbers"].values()]
+        for case in json.loads(output)["cases"]
+    ]
+
+    def passes(bug):
+        return all(library(u, v, width, bug) == answer for u, v, *answer in cases)
+
+    assert passes(None), arguments
+    missed = [bug for bug in bugs if passes(bug)]
+    assert not missed, (arguments, missed)
+
+
+def changes_a_reciprocal(bug):
+    return any(
+        reciprocal_of(d, b, bug) != (b**3 - 1) // d - b
+        for b in (2**width for width in range(1, 10))
+        for d in range(b * b // 2, b * b)
+    )
+
+
+# Each comparison that goes into v can be wrong at a tie. If that ever matters, the cases show it.
+assert not changes_a_reciprocal(None)
+TIES = [f"misses the tie in {test}" for test in ("p < d0", "p >= d1", "p < t1", "(p, t0) >= d")]
+harmful = list(filter(changes_a_reciprocal, TIES))
+assert harmful
+for width in range(8, 65):
+    for m, n in ((4, 2), (5, 3)):
+        expect_caught(divide_by_reciprocal, "divide --reciprocal", width, m, n, width, harmful)
+
 LONG = ((16, 5, 3), (30, 6, 3), (32, 8, 4), (64, 5, 4), (64, 12, 7))
 SHORT = ((64, 4, 1), (64, 4, 2), (8, 2, 1))
 for library, command, shapes, bugs in (
@@ -218,16 +252,4 @@ for library, command, shapes, bugs in (
 ):
     for width, m, n in shapes:
         for seed in range(4):
-            arguments = f"{command} {m} {n} --width {width} --seed {seed} --json"
-            output = subprocess.check_output([os.environ["PROGRAM"], *arguments.split()])
-            cases = [
-                [[int(word, 16) for word in number["words"]] for number in case["numbers"].values()]
-                for case in json.loads(output)["cases"]
-            ]
-
-            def passes(bug):
-                return all(library(u, v, width, bug) == answer for u, v, *answer in cases)
-
-            assert passes(None), arguments
-            missed = [bug for bug in bugs if passes(bug)]
-            assert not missed, (arguments, missed)
+            expect_caught(library, command, width, m, n, seed, bugs)
