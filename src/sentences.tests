@@ -17,7 +17,8 @@ pub fn expect_operand(phrase: Str, width: Width, operand: Nat) {
   expect (phrase, kinds.size) == (phrase, size)
 
   (ones, half) = (word.all_ones(width), word.top_bit(width))
-  for depth, next in word.from_number(width, operand.shl(shift), size).reversed() {
+  words = word.from_number(width, operand.shl(shift), size).reversed()
+  for depth, next in words {
     lost = if depth == size - 1 { shift } else { 0 }
     is_true = match kinds[depth] {
       :random => may_be_random(width, next, lost)
@@ -26,13 +27,22 @@ pub fn expect_operand(phrase: Str, width: Width, operand: Nat) {
       :half => next == half
       :low => half <= next and 8 * i128(next) <= 5 * word.base(width)
       :zero => next == 0
+      :free => true
+      :tying => next >> lost == tying_word(width, words[0]) >> lost
     }
 
     expect (phrase, operand, is_true) == (phrase, operand, true)
   }
 }
 
-type Kind = random | extreme | ones | half | low | zero
+type Kind = random | extreme | ones | half | low | zero | free | tying
+
+// Returns the low word of t + (B^2 mod t).
+fn tying_word(width: Width, t: u64) -> u64 {
+  square = Nat.from_u64(1).shl(2 * width)
+  rest = (square.div_rem(Nat.from_u64(t)) else panic("t is zero")).remainder
+  rest.add(Nat.from_u64(t)).low_bits(width).to_u64() else panic("it isn't a word")
+}
 
 // Returns the words that a reader expects, top word first. A part in the plural takes the rest of
 // the `size` words, but it always stands for at least one.
@@ -56,6 +66,10 @@ fn kinds_named(pattern: Str, size: Size) -> List<Kind> {
     "a word from B/2 to 5B/8, then all ones" => [Kind.low] + repeated(:ones, size - 1)
     "a word from B/2 to 5B/8, a random word, then zeros" =>
       [Kind.low, :random] + repeated(:zero, size - 2)
+    "one word" => [:free]
+    "a word t, then the low word of t + (B^2 mod t)" => [:free, :tying]
+    "a word t, the low word of t + (B^2 mod t), then zeros" =>
+      [Kind.free, :tying] + repeated(:zero, size - 2)
     else => panic("unknown pattern")
   }
 }
