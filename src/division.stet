@@ -4,7 +4,7 @@
 part proofs/division
 
 import big { power }
-import ./division_meanings { Pass, Run, Sum, reciprocal_of }
+import ./division_meanings { Heads, Pass, Run, Sum, reciprocal_of }
 import ./events { Algorithm }
 import ./proofs/numbers
 import ./reciprocal
@@ -236,13 +236,14 @@ fn find_digit(
     and result.records(if inverse is none { :knuth } else { :reciprocal }, pass)
 
   proof estimate_is_close(pass)
+  proof reciprocal_gives_tried(pass)
+  proof reciprocal.step_fits(pass.heads())
   choice: Choice = if inverse is some(known) {
     choose_by_reciprocal(width, window, divisor, known.v)
   } else {
     :tested(estimate_digit(width, window, divisor))
   }
 
-  proof reciprocal_gives_tried(pass)
   prove choice.tried(width) == pass.tried()
   tried = u64(choice.tried(width))
   subtraction = subtract_multiple(width, edit window, divisor, tried)
@@ -288,12 +289,16 @@ fn invert_head(width: Width, d: [u64]) -> u64 {
 
 // D3, as the reciprocal step.
 fn choose_by_reciprocal(width: Width, window: [u64], divisor: [u64], v: u64) -> Choice {
-  spec pass = pass_of(width, window, divisor)
-  proved require is_window(width, window, divisor), v == pass.heads().v()
-  claim result.records(:reciprocal, pass)
+  spec heads = Heads { ..pass_of(width, window, divisor).heads(), v }
+  proved require is_window(width, window, divisor), heads.fit_in_words()
+  claim if result is :adjusted(estimate) {
+    estimate.records(heads)
+  } else {
+    result is :top_words_equal and heads.are_equal()
+  }
 
   low = max(divisor.size - 2, 0)
-  proof heads_are_slices(width, window, divisor, low)
+  proof heads_are_slices(width, window, divisor, low, v)
   :adjusted(
     reciprocal.estimate(width, v, window[low..], divisor[low..]) else return :top_words_equal
   )

@@ -19,8 +19,9 @@ pub spec data Run {
 // The work for one digit. The window and the divisor are as they are after D1.
 pub spec data Pass { width: Width, window: Int, divisor: Int, n: Int }
 
-// What the reciprocal step works on: the divisor's top k words, and the window's top k + 1.
-pub spec data Heads { width: Width, k: Int, d: Int, u: Int }
+// What the reciprocal step works on: the divisor's top k words, the window's top k + 1, and the
+// reciprocal that it's given.
+pub spec data Heads { width: Width, k: Int, d: Int, u: Int, v: Int }
 
 // D4's subtraction, or D6's addition.
 pub spec data Sum { width: Width, left: Int, right: Int, subtracts: Bool }
@@ -82,9 +83,9 @@ pub spec fn Heads.triggers(self, event: Event, adds_back: Bool) -> Bool {
   (base, runs) = (radix(@width), not @are_equal())
   counts = runs and not adds_back
   match event {
-    :reciprocal_largest => @v() == base - 1
-    :reciprocal_zero => @v() == 0
-    :reciprocal_drops_four => @k == 2 and @v() == reciprocal_of(@width, 1, @d / base) - 4
+    :reciprocal_largest => @v == base - 1
+    :reciprocal_zero => @v == 0
+    :reciprocal_drops_four => @k == 2 and @v == reciprocal_of(@width, 1, @d / base) - 4
     :top_words_equal => @are_equal()
     :estimate_wraps => runs and @estimate() == base
     :add_back_raised => runs and @raises() and adds_back
@@ -161,12 +162,24 @@ pub spec fn Pass.rest_misleads(self) -> Bool {
 
 pub spec fn Pass.heads(self) -> Heads {
   k = min(@n, 2)
-  Heads { width: @width, k, d: @divisor_head(k), u: @window_head(k) }
+  d = @divisor_head(k)
+  Heads { width: @width, k, d, u: @window_head(k), v: reciprocal_of(@width, k, d) }
 }
 
 // With one word, d is the whole divisor, so the window's top word is below it.
 pub spec fn Heads.is_valid(self) -> Bool {
-  1 <= @k <= 2 and @d < place(@width, @k) <= 2 * @d and 0 <= @u < radix(@width) * (@d + @k - 1)
+  1 <= @k <= 2
+    and @d < place(@width, @k) <= 2 * @d
+    and 0 <= @u < radix(@width) * (@d + @k - 1)
+    and @v == reciprocal_of(@width, @k, @d)
+}
+
+// The steps can be done in words, even if v is wrong.
+pub spec fn Heads.fit_in_words(self) -> Bool {
+  1 <= @k <= 2
+    and @d > 0
+    and 0 <= @v < radix(@width)
+    and (@are_equal() or (@u / radix(@width) < @d and @p() < radix(@width) * radix(@width)))
 }
 
 // The reciprocal of a number of k words.
@@ -174,13 +187,11 @@ pub spec fn reciprocal_of(width: Width, k: Int, d: Int) -> Int {
   ratio(place(width, k + 1) - 1, d) - radix(width)
 }
 
-pub spec fn Heads.v(self) -> Int { reciprocal_of(@width, @k, @d) }
-
 // Step 1. If it applies, the digit is B - 1, and the other steps are skipped.
 pub spec fn Heads.are_equal(self) -> Bool { @u / radix(@width) == @d }
 
 // Step 2.
-pub spec fn Heads.p(self) -> Int { @v() * (@u / place(@width, @k)) + @u / place(@width, @k - 1) }
+pub spec fn Heads.p(self) -> Int { @v * (@u / place(@width, @k)) + @u / place(@width, @k - 1) }
 pub spec fn Heads.estimate(self) -> Int { @p() / radix(@width) + 1 }
 pub spec fn Heads.f(self) -> Int { @p() % radix(@width) }
 pub spec fn Heads.r(self) -> Int { (@u - @estimate() * @d).floor_mod(place(@width, @k)) }

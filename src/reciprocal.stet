@@ -43,26 +43,26 @@ pub spec fn holds(width: Width, pair: Pair, whole: Int) -> Bool {
   is_pair(width, pair) and number(width, pair) == whole
 }
 
-pub spec fn heads_of(width: Width, u: [u64], d: [u64]) -> Heads {
-  Heads { width, k: d.size, d: value(width, d), u: value(width, u) }
+pub spec fn heads_of(width: Width, v: u64, u: [u64], d: [u64]) -> Heads {
+  Heads { width, k: d.size, d: value(width, d), u: value(width, u), v }
 }
 
 // Returns none if step 1 applies, so that the digit is B - 1.
 pub fn estimate(width: Width, v: u64, u: [u64], d: [u64]) -> Estimate? {
-  spec heads = heads_of(width, u, d)
+  spec heads = heads_of(width, v, u, d)
   proved require u.size == d.size + 1, are_words(width, u), are_words(width, d)
-  proved require heads.is_valid(), v == heads.v()
+  proved require heads.fit_in_words()
   claim if result is some(estimate) { estimate.records(heads) } else { heads.are_equal() }
 
-  proof heads_in_words(width, u, d)
+  proof heads_in_words(width, v, u, d)
   if u[1..] == d { return none }
   if d.size == 1 { return two_by_one(width, v, u[1], u[0], d[0]) }
   three_by_two(width, v, u[2], (u[1], u[0]), (d[1], d[0]))
 }
 
 fn two_by_one(width: Width, v: u64, top: u64, low: u64, d: u64) -> Estimate {
-  spec heads = Heads { width, k: 1, d, u: top * radix(width) + low }
-  proved require heads.is_valid(), v == heads.v(), top < d, low < radix(width)
+  spec heads = Heads { width, k: 1, d, u: top * radix(width) + low, v }
+  proved require heads.fit_in_words(), top < d < radix(width), low < radix(width)
   claim result.records(heads)
 
   proof p_in_words(heads, top, low)
@@ -78,9 +78,9 @@ fn two_by_one(width: Width, v: u64, top: u64, low: u64, d: u64) -> Estimate {
 
 fn three_by_two(width: Width, v: u64, top: u64, low: Pair, d: Pair) -> Estimate {
   spec b = radix(width)
-  spec heads = Heads { width, k: 2, d: number(width, d), u: top * b * b + number(width, low) }
+  spec heads = Heads { width, k: 2, d: number(width, d), u: top * b * b + number(width, low), v }
   proved require is_pair(width, low), is_pair(width, d), top < b
-  proved require heads.is_valid(), v == heads.v(), not heads.are_equal()
+  proved require heads.fit_in_words(), not heads.are_equal()
   claim result.records(heads)
 
   proof p_in_words(heads, top, low.0)

@@ -266,13 +266,12 @@ pub proof fn reciprocal_gives_tried(pass: Pass) {
   reciprocal.step_is_exact(pass.heads())
 }
 
-proof fn heads_are_slices(width: Width, window: [u64], divisor: [u64], low: Int) {
+proof fn heads_are_slices(width: Width, window: [u64], divisor: [u64], low: Int, v: u64) {
   require is_window(width, window, divisor), low == max(divisor.size - 2, 0)
 
   spec heads = pass_of(width, window, divisor).heads()
-  claim heads.is_valid() and reciprocal.heads_of(width, window[low..], divisor[low..]) == heads
+  claim reciprocal.heads_of(width, v, window[low..], divisor[low..]) == Heads { ..heads, v }
 
-  reciprocal_gives_tried(pass_of(width, window, divisor))
   numbers.parts_of_value(width, window, low)
   numbers.parts_of_value(width, divisor, low)
 }

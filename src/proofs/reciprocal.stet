@@ -11,7 +11,7 @@ pub proof fn small_places(width: Width) {
 pub proof fn reciprocal_fits(heads: Heads) {
   require heads.is_valid()
 
-  spec (b, d, v) = (radix(heads.width), heads.d, heads.v())
+  spec (b, d, v) = (radix(heads.width), heads.d, heads.v)
   claim 0 <= v < b and d > 0
   claim 1 <= b * place(heads.width, heads.k) - (b + v) * d <= d
 }
@@ -58,6 +58,15 @@ pub proof fn step_is_exact(heads: Heads) {
   }
 }
 
+pub proof fn step_fits(heads: Heads) {
+  require heads.is_valid()
+  claim heads.fit_in_words()
+
+  reciprocal_fits(heads)
+  step_is_exact(heads)
+  quotient_bound(heads.u, radix(heads.width), heads.d + heads.k - 1)
+}
+
 proof fn wraps_to(number: Int, size: Int, count: Int, rest: Int) {
   require 0 <= rest < size, number == count * size + rest
   claim number.floor_mod(size) == rest
@@ -76,7 +85,7 @@ proof fn error_is_small(heads: Heads) {
     error < heads.d and error <= heads.f()
   }
 
-  (b, u, d, v, f) = (radix(heads.width), heads.u, heads.d, heads.v(), heads.f())
+  (b, u, d, v, f) = (radix(heads.width), heads.u, heads.d, heads.v, heads.f())
   small_places(heads.width)
   reciprocal_fits(heads)
   if heads.k == 1 {
@@ -184,10 +193,10 @@ pub proof fn pairs_compare(width: Width, a: Pair, b: Pair) {
   claim (a == b) == (number(width, a) == number(width, b))
 }
 
-proof fn heads_in_words(width: Width, u: [u64], d: [u64]) {
+proof fn heads_in_words(width: Width, v: u64, u: [u64], d: [u64]) {
   require 1 <= d.size <= 2, u.size == d.size + 1, are_words(width, u), are_words(width, d)
 
-  spec (heads, b) = (heads_of(width, u, d), radix(width))
+  spec (heads, b) = (heads_of(width, v, u, d), radix(width))
   claim heads.are_equal() == (u[1..] == d)
   claim if d.size == 1 {
     heads.d == d[0] and heads.u == u[1] * b + u[0] and heads.u / b == u[1]
@@ -202,13 +211,11 @@ proof fn heads_in_words(width: Width, u: [u64], d: [u64]) {
 proof fn p_in_words(heads: Heads, top: Int, second: Int) {
   spec (b, unit) = (radix(heads.width), place(heads.width, heads.k - 1))
 
-  require heads.is_valid(), not heads.are_equal(), top >= 0, 0 <= second < b
+  require heads.fit_in_words(), not heads.are_equal(), top >= 0, 0 <= second < b
   require 0 <= heads.u - (top * b + second) * unit < unit
 
-  claim heads.p() == heads.v() * top + top * b + second and heads.p() < b * b and 0 <= heads.v() < b
+  claim heads.p() == heads.v * top + top * b + second and heads.p() < b * b and 0 <= heads.v < b
 
-  reciprocal_fits(heads)
-  step_is_exact(heads)
   division_is_unique(heads.u, unit, top * b + second, heads.u - (top * b + second) * unit)
   division_is_unique(top * b + second, b, top, second)
   big.division_by_product(heads.u, unit, b)
@@ -218,7 +225,7 @@ proof fn p_in_words(heads: Heads, top: Int, second: Int) {
 proof fn r_in_words(heads: Heads, top: Int, low: Int, product: Int, partial: Int, r: Int) {
   spec (size, whole) = (place(heads.width, heads.k), heads.estimate() - 1)
 
-  require heads.is_valid(), whole >= 0, heads.u == top * size + low, 0 <= low < size
+  require heads.fit_in_words(), whole >= 0, heads.u == top * size + low, 0 <= low < size
   require product == whole * heads.d % size
   require partial == (low - product).floor_mod(size), r == (partial - heads.d).floor_mod(size)
 

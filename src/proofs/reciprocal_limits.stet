@@ -6,7 +6,7 @@ import ../word { place, radix }
 
 pub proof fn least_reciprocal(heads: Heads) {
   require heads.is_valid()
-  claim if heads.k == 1 { heads.v() >= 1 }
+  claim if heads.k == 1 { heads.v >= 1 }
 
   reciprocal.small_places(heads.width)
 }
@@ -24,7 +24,7 @@ pub proof fn small_top_word(heads: Heads) {
     prove not heads.are_equal()
 
     big.division_by_product(heads.u, unit, base)
-    mul_nonnegative(heads.v(), top)
+    mul_nonnegative(heads.v, top)
     mul_monotonic(2 * (top + 1), base, base)
   }
 }
