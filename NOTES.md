@@ -53,7 +53,11 @@ and v = floor((B^(k+1) - 1) / d) - B. For each digit, U is the top k + 1 words t
 3. If r > f (k is 1), or r's top word >= f (k is 2), lower the estimate, and add d to r, mod B^k.
 4. If r >= d, raise the estimate.
 
-- Its 13 events take the place of Knuth's seven for D3, add_back_corrected and add_back_from_base.
+- Its 14 events take the place of Knuth's seven for D3, add_back_corrected and add_back_from_base.
 - An add-back can hide a slip, so unadjusted, lowered, raised, lowered_and_raised, lowering_ties,
-  raising_ties and raising_nearly only count at a digit that has none.
+  raising_ties, raising_nearly and reciprocal_ties only count at a digit that has none.
+- reciprocal_ties needs k to be 2. Let d1 and d0 be d's top and low words. Möller and Granlund's test
+  p >= d1 ties if d0 > d1 and d1 divides B^2 - d0, and a library that misses that tie gets
+  v' = (B^2 - d0) / d1 - B. The event happens at a digit where step 1 doesn't apply, and steps 2 to 4
+  give another digit with v' in place of v. Its explanation names the first such digit, v and v'.
 - An event that needs a longer divisor is called impossible.

@@ -4,7 +4,7 @@
 part proofs/division
 
 import big { power }
-import ./division_meanings { Heads, Pass, Run, Sum, reciprocal_of }
+import ./division_meanings { Heads, Pass, Run, Sum, has_tie, reciprocal_of, wrong_reciprocal }
 import ./events { Algorithm }
 import ./proofs/numbers
 import ./reciprocal
@@ -43,10 +43,21 @@ pub type Trace {
   }
 
 // The reciprocal v, and what it would be for the divisor's top word alone.
-pub data Inverse { v: u64, of_top_word: u64 }
+pub data Inverse {
+  v: u64,
+  of_top_word: u64,
+  wrong_v: u64? = none,  // if working out v meets a tie, what a library that misses it gets
+}
 
 // The work for one quotient digit.
-pub data Step { position: Size, choice: Choice, subtraction: Chain, add_back: Chain?, digit: u64 }
+pub data Step {
+  position: Size,
+  choice: Choice,
+  tie_misleads: Bool,  // with the inverse's wrong v, D3 would have chosen another digit
+  subtraction: Chain,
+  add_back: Chain?,
+  digit: u64,
+}
 
 // How D3 chose what D4 multiplies by. The last two are the reciprocal step's ways.
 pub type Choice = tested(Estimate) | adjusted(reciprocal.Estimate) | top_words_equal
@@ -85,8 +96,11 @@ pub fn Choice.tried(self, width: Width) -> i128 {
 
 pub spec fn Inverse.records(self, width: Width, divisor: Int, n: Int) -> Bool {
   k = min(n, 2)
-  @v == reciprocal_of(width, k, divisor / place(width, n - k))
+  d = divisor / place(width, n - k)
+  @v == reciprocal_of(width, k, d)
     and @of_top_word == reciprocal_of(width, 1, divisor / place(width, n - 1))
+    and (@wrong_v is not none) == has_tie(width, k, d)
+    and if @wrong_v is some(v) { v == wrong_reciprocal(width, d) }
 }
 
 pub spec fn Choice.records(self, algorithm: Algorithm, pass: Pass) -> Bool {
@@ -99,6 +113,7 @@ pub spec fn Choice.records(self, algorithm: Algorithm, pass: Pass) -> Bool {
 
 pub spec fn Step.records(self, algorithm: Algorithm, pass: Pass) -> Bool {
   @choice.records(algorithm, pass)
+    and @tie_misleads == (algorithm is :reciprocal and pass.heads().tie_misleads())
     and @subtraction.records(pass.subtraction(), pass.n)
     and (if @add_back is some(chain) {
       pass.adds_back() and chain.records(pass.addition(), pass.n)
@@ -246,6 +261,7 @@ fn find_digit(
 
   prove choice.tried(width) == pass.tried()
   tried = u64(choice.tried(width))
+  tie_misleads = inverse is some(known) and misleads(width, window, divisor, known, tried)
   subtraction = subtract_multiple(width, edit window, divisor, tried)
   proof numbers.value_is_below(width, window)
   prove subtraction.escapes == (pass.tried() > pass.digit()) by {
@@ -254,12 +270,12 @@ fn find_digit(
 
   if not subtraction.escapes {
     proof numbers.parts_of_value(width, window, divisor.size)
-    return Step { position, choice, subtraction, add_back: none, digit: tried }
+    return Step { position, choice, tie_misleads, subtraction, add_back: none, digit: tried }
   }
 
   add_back = add_divisor(width, edit window, divisor)
   prove value(width, window) == pass.window % pass.divisor
-  Step { position, choice, subtraction, add_back, digit: tried - 1 }
+  Step { position, choice, tie_misleads, subtraction, add_back, digit: tried - 1 }
 }
 
 fn invert(width: Width, divisor: [u64]) -> Inverse {
@@ -272,6 +288,7 @@ fn invert(width: Width, divisor: [u64]) -> Inverse {
   Inverse {
     v: invert_head(width, divisor.last_items(2)),
     of_top_word: invert_head(width, divisor.last_items(1)),
+    wrong_v: reciprocal.miss_tie(width, divisor.last_items(2)),
   }
 }
 
@@ -302,6 +319,17 @@ fn choose_by_reciprocal(width: Width, window: [u64], divisor: [u64], v: u64) -> 
   :adjusted(
     reciprocal.estimate(width, v, window[low..], divisor[low..]) else return :top_words_equal
   )
+}
+
+// Returns whether a library that misses the reciprocal's tie would give D4 another digit.
+fn misleads(width: Width, window: [u64], divisor: [u64], inverse: Inverse, tried: u64) -> Bool {
+  spec heads = pass_of(width, window, divisor).heads()
+  proved require is_window(width, window, divisor), heads.is_valid(), tried == heads.digit()
+  proved require inverse.records(width, value(width, divisor), divisor.size)
+  claim result == heads.tie_misleads()
+
+  wrong_v = inverse.wrong_v else return false
+  choose_by_reciprocal(width, window, divisor, wrong_v).tried(width) != tried
 }
 
 // D3. Knuth calls the guess q-hat, and the rest r-hat.

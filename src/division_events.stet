@@ -172,6 +172,11 @@ fn explain_reciprocal(width: Width, trace: Trace, event: Event) -> Text? {
       i128(inverse.v) + 4 == inverse.of_top_word,
       "{inverted}, down from {literal(width, inverse.of_top_word)}",
     )
+    :reciprocal_ties => {
+      step = try trace.steps.first_where(step => step.tie_misleads and step.add_back is none)
+      wrong_v = literal(width, try inverse.wrong_v)
+      at(step, "v is {v}, but missing the tie makes it {wrong_v}, which gives another digit")
+    }
     :top_words_equal => {
       step = try trace.steps.first_where(step => step.choice is :top_words_equal)
       at(

@@ -98,6 +98,19 @@ fn model_inverse(edit told: Told, b: Int, divisor: Int, n: Int) {
   }
 }
 
+data Worked { estimate: Int, f: Int, first_r: Int, lowers: Bool, r: Int, raises: Bool, tried: Int }
+
+// Steps 2 to 4.
+fn model_steps(b: Int, k: Int, u: Int, d: Int, v: Int) -> Worked {
+  p = v * (u / b.pow(k)) + u / b.pow(k - 1)
+  (estimate, f) = (p / b + 1, p % b)
+  first_r = (u - estimate * d).floor_mod(b.pow(k))
+  lowers = if k == 1 { first_r > f } else { first_r / b >= f }
+  r = if lowers { (first_r + d) % b.pow(k) } else { first_r }
+  raises = r >= d
+  Worked { estimate, f, first_r, lowers, r, raises, tried: estimate - Int(lowers) + Int(raises) }
+}
+
 fn model_reciprocal(edit told: Told, b: Int, window: Int, divisor: Int, n: Int) -> (Int, Text) {
   k = min(n, 2)
   (u, d) = (window / b.pow(n - k), divisor / b.pow(n - k))
@@ -110,13 +123,8 @@ fn model_reciprocal(edit told: Told, b: Int, window: Int, divisor: Int, n: Int) 
     return (b - 1, "")
   }
 
-  p = ((b.pow(k + 1) - 1) / d - b) * (u / b.pow(k)) + u / b.pow(k - 1)
-  (estimate, f) = (p / b + 1, p % b)
-  first_r = (u - estimate * d).floor_mod(b.pow(k))
-  lowers = if k == 1 { first_r > f } else { first_r / b >= f }
-  r = if lowers { (first_r + d) % b.pow(k) } else { first_r }
-  raises = r >= d
-  tried = estimate - Int(lowers) + Int(raises)
+  v = (b.pow(k + 1) - 1) / d - b
+  Worked { estimate, f, first_r, lowers, r, raises, tried } = model_steps(b, k, u, d, v)
   adds_back = tried * divisor > window
 
   var story = "estimated {if estimate == b { "B" } else { hex(estimate) }}"
@@ -133,6 +141,17 @@ fn model_reciprocal(edit told: Told, b: Int, window: Int, divisor: Int, n: Int) 
     (true, false) => told.add(:lowered, story)
     (false, true) => told.add(:raised, story)
     (true, true) => told.add(:lowered_and_raised, story)
+  }
+
+  (d1, d0) = (d / b, d % b)
+  if k == 2 and d0 > d1 and (b * b - d0) % d1 == 0 {
+    wrong_v = (b * b - d0) / d1 - b
+    if model_steps(b, k, u, d, wrong_v).tried != tried {
+      told.add(
+        :reciprocal_ties,
+        "v is {hex(v)}, but missing the tie makes it {hex(wrong_v)}, which gives another digit",
+      )
+    }
   }
 
   if k == 2 and first_r / b == f and estimate * d > u {
@@ -262,6 +281,24 @@ test "they're also the plain version's around the largest multiples of a divisor
       for u in digit * v - 2..digit * v + 20 { expect_as_model(4, u, n + 1, v, n) }
     }
   }
+}
+
+// These are the only two heads whose reciprocal ties with words of four bits, and fewer have none.
+test "they're also the plain version's for divisors whose reciprocal ties" {
+  set_time_limit(120s)
+  d = each(0x9d, 0xbe)
+  for u in 0x1000..0x10000 { expect_as_model(4, u, 4, d, 2) }
+
+  // These have add-backs, and half of them have a shift.
+  for v in [d * 16, d * 16 + 15, d * 8, d * 8 + 7] {
+    for u in 0x1000..0x10000 by 3 { expect_as_model(4, u, 4, v, 3) }
+  }
+}
+
+test "a missed tie is explained with its digit, v and v'" {
+  trace = division.divide(:reciprocal, 16, [0x1e7f, 0x7e5b, 0xd3fc], [0xe5cf, 0xe29f])
+  expect find(16, trace).first_where(finding => finding.event is :reciprocal_ties)?.detail
+    == "digit 0: v is 0x212e, but missing the tie makes it 0x212f, which gives another digit"
 }
 
 test "an explanation has the run's own numbers" {

@@ -90,6 +90,7 @@ pub spec fn Heads.triggers(self, event: Event, adds_back: Bool) -> Bool {
     :estimate_wraps => runs and @estimate() == base
     :add_back_raised => runs and @raises() and adds_back
 
+    :reciprocal_ties => counts and @tie_misleads()
     :unadjusted => counts and not @lowers() and not @raises()
     :lowered => counts and @lowers() and not @raises()
     :raised => counts and not @lowers() and @raises()
@@ -185,6 +186,24 @@ pub spec fn Heads.fit_in_words(self) -> Bool {
 // The reciprocal of a number of k words.
 pub spec fn reciprocal_of(width: Width, k: Int, d: Int) -> Int {
   ratio(place(width, k + 1) - 1, d) - radix(width)
+}
+
+// Möller and Granlund work out the v of two words with the test p >= d1. Here its sides are equal.
+pub spec fn has_tie(width: Width, k: Int, d: Int) -> Bool {
+  (base, d1, d0) = (radix(width), d / radix(width), d % radix(width))
+  k == 2 and d0 > d1 and rest_of(base * base - d0, d1) == 0
+}
+
+// What a library that misses that tie gets in place of v. NOTES.md calls it v'.
+pub spec fn wrong_reciprocal(width: Width, d: Int) -> Int {
+  (base, d1, d0) = (radix(width), d / radix(width), d % radix(width))
+  ratio(base * base - d0, d1) - base
+}
+
+pub spec fn Heads.with_wrong_v(self) -> Heads { Heads { ..self, v: wrong_reciprocal(@width, @d) } }
+
+pub spec fn Heads.tie_misleads(self) -> Bool {
+  has_tie(@width, @k, @d) and @with_wrong_v().digit() != @digit()
 }
 
 // Step 1. If it applies, the digit is B - 1, and the other steps are skipped.

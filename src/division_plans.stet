@@ -12,6 +12,7 @@ import ./word { Width }
 pub data Plan {
   divisor: Pattern = :mixed,  // as it is after D1
   shift: Amount = :least,
+  top_bits: Width = 64,  // the shift leaves at most this many in the divisor's top word
   top_digit: Amount = :random,
   lower_digits: Digits = :mixed,
   remainder: Amount = :random,
@@ -61,6 +62,15 @@ pub fn aim(event: Event, shape: Shape) -> Plan {
     :reciprocal_largest => Plan { divisor: :notched }
     :reciprocal_zero => Plan { divisor: :ones }
     :reciprocal_drops_four => Plan { divisor: :low_steep }
+
+    // A v that's too high shows when a large digit has the largest remainder. With two words by
+    // two, the shift that makes the digit large also has to leave a few bits of d for the tie.
+    :reciprocal_ties => if shape.first == 2 {
+      Plan { divisor: :tied, shift: :random, top_bits: 5, remainder: :most }
+    } else {
+      Plan { ..just_short, divisor: :tied, lower_digits: :almost_ones }
+    }
+
     :top_words_equal => Plan { ..just_short, lower_digits: :ones }
     :estimate_wraps => Plan { ..just_short, divisor: :tailless, lower_digits: :ones }
     :unadjusted | :lowered => Plan { shift }
@@ -118,7 +128,8 @@ pub fn Plan.build(self, shape: Shape, edit rng: Rng) -> Case? {
   claim if result is some(case) { case.shape == shape }
 
   width = shape.width
-  shift = @shift.shift(width, edit rng)
+  top_bits = min(@top_bits, width)
+  shift = width - top_bits + @shift.shift(top_bits, edit rng)
   divisor = @divisor.operand(width, shape.second, shift, edit rng)
   remainder = @remainder.between(Nat.zero(), less_one(divisor), edit rng)
   lower_count = shape.first - shape.second

@@ -109,7 +109,7 @@ test "a report says so if it's for a reciprocal" with scenarios {
   with_tool(() => {
     expect run_command("divide 5 3 --reciprocal").stdout.starts_with("""
       Dividing 5 words by 3 with a reciprocal, in base B = 2^64 (seed 0)
-      Reached 29 of 29 events
+      Reached 30 of 30 events
       """)
     expect run_command("divide 1 1 --reciprocal --json").stdout
       .starts_with(`{"operation":"divide","algorithm":"reciprocal","width":64,`)
@@ -227,14 +227,12 @@ test "--lines prints each division on a line, and nothing else" with scenarios {
       0xff817d0000 0x8000ff 0x1fefe 0x8000fe add_back,add_back_last,add_back_ripples,add_back_twice,borrow_ripples,largest_product,largest_remainder,no_shift
       0x409ff0376 0x407f7 0x10080 0x407f6 add_back,add_back_corrected,add_back_last,borrow_ripples,largest_remainder,one_correction,zero_digit
       """)
-    expect run_command("divide 6 3 --reciprocal --seed 7 --lines") == only_prints("""
-      0xfffffffffffffffffffffffffffffffffffffffffffffffe000000000000000000000000000000000000000000000001 0xffffffffffffffffffffffffffffffffffffffffffffffff 0xffffffffffffffffffffffffffffffffffffffffffffffff 0x0 add_back,add_back_first,add_back_to_zero,addend_wraps,borrow_ripples,estimate_wraps,largest_product,lowered,no_shift,raising_nearly,reciprocal_zero,subtrahend_wraps,top_words_equal,unadjusted,zero_remainder
-      0xffffffffffffffff0000000000000000ffffffffffffffff000000000000000100000000000000000000000000000000 0x100000000000000000000000000000001 0xffffffffffffffff000000000000000000000000000000000000000000000000 0x100000000000000000000000000000000 add_back,add_back_last,add_back_ripples,add_back_to_zero,borrow_ripples,full_shift,largest_remainder,lowered,reciprocal_largest,shift_spills,unadjusted,zero_digit
-      0xffffffffffffffffffffffffffffffee0000000000000008000000000000000000000000000000000000000000000000 0x10000000000000003fffffffffffffffe 0xfffffffffffffffc000000000000000000000000000000000000000000000000 0x0 full_shift,lowered,raised,raising_ties,reciprocal_drops_four,shift_spills,zero_digit,zero_remainder
-      0x7ffffffffffffffffffffffffffffffefffffffffffffffdff22678c3dd89d68544c990a214c0f30cff13e4ab94b9a9f 0x80000000000000007fffffffffffffffffffffffffffffff 0xfffffffffffffffefffffffffffffffefffffffffffffffe 0x7f22678c3dd89d68544c990a214c0f2fcff13e4ab94b9a9d add_back,add_back_raised,add_back_twice,largest_product,lowered,no_shift,unadjusted
-      0x2d45509a8a8a78ad8f27729f1b8d460b373976f24ebb426a0e64c36bc39f3789374988775305a58e21ac795f37b31345 0xffffffffffffffffffffffffffffffffffffffffffffffff 0x2d45509a8a8a78ad8f27729f1b8d460b373976f24ebb426a 0x3baa14064e29b036c670fb166e92eb9958e5f051866e55af lowered,lowering_ties,no_shift,reciprocal_zero,subtrahend_wraps
-      0x81b431bfb5aec65e39061468093755205640c0c2a4d0c288c144148f5befe7dbfe8ce7199b5c0f711f2cd2e7384f4d06 0x81b431bfb5aec65ebaba4627bee61b7f92af38aa1965a468 0xfffffffffffffffefffffffffffffffefffffffffffffffe 0x1215f6e09f99348106b0ac13328dead8448b443b6b1a95d6 add_back,lowered,lowered_and_raised,no_shift,raising_nearly
-      """)
+    expect run_command(
+      "events 0xfffffffffffffffffffffffffffffffffffffffffffffffe000000000000000000000000000000000000000000000001 0xffffffffffffffffffffffffffffffffffffffffffffffff -w 64 --reciprocal --lines"
+    )
+      == only_prints("""
+        0xfffffffffffffffffffffffffffffffffffffffffffffffe000000000000000000000000000000000000000000000001 0xffffffffffffffffffffffffffffffffffffffffffffffff 0xffffffffffffffffffffffffffffffffffffffffffffffff 0x0 add_back,add_back_first,add_back_to_zero,addend_wraps,borrow_ripples,estimate_wraps,largest_product,lowered,no_shift,raising_nearly,reciprocal_zero,subtrahend_wraps,top_words_equal,unadjusted,zero_remainder
+        """)
   })
 }
 
@@ -258,6 +256,42 @@ test "events --lines prints its division in the same form, with - for no events"
       """)
     expect run_command("events 7 5 -w 8 --lines") == only_prints("0x7 0x5 0x1 0x2 -")
     expect run_command("events 3 7 --lines") == only_prints("0x3 0x7 0x0 0x3 -")
+  })
+}
+
+test "reciprocal_ties is listed just where missing the tie would change a digit" with scenarios {
+  with_tool(() => {
+    expect run_command("events 0xd3fc7e5b1e7f 0xe29fe5cf -w 16 --reciprocal")
+      == printed("0xef76", "0xc11af015", "lowered no_shift reciprocal_ties")
+    expect run_command(
+      "events 0x9ed2aa0cffd21f09ec08693c7401f5ce2425d75a4b78dc3d6baf71d7d8407b1a 0x6fbe62ec379f812077e7838bc07400a00785cba9131a78 -w 64 --reciprocal --lines"
+    )
+      == only_prints("""
+        0x9ed2aa0cffd21f09ec08693c7401f5ce2425d75a4b78dc3d6baf71d7d8407b1a 0x6fbe62ec379f812077e7838bc07400a00785cba9131a78 0x16bdb3ff1dc9cea960c 0x573b86da50c3f44f28146a10200158a7e1f0836828ed7a lowered,reciprocal_ties,shift_spills
+        """)
+
+    // Here the digit would be the same, there's no reciprocal, and there's an add-back.
+    expect run_command("events 0x53fc7e5b1e7f 0xe29fe5cf -w 16 --reciprocal")
+      == printed("0x5edf", "0x5eafed2e", "lowered no_shift")
+    expect run_command("events 0xd3fc7e5b1e7f 0xe29fe5cf -w 16")
+      == printed("0xef76", "0xc11af015", "no_shift one_correction rest_overflows")
+    expect run_command("events 0x7f19147c 0x9af040 -w 8 --reciprocal --json").stdout
+      == `{"quotient":"0xd1","remainder":"0x9af03c","events":["add_back","add_back_last",`
+        + `"borrow_ripples","lowered","no_shift"]}`
+        + "\n"
+  })
+}
+
+test "reciprocal_ties is named where it's missed" with scenarios {
+  with_tool(() => {
+    result = run_command("divide 1 1 -w 1 --reciprocal --lines")
+    expect result.exit_code == 0
+    expect result.stderr.contains(
+      "reciprocal_ties wasn't reached (impossible, since it needs a divisor of 2 or more words)"
+    )
+    expect run_command("divide 5 3 -w 3 --reciprocal --lines").stderr.contains(
+      "reciprocal_ties wasn't reached (impossible, since it needs words of 4 or more bits)"
+    )
   })
 }
 

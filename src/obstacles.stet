@@ -113,6 +113,9 @@ fn needs(event: Event) -> List<Need> {
     :reciprocal_zero | :lowering_ties | :raising_nearly => [:two_word_divisor]
     :reciprocal_drops_four => [:two_word_divisor, :five_bits]
 
+    // No divisor with words of 3 bits or fewer has a tie.
+    :reciprocal_ties => [:two_word_divisor, :four_bits]
+
     // A window is below B times the divisor, and the first one's top word is below B / 2.
     :top_words_equal => [:three_word_divisor, :longer_dividend]
     :estimate_wraps => [:longer_dividend, :divisor_above_one]

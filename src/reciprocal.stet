@@ -3,7 +3,7 @@
 part proofs/reciprocal
 
 import big
-import ./division_meanings { Heads }
+import ./division_meanings { Heads, has_tie, wrong_reciprocal }
 import ./proofs/numbers
 import ./word { Width, are_words, place, radix, value }
 
@@ -45,6 +45,22 @@ pub spec fn holds(width: Width, pair: Pair, whole: Int) -> Bool {
 
 pub spec fn heads_of(width: Width, v: u64, u: [u64], d: [u64]) -> Heads {
   Heads { width, k: d.size, d: value(width, d), u: value(width, u), v }
+}
+
+// Returns the v of a library that misses the tie in p >= d1, or none if d has no such tie.
+pub fn miss_tie(width: Width, d: [u64]) -> u64? {
+  spec head = value(width, d)
+  proved require are_words(width, d), 1 <= d.size <= 2, 2 * d[d.size - 1] >= radix(width)
+  claim (result is not none) == has_tie(width, d.size, head)
+  claim if result is some(v) { v == wrong_reciprocal(width, head) }
+
+  [d0, d1] = d else return none
+  if d0 <= d1 { return none }
+
+  // These two words are B^2 - d0 - B * d1, which leaves the B out of the quotient.
+  ones = word.all_ones(width)
+  (v, rest) = word.divide(width, ones - d1, ones - d0 + 1, d1)
+  if rest == 0 { v } else { none }
 }
 
 // Returns none if step 1 applies, so that the digit is B - 1.

@@ -107,6 +107,7 @@ test "with a reciprocal, the events that need a longer divisor are ruled out" {
     1 => [
       :reciprocal_zero,
       :reciprocal_drops_four,
+      :reciprocal_ties,
       :top_words_equal,
       :lowering_ties,
       :raising_nearly,
@@ -117,11 +118,18 @@ test "with a reciprocal, the events that need a longer divisor are ruled out" {
   }
 }
 
-test "with a reciprocal, five words by three reach all 29 events at widths 8 to 64" {
+test "with a reciprocal, five words by three reach all 30 events at widths 8 to 64" {
   set_time_limit(120s)
   width = each(8..=64)
   shape = Shape { operation: :divide, algorithm: :reciprocal, width, first: 5, second: 3 }
-  expect shape.events().size == 29 and run(shape, width).unreached == []
+  expect shape.events().size == 30 and run(shape, width).unreached == []
+}
+
+test "four words by two, and two by two, reach the reciprocal's tie at widths 8 to 64" {
+  set_time_limit(120s)
+  (width, first) = (each(8..=64), each(2, 4))
+  shape = Shape { operation: :divide, algorithm: :reciprocal, width, first, second: 2 }
+  expect not run(shape, width).unreached.has(:reciprocal_ties)
 }
 
 test "with a reciprocal, two words by one reach step 4 in each way at widths 8 to 64" {

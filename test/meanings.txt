@@ -11,6 +11,7 @@ test_ties             D3: the test's two sides are equal, and the digit is right
 reciprocal_largest    D3: the reciprocal v is B - 1, the largest there is
 reciprocal_zero       D3: the reciprocal v is 0
 reciprocal_drops_four D3: the reciprocal v is 4 less than the divisor's top word alone would give
+reciprocal_ties       D3: working out v meets a tie in p >= d1, missing it would change a digit, and no add-back follows
 top_words_equal       D3: the top two words equal the divisor's head d, so the digit is B - 1, with no estimate
 estimate_wraps        D3: the estimate from the reciprocal is B, which doesn't fit in a word
 unadjusted            D3: the estimate is neither lowered nor raised, and no add-back follows

@@ -8,7 +8,7 @@ import os
 import subprocess
 from functools import partial
 
-EVENT_COUNTS = {("divide", False): 25, ("divide", True): 29, ("multiply", False): 8}
+EVENT_COUNTS = {("divide", False): 25, ("divide", True): 30, ("multiply", False): 8}
 
 # The definitions that the versions below were written from. If one changes, they have to follow.
 with open(os.path.join(os.path.dirname(__file__), "meanings.txt")) as file:
@@ -132,6 +132,24 @@ def reciprocal_events(width, n, divisor):
     )
 
 
+def missed_tie(width, u, d, v):
+    """Returns the explanation, if a library that misses d's tie would get another digit for u."""
+    b = 2**width
+    d1, d0 = divmod(d, b)
+    if d0 <= d1 or (b * b - d0) % d1 != 0:
+        return None
+
+    wrong = (b * b - d0) // d1 - b
+    whole, f = divmod(wrong * (u // b**2) + u // b, b)
+    digit, r = whole + 1, (u - (whole + 1) * d) % b**2
+    if r // b >= f:
+        digit, r = digit - 1, (r + d) % b**2
+    return digit + (r >= d) != u // d and (
+        f"v is {literal(width, v)}, but missing the tie makes it {literal(width, wrong)}, "
+        "which gives another digit"
+    )
+
+
 def reciprocal_d3(width, n, window, divisor):
     b, k = 2**width, min(n, 2)
     d, v = head_and_reciprocal(width, n, divisor, k)
@@ -158,6 +176,7 @@ def reciprocal_d3(width, n, window, divisor):
 
     return guess, story, explained(
         estimate_wraps=estimate == b and story,
+        reciprocal_ties=k == 2 and missed_tie(width, u, d, v),
         unadjusted=not lowers and not raises and f"{story}, which is right",
         lowered=lowers and not raises and story,
         raised=raises and not lowers and story,

@@ -114,6 +114,7 @@ spec fn reciprocal_shows(
     :reciprocal_largest => inverse.v == base - 1
     :reciprocal_zero => inverse.v == 0
     :reciprocal_drops_four => inverse.v + 4 == inverse.of_top_word
+    :reciprocal_ties => step.tie_misleads and step.add_back is none and inverse.wrong_v is not none
     :top_words_equal => step.choice is :top_words_equal
     :estimate_wraps => step.choice is :adjusted(estimate) and estimate.whole == base - 1
     :add_back_raised =>
