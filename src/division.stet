@@ -329,6 +329,7 @@ fn misleads(width: Width, window: [u64], divisor: [u64], inverse: Inverse, tried
   claim result == heads.tie_misleads()
 
   wrong_v = inverse.wrong_v else return false
+  proof reciprocal.wrong_step_fits(heads)
   choose_by_reciprocal(width, window, divisor, wrong_v).tried(width) != tried
 }
 

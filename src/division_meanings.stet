@@ -178,7 +178,7 @@ pub spec fn Heads.is_valid(self) -> Bool {
 // The steps can be done in words, even if v is wrong.
 pub spec fn Heads.fit_in_words(self) -> Bool {
   1 <= @k <= 2
-    and @d > 0
+    and 0 < @d < place(@width, @k)
     and 0 <= @v < radix(@width)
     and (@are_equal() or (@u / radix(@width) < @d and @p() < radix(@width) * radix(@width)))
 }

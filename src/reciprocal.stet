@@ -55,11 +55,14 @@ pub fn miss_tie(width: Width, d: [u64]) -> u64? {
   claim if result is some(v) { v == wrong_reciprocal(width, head) }
 
   [d0, d1] = d else return none
+  prove head == number(width, (d1, d0))
+  proof pair_splits(width, (d1, d0))
   if d0 <= d1 { return none }
 
   // These two words are B^2 - d0 - B * d1, which leaves the B out of the quotient.
   ones = word.all_ones(width)
   (v, rest) = word.divide(width, ones - d1, ones - d0 + 1, d1)
+  proof division_is_unique(radix(width) * radix(width) - d0, d1, radix(width) + v, rest)
   if rest == 0 { v } else { none }
 }
 
@@ -78,7 +81,7 @@ pub fn estimate(width: Width, v: u64, u: [u64], d: [u64]) -> Estimate? {
 
 fn two_by_one(width: Width, v: u64, top: u64, low: u64, d: u64) -> Estimate {
   spec heads = Heads { width, k: 1, d, u: top * radix(width) + low, v }
-  proved require heads.fit_in_words(), top < d < radix(width), low < radix(width)
+  proved require heads.fit_in_words(), top < d, low < radix(width)
   claim result.records(heads)
 
   proof p_in_words(heads, top, low)

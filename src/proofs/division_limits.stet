@@ -55,6 +55,7 @@ spec fn has_room(run: Run, event: Event) -> Bool {
     :add_back_from_base => n >= 3 and m > n and width >= 2
     :reciprocal_zero | :lowering_ties | :raising_nearly => n >= 2
     :reciprocal_drops_four => n >= 2 and width >= 5
+    :reciprocal_ties => n >= 2 and width >= 4
     :top_words_equal => n >= 3 and m > n
     :estimate_wraps => m > n and (width >= 2 or n >= 2)
     :raised => m >= 2 and (n >= 2 or width >= 5) and width >= 4
@@ -243,6 +244,7 @@ proof fn reciprocal_needs(run: Run, position: Int, event: Event) {
   division.reciprocal_gives_tried(pass)
   reciprocal_limits.least_reciprocal(heads)
   reciprocal_limits.drop_needs_width(heads)
+  reciprocal_limits.tie_needs_width(heads)
   reciprocal_limits.raise_needs_width(heads)
   reciprocal_limits.small_top_word(heads)
   prove if run.n <= 2 { not heads.are_equal() }

@@ -1,6 +1,6 @@
 // What the reciprocal step can't do with small operands.
 import big
-import ../division_meanings { Heads }
+import ../division_meanings { Heads, has_tie }
 import ../reciprocal
 import ../word { place, radix }
 
@@ -29,7 +29,7 @@ pub proof fn small_top_word(heads: Heads) {
   }
 }
 
-// The next two hold because there are few divisors of so few bits, and none of them will do.
+// The next three hold because there are few divisors of so few bits, and none of them will do.
 pub proof fn drop_needs_width(heads: Heads) {
   require heads.is_valid()
   claim if heads.triggers(:reciprocal_drops_four, false) { heads.width >= 5 }
@@ -40,6 +40,17 @@ pub proof fn drop_needs_width(heads: Heads) {
     prove base == 2 or base == 4 or base == 8 or base == 16
     prove 1 <= top < 16
     prove not heads.triggers(:reciprocal_drops_four, false)
+  }
+}
+
+pub proof fn tie_needs_width(heads: Heads) {
+  require heads.is_valid()
+  claim if has_tie(heads.width, heads.k, heads.d) { heads.width >= 4 }
+
+  reciprocal.small_places(heads.width)
+  if heads.k == 2 and heads.width < 4 {
+    prove 1 <= heads.d < 64
+    prove not has_tie(heads.width, heads.k, heads.d)
   }
 }
 
