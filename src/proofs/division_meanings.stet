@@ -13,6 +13,5 @@ pub proof fn shifts_match_their_meanings(run: Run) {
   quotient_bound(run.divisor, place(run.width, run.n - 1), radix(run.width))
   big.bit_size_at_most(top, run.width)
   if 2 * top < radix(run.width) { big.bit_size_at_most(top, run.width - 1) }
-  big.bit_size_lower_bound(top)
   big.bit_size_upper_bound(top)
 }

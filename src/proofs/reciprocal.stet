@@ -64,7 +64,6 @@ pub proof fn step_fits(heads: Heads) {
 
   reciprocal_fits(heads)
   step_is_exact(heads)
-  quotient_bound(heads.u, radix(heads.width), heads.d + heads.k - 1)
 }
 
 // B + v' times d1 is B^2 - d0, and U's top two words are below d. So P is still below B^2.
@@ -76,13 +75,10 @@ pub proof fn wrong_step_fits(heads: Heads) {
   (d1, d0) = (heads.d / b, heads.d % b)
   small_places(heads.width)
   step_fits(heads)
-  quotient_bound(heads.d, b, b)
   prove b <= 2 * d1 and (b + wrong.v) * d1 + d0 == b * b
-  prove 0 <= wrong.v < b
   if not heads.are_equal() {
     big.division_by_product(heads.u, b, b)
     (u2, u1) = (heads.u / b / b, heads.u / b % b)
-    prove wrong.p() == (b + wrong.v) * u2 + u1
     prove u2 < d1 or (u2 == d1 and u1 < d0)
     if u2 < d1 { mul_monotonic(u2, d1 - 1, b + wrong.v) }
   }

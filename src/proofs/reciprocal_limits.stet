@@ -47,11 +47,7 @@ pub proof fn tie_needs_width(heads: Heads) {
   require heads.is_valid()
   claim if has_tie(heads.width, heads.k, heads.d) { heads.width >= 4 }
 
-  reciprocal.small_places(heads.width)
-  if heads.k == 2 and heads.width < 4 {
-    prove 1 <= heads.d < 64
-    prove not has_tie(heads.width, heads.k, heads.d)
-  }
+  if heads.k == 2 and heads.width < 4 { prove not has_tie(heads.width, heads.k, heads.d) }
 }
 
 pub proof fn raise_needs_width(heads: Heads) {
