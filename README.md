@@ -33,8 +33,14 @@ One of the first command's cases is:
 
 The output ends by defining each event. There are 25 for division and 8 for multiplication. With
 words of 3 or more bits, `divide 5 3` and `multiply 3 2` are the shortest that can reach them all.
-With `--reciprocal` there are 29, and `divide 5 3` can reach them all with words of 5 or more bits.
+With `--reciprocal` there are 30, and `divide 5 3` can reach them all with words of 5 or more bits.
 A divisor of one word takes another form of that step, so also try a shape such as `divide 4 1`.
+One of the 30, `reciprocal_ties`, is for the code that works out v. Its case catches a library that
+has `p > d1` in place of Möller and Granlund's `p >= d1`.
+
+One seed that reaches every event can still miss a bug. The library in test/planted_bugs.py that
+"only expects an estimate of B" passes `divide 8 4 -w 32` with 7 of the seeds 0 to 99. So run several
+seeds, and random tests as well.
 
 In JSON, each of `cases` has `numbers`, `construction` and `events`, and `unreached` lists the other
 events. Each number is given as `hex`, and as `words` with the **lowest** first. The text has the top
@@ -71,6 +77,9 @@ Operands of a few hundred words take about 0.1 s. The time grows with the square
 event that's "not found" has had at least 200 tries, which can make a long run 20 times slower.
 A long run takes about twice as long with `--reciprocal`.
 
+The time that `events` takes also grows with the square of the number of words. Dividing 131,000
+digits by 65,500 took under a second at width 64, and about 40 seconds at width 3.
+
 ## What's proved
 A *shape* is a word width and two operand lengths. These rules hold for every shape and every seed,
 with or without `--reciprocal`. The first three also hold for the division that `events` runs.
@@ -98,6 +107,10 @@ as text, JSON or lines, are only tested.
   yours is shorter, and the event never happens with a shorter one. It may need other things too.
   The reason's wording is only tested.
 
+One rule about printing is proved too. A run only exits 0 if it made a write to standard error for
+each of its warnings, and every such write succeeded. That the warnings of `--lines` name the missed
+events is only tested.
+
 The proofs take the big-integer library's own claims as given. They don't show that the search finds
 anything, that trimming comes to an end, or that the code which builds operands and words
 explanations never panics.
@@ -105,8 +118,9 @@ explanations never panics.
 ## What's only tested
 - **The definitions match the meanings that are printed, and the explanations are true.** Two plain
   versions, written from the meanings, work out each event and its whole explanation. One in Stet is
-  compared on all operands of 13 small shapes, with both versions of D3, and one in Python on the cases printed at 12 widths up
-  to 64 bits.
+  compared on all operands of 13 small shapes, with both versions of D3, and on divisors whose
+  reciprocal ties. One in Python is compared on the cases printed at 12 widths up to 64 bits. For
+  `no_shift` and `full_shift`, it's proved that the definitions say what's printed of the top word.
 - **The sentences on how a case was built are true.** Every plan is tried at 15 shapes, and each
   sentence is checked against the numbers.
 - **The search finds what can be found.** It's compared with trying all operands, for words of up to
@@ -114,16 +128,19 @@ explanations never panics.
   that are impossible. But the search is random, and with long operands of narrow words a rare seed
   misses one that another seed finds. With `--reciprocal` and words of 3 to 6 bits, that's common at
   some shapes, as only a few divisors lead to step 4. At each width from 8 to 64, `divide 5 3`
-  reaches all 29 events, and `divide 2 1` reaches the three that need step 4.
+  reaches all 30 events, `divide 4 2` and `divide 2 2` reach `reciprocal_ties`, and `divide 2 1`
+  reaches the three that need step 4.
 - **The words for what an impossible event needs** name something that the shape lacks, and that the
   event had in each run that reached it.
 - **The command line, the text and the JSON.** The search gets the shape and seed that were typed,
   the JSON has its cases, and the text says the same as the JSON, line by line. `events` gives
-  the printed divisions the same answers and events. Without `--reciprocal`, 100 command lines print
-  what they did before that option was added.
+  the printed divisions the same answers and events. Checksums show that 110 searches without
+  `--reciprocal`, and 80 runs of `events`, print what they always have.
 - **The lines.** At 12 widths, `--lines` has the JSON's cases, numbers and events, and names the
-  same events as not reached. `events --lines` gives each of those divisions the same line. Those
-  100 command lines, and 110 with `--reciprocal` or `events`, print what they did before `--lines`.
-- **The cases find bugs.** They catch all 30 that test/planted_bugs.py plants in a small library,
-  with the seeds that it tries. A reciprocal that's slightly wrong often still gives the right digit,
-  so compare yours with the v in the explanations too.
+  same events as not reached. `events --lines` gives each of those divisions the same line.
+- **The exit code when output is lost.** Each command and form of report is run with standard output
+  or standard error broken in five ways, such as a full disk and a closed pipe.
+- **The cases find bugs.** They catch all 31 that test/planted_bugs.py plants in a small library,
+  with the seeds that it tries. `divide 4 2` and `divide 5 3` catch the missed tie in `p >= d1` at
+  each width from 8 to 64. A reciprocal that's slightly wrong in another way often still gives the
+  right digit, so compare yours with the v in the explanations too.

@@ -13,7 +13,8 @@ const work_budget = 50_000_000
 const max_tries = 4000
 
 // At the usual widths an aimed plan hits at least one time in ten, so this many rarely all miss.
-// The one exception hits about one time in fifty.
+// One exception hits about one time in fifty. The other is the tie with two words by two, which
+// hits one time in 200 at worst, but such short operands always get the most tries.
 fn min_aimed_tries(event: Event) -> Int {
   if event is :lowered_and_raised { 1000 } else { 200 }
 }
