@@ -134,8 +134,8 @@ explanations never panics.
   event had in each run that reached it.
 - **The command line, the text and the JSON.** The search gets the shape and seed that were typed,
   the JSON has its cases, and the text says the same as the JSON, line by line. `events` gives
-  the printed divisions the same answers and events. Checksums show that 110 searches without
-  `--reciprocal`, and 80 runs of `events`, keep their output.
+  the printed divisions the same answers and events. Checksums show that 324 searches and 144 runs
+  of `events` keep their output.
 - **The lines.** At 12 widths, `--lines` has the JSON's cases, numbers and events, and names the
   same events as not reached. `events --lines` gives each of those divisions the same line.
 - **The exit code when output is lost.** Each command and form of report is run with standard output

@@ -24,28 +24,33 @@ mv out first
 expect_exit 0 "$PROGRAM" divide 6 3 --width 32
 diff first out
 
-# Searches without --reciprocal keep their output, apart from divisions with words of 1 bit.
+# The same command line always prints the same thing. If a change is meant to alter that, replace
+# the checksums and say why in its commit.
+expect_checksum() {
+  [ "$(cksum < "$1")" = "$2" ] || { echo "$1 has the checksum $(cksum < "$1"), not $2"; exit 1; }
+}
+
 for width in 1 2 3 8 30 64; do
-  for lengths in '1 1' '4 1' '4 2' '5 3' '40 17'; do
-    for operation in divide multiply; do
-      if [ "$operation $width" = 'divide 1' ]; then continue; fi
-      "$PROGRAM" $operation $lengths --width $width
-      "$PROGRAM" $operation $lengths --width $width --seed 11 --json
+  for lengths in '1 1' '2 2' '4 1' '4 2' '5 3' '40 17'; do
+    for command in divide 'divide --reciprocal' multiply; do
+      for options in '' '--seed 11 --json' '--seed 5 --lines'; do
+        "$PROGRAM" $command $lengths --width $width $options
+      done
     done
   done
-done | cksum > out
-expect_text out '2242012914 545014'
+done > searches 2> warnings
+expect_checksum searches '2420911771 1445317'
+expect_checksum warnings '2316900266 95909'
 
-# So does events, with words of 2 or more bits.
-for width in 2 3 8 30 64; do
-  for format in '' --json; do
+for width in 1 2 3 8 30 64; do
+  for format in '' --json --lines; do
     for operands in '7 5' '0b 7' '41ec6370 81d181' 'a63480005711bf50d334 a6348000e7f0'; do
       "$PROGRAM" events $operands --width $width $format
       "$PROGRAM" events $operands --width $width --reciprocal $format
     done
   done
-done | cksum > out
-expect_text out '3321045074 7145'
+done > given_divisions
+expect_checksum given_divisions '2203550754 13675'
 
 # A shell loop can read the lines, and the event that wasn't reached isn't among them.
 expect_exit 0 "$PROGRAM" divide 4 3 --width 7 --lines
