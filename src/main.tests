@@ -186,7 +186,7 @@ test "with words of 1 bit, a division has full_shift beside no_shift" with scena
 
 test "a division may have no events, and a quotient of 0" with scenarios {
   with_tool(() => {
-    expect run_command("events 3 7").stdout == "quotient 0x0\nremainder 0x3\nevents\n"
+    expect run_command("events 3 7") == only_prints("quotient 0x0\nremainder 0x3\nevents")
     expect run_command("events 3 7 --json").stdout
       == `{"quotient":"0x0","remainder":"0x3","events":[]}` + "\n"
   })
@@ -201,10 +201,14 @@ test "an operand's case, prefix and leading zeros change nothing, nor does the s
   })
 }
 
+const malformed_operands: List<Text> = [
+  "0x", "g", "0x1g", "-5", "+5", "1_0", "0x0x5", "0x-5", "1.0", "é", "''", "'1 0'",
+]
+
 test "events refuses operands that it can't divide" with scenarios {
   with_tool(() => {
-    for malformed in ["0x", "g", "-5", "+5", "1_0", "0x0x5", "0x-5", "1.0", "é", "''", "'1 0'"] {
-      expect run_command("events {malformed} 1")
+    for malformed in malformed_operands {
+      expect run_command("events {malformed} 7")
         == refusal("the dividend isn't a hexadecimal number")
       expect run_command("events 1 {malformed}")
         == refusal("the divisor isn't a hexadecimal number")
@@ -321,6 +325,259 @@ test "--lines can't be used with --json, and a wrong command line is still refus
     expect run_command("multiply 3 2 --reciprocal --lines")
       == refusal("--reciprocal is only for division")
     expect run_command("events 7 0 --lines") == refusal("the divisor can't be zero")
+  })
+}
+
+test "a multiplication's text has its cases, then the events reached and missed" with scenarios {
+  with_tool(() => {
+    expect run_command("multiply 2 3 -w 8 --seed -1") == only_prints("""
+      Multiplying 2 words by 3 with Knuth's Algorithm M, in base B = 2^8 (seed -1)
+      Reached 7 of 8 events with 3 cases.
+      Numbers are in hexadecimal, top word first. Words, digits and rows count up from 0.
+
+      Case 1
+        multiplicand  55 56
+        multiplier    01 00 03
+        product       00 55 57 00 02
+        The multiplier has words near 0, B/2 and B, shifted right by 7 bits.
+        The multiplicand was worked out so that the first row just reaches a round number.
+        * zero_word          row 1: there's nothing to add, but the total's new top word still has to be 0
+        * first_row_ripples  row 0: word 0's carry ripples through word 1, and 0x01 comes out of the top
+        * short_product      the product is a word shorter than its room
+
+      Case 2
+        multiplicand  ff ff
+        multiplier    ff 01 ff
+        product       ff 00 ff fe 01
+        The multiplier has words near 0, B/2 and B.
+        The multiplicand has all ones.
+        * last_row_ripples    row 2: word 0's carry ripples through word 1, and 0xff comes out of the top
+        * row_nearly_ripples  row 0: one more carry out of word 0 would ripple through word 1
+        * largest_carry       row 2: the carry 0xff becomes the total's top word
+
+      Case 3
+        multiplicand  89 8e
+        multiplier    fe f9 69
+        product       89 00 e7 89 3e
+        The multiplier has random words.
+        The multiplicand was worked out so that the product just reaches a round number.
+        * double_carry      row 2: at word 1, the product's high word gains 2
+        * last_row_ripples  row 2: word 0's carry ripples through word 1, and 0x89 comes out of the top
+
+      Reached
+        zero_word           M2: a word of the multiplier is 0, so its row is skipped
+        double_carry        M4: adding the running total and the carry to a product carries twice
+        first_row_ripples   M4: in the first row, a carry zeroes each word above the lowest
+        last_row_ripples    M4: in the last of several rows, a carry zeroes each word above the lowest
+        row_nearly_ripples  M4: in a row, a carry makes each word above the lowest B - 1
+        largest_carry       M5: a row ends with a carry of B - 1
+        short_product       M6: the product's top word is 0
+
+      Not reached
+        largest_step  M4: a step's sum is B^2 - 1, which fills both of its words
+                      (impossible, since it needs a multiplicand of 3 or more words)
+      """)
+  })
+}
+
+test "a division's text has its cases, then the events reached and missed" with scenarios {
+  with_tool(() => {
+    expect run_command("divide 2 1 -w 8 --reciprocal") == only_prints("""
+      Dividing 2 words by 1 with a reciprocal, in base B = 2^8 (seed 0)
+      Reached 14 of 30 events with 4 cases.
+      Numbers are in hexadecimal, top word first. Words, digits and rows count up from 0.
+
+      Case 1
+        dividend   b6 00
+        divisor    01
+        quotient   b6 00
+        remainder  00
+        The divisor has one random word, shifted right by 7 bits.
+        The quotient has a random top digit, then zeros.
+        The dividend was worked out from those, with the largest remainder.
+        * full_shift          the divisor's top word is 1, so both operands shift by 7 bits
+        * shift_spills        the dividend gains the top word 0x5b
+        * reciprocal_largest  the normalized divisor's head d is 0x80, so v is 0xff
+        * unadjusted          digit 1: estimated 0xb6, which is right
+        * lowered             digit 0: estimated 0x01, lowered to 0x00
+        * zero_digit          digit 0: the digit is 0, and still has to be stored
+        * zero_remainder      nothing is left over
+
+      Case 2
+        dividend   fe ff
+        divisor    ff
+        quotient   00 ff
+        remainder  fe
+        The divisor has all ones.
+        The quotient has the largest top digit that fits, then digits of B - 1.
+        The dividend was worked out from those, with the largest remainder.
+        * no_shift           the divisor is already normalized
+        * estimate_wraps     digit 0: estimated B, lowered to 0xff
+        * lowered            digit 1: estimated 0x01, lowered to 0x00
+        * largest_product    digit 0: B - 1 is multiplied by word 0 of the normalized divisor, which is B - 1 too
+        * largest_remainder  a dividend that's 1 larger would divide exactly
+
+      Case 3
+        dividend   8b e6
+        divisor    8d
+        quotient   00 fe
+        remainder  00
+        The divisor has one word from B/2 to 5B/8.
+        The quotient has the largest top digit that fits, then digits of B - 2.
+        The dividend was worked out from those, with no remainder.
+        * no_shift        the divisor is already normalized
+        * lowered         digit 1: estimated 0x01, lowered to 0x00
+        * raised          digit 0: estimated 0xfd, raised to 0xfe
+        * raising_ties    digit 0: r and d are both 0x8d, so the digit is raised to 0xfe
+        * zero_remainder  nothing is left over
+
+      Case 4
+        dividend   92 fc
+        divisor    94
+        quotient   00 fe
+        remainder  24
+        The divisor has one word from B/2 to 5B/8.
+        The quotient has the largest top digit that fits, then digits of B - 2.
+        The dividend was worked out from those, with a random remainder.
+        * no_shift            the divisor is already normalized
+        * lowered             digit 1: estimated 0x01, lowered to 0x00
+        * lowered_and_raised  digit 0: estimated 0xfe, lowered to 0xfd, raised to 0xfe
+
+      Reached
+        no_shift            D1: the divisor's top bit is already set, so the shift is 0
+        full_shift          D1: the divisor's top word is 1, so the shift is the largest there is
+        shift_spills        D1: the shift moves bits of the dividend into a new top word
+        reciprocal_largest  D3: the reciprocal v is B - 1, the largest there is
+        estimate_wraps      D3: the estimate from the reciprocal is B, which doesn't fit in a word
+        unadjusted          D3: the estimate is neither lowered nor raised, and no add-back follows
+        lowered             D3: the estimate is lowered but not raised, and no add-back follows
+        raised              D3: the estimate is raised but not lowered, and no add-back follows
+        lowered_and_raised  D3: the estimate is lowered and then raised, and no add-back follows
+        raising_ties        D3: the test for raising finds the rest r equal to the divisor's head d, and no add-back follows
+        largest_product     D4: the digit B - 1 is multiplied by a divisor word of B - 1
+        zero_digit          D5: a quotient digit is 0, below one that isn't
+        zero_remainder      D8: the division is exact
+        largest_remainder   D8: the remainder is one less than the divisor, and isn't 0
+
+      Not reached
+        reciprocal_zero        D3: the reciprocal v is 0
+                               (impossible, since it needs a divisor of 2 or more words)
+        reciprocal_drops_four  D3: the reciprocal v is 4 less than the divisor's top word alone would give
+                               (impossible, since it needs a divisor of 2 or more words)
+        reciprocal_ties        D3: working out v meets a tie in p >= d1, missing it would change a digit, and no add-back follows
+                               (impossible, since it needs a divisor of 2 or more words)
+        top_words_equal        D3: the top two words equal the divisor's head d, so the digit is B - 1, with no estimate
+                               (impossible, since it needs a divisor of 3 or more words)
+        lowering_ties          D3: the top word of the rest r equals the fraction f, the estimate is too high, and no add-back follows
+                               (impossible, since it needs a divisor of 2 or more words)
+        raising_nearly         D3: the test for raising finds r below d, with the same top word, and no add-back follows
+                               (impossible, since it needs a divisor of 2 or more words)
+        borrow_ripples         D4: word 0 borrows, and the rest, through the divisor's top word, only pass that on
+                               (impossible, since it needs a divisor of 2 or more words)
+        subtrahend_wraps       D4: below the divisor's top word, a product word of B - 1 meets a borrow
+                               (impossible, since it needs a divisor of 3 or more words)
+        add_back               D6: the estimate passes D3 but is too high, so the divisor is added back
+                               (impossible, since it needs a divisor of 3 or more words)
+        add_back_first         D6: the first digit to be worked out needs an add-back
+                               (impossible, since it needs a divisor of 3 or more words)
+        add_back_last          D6: the last digit needs an add-back, which gives the remainder
+                               (impossible, since it needs a divisor of 3 or more words)
+        add_back_to_zero       D6: an add-back lowers a digit from 1 to 0
+                               (impossible, since it needs a divisor of 3 or more words)
+        add_back_raised        D6: an estimate is raised in D3, and then needs an add-back
+                               (impossible, since it needs a divisor of 3 or more words)
+        add_back_twice         D6: two digits in a row need an add-back
+                               (impossible, since it needs a divisor of 3 or more words)
+        add_back_ripples       D6: word 0 carries, and the rest, below the divisor's top word, only pass that on
+                               (impossible, since it needs a divisor of 3 or more words)
+        addend_wraps           D6: below the divisor's top word, one of its words is B - 1 and meets a carry
+                               (impossible, since it needs a divisor of 3 or more words)
+      """)
+  })
+}
+
+test "JSON is one line, with the shape, the cases and the events missed" with scenarios {
+  with_tool(() => {
+    pieces: List<Text> = [
+      `{"operation":"multiply","width":8,"lengths":[2,1],"seed":0,"cases":[`,
+      `{"numbers":{"multiplicand":{"hex":"0x128","words":["0x28","0x01"]},`,
+      `"multiplier":{"hex":"0xdd","words":["0xdd"]},`,
+      `"product":{"hex":"0xff88","words":["0x88","0xff","0x00"]}},`,
+      `"construction":"The multiplier has one random word. The multiplicand was worked out so that the product falls just short of a round number.","events":[`,
+      `{"event":"row_nearly_ripples",`,
+      `"meaning":"M4: in a row, a carry makes each word above the lowest B - 1",`,
+      `"detail":"row 0: one more carry out of word 0 would ripple through word 1"},`,
+      `{"event":"short_product","meaning":"M6: the product's top word is 0",`,
+      `"detail":"the product is a word shorter than its room"}]},`,
+      `{"numbers":{"multiplicand":{"hex":"0xaa4a","words":["0x4a","0xaa"]},`,
+      `"multiplier":{"hex":"0xe0","words":["0xe0"]},`,
+      `"product":{"hex":"0x9500c0","words":["0xc0","0x00","0x95"]}},`,
+      `"construction":"The multiplier has one random word. The multiplicand was worked out so that the first row just reaches a round number.","events":[`,
+      `{"event":"first_row_ripples",`,
+      `"meaning":"M4: in the first row, a carry zeroes each word above the lowest",`,
+      `"detail":"row 0: word 0's carry ripples through word 1, and 0x95 comes out of the top"}]}],`,
+      `"unreached":[{"event":"zero_word",`,
+      `"meaning":"M2: a word of the multiplier is 0, so its row is skipped",`,
+      `"impossible":true,"reason":"impossible, since it needs a multiplier of 2 or more words"},`,
+      `{"event":"double_carry",`,
+      `"meaning":"M4: adding the running total and the carry to a product carries twice",`,
+      `"impossible":true,"reason":"impossible, since it needs a multiplier of 2 or more words"},`,
+      `{"event":"largest_step",`,
+      `"meaning":"M4: a step's sum is B^2 - 1, which fills both of its words",`,
+      `"impossible":true,"reason":"impossible, since it needs a multiplicand of 3 or more words"},`,
+      `{"event":"last_row_ripples",`,
+      `"meaning":"M4: in the last of several rows, a carry zeroes each word above the lowest",`,
+      `"impossible":true,"reason":"impossible, since it needs a multiplier of 2 or more words"},`,
+      `{"event":"largest_carry","meaning":"M5: a row ends with a carry of B - 1",`,
+      `"impossible":true,"reason":"impossible, since it needs a multiplier of 2 or more words"}]}`,
+    ]
+
+    expect run_command("multiply 2 1 -w 8 --json") == only_prints(pieces.join(""))
+  })
+}
+
+test "--lines prints the divisions for a reciprocal in the same way" with scenarios {
+  with_tool(() => {
+    expect run_command("divide 5 3 -w 16 --seed 3 --reciprocal --lines") == only_prints("""
+      0x1fffe00010000fffe 0x1ffffffff 0xffff0000 0x1fffffffe add_back,add_back_last,add_back_to_zero,addend_wraps,borrow_ripples,estimate_wraps,full_shift,largest_product,largest_remainder,lowered,lowering_ties,raising_nearly,reciprocal_zero,subtrahend_wraps,zero_digit
+      0x800000007ffeffff0001 0x80000000ffff 0xffffffff 0x0 add_back,add_back_first,add_back_ripples,add_back_to_zero,borrow_ripples,largest_product,no_shift,reciprocal_largest,top_words_equal,unadjusted,zero_remainder
+      0xffff9c00000100a00000 0x100a00000 0xff6000000001 0x0 full_shift,lowered,raised,raising_ties,shift_spills,unadjusted,zero_digit,zero_remainder
+      0x973d360ae33b31b6152c 0x81daffffffff 0x12a27fbb5 0x5a655bde10e1 lowered,no_shift,reciprocal_drops_four,subtrahend_wraps,unadjusted
+      0xa4bb4cac69db0e96ffff 0xa4bbf1690000 0xfffefffe 0xa4bbf168ffff largest_remainder,lowered,no_shift,raising_nearly,reciprocal_ties
+      0x82741c1bc0c3d5b8e2a4 0x82749e914d7c 0xfffefffe 0x16c260577d9c lowered,lowered_and_raised,no_shift,raising_nearly
+      0x9ea3dd28467023509f1d 0x9ea47bcd60e2 0xfffefffe 0x9ea47bcd60e1 add_back,add_back_last,add_back_raised,borrow_ripples,largest_remainder,lowered,no_shift,raising_nearly,unadjusted
+      0xffff80017ffd00000000 0x80000000ffff 0x1fffefffe 0x80000000fffe add_back,add_back_last,add_back_ripples,add_back_twice,borrow_ripples,largest_product,largest_remainder,no_shift,reciprocal_largest,unadjusted
+      """)
+  })
+}
+
+test "--lines still prints just the cases if an event is impossible" with scenarios {
+  with_tool(() => {
+    result = run_command("divide 2 2 -w 16 --reciprocal --lines")
+    expect result.exit_code == 0 and result.stderr.contains("top_words_equal wasn't reached")
+    expect result.stdout == """
+      0x46ffffb8 0xffffff 0x46 0xfffffe borrow_ripples,largest_remainder,lowered,lowering_ties,raising_nearly,reciprocal_zero,shift_spills
+      0xffff76e0 0x11c34 0xe698 0x0 full_shift,raised,raising_ties,shift_spills,zero_remainder
+      0xadefc851 0x894bffff 0x1 0x24a3c852 no_shift,reciprocal_drops_four,unadjusted
+      0x5b86697f 0x80000000 0x0 0x5b86697f lowered,no_shift,reciprocal_largest
+      0x5d7825f6 0x2c003 0x21fc 0x2c002 largest_remainder,lowered,raising_nearly,reciprocal_ties,shift_spills
+      0xffffe5ff 0x10d83 0xf32a 0x5581 full_shift,lowered_and_raised,shift_spills
+
+      """
+  })
+}
+
+test "--lines still prints just the cases if an event isn't found" with scenarios {
+  with_tool(() => {
+    result = run_command("divide 3 3 -w 1 --lines")
+    expect result.exit_code == 0 and result.stderr.contains("rest_overflows wasn't reached")
+    expect result.stdout == """
+      0x6 0x7 0x0 0x6 add_back,add_back_first,add_back_last,add_back_to_zero,addend_wraps,borrow_ripples,full_shift,largest_product,largest_remainder,no_shift,subtrahend_wraps
+      0x7 0x7 0x1 0x0 full_shift,largest_product,no_shift,test_ties,zero_remainder
+      0x5 0x7 0x0 0x5 full_shift,no_shift,one_correction
+      0x4 0x5 0x0 0x4 add_back,add_back_first,add_back_last,add_back_ripples,add_back_to_zero,borrow_ripples,full_shift,largest_product,largest_remainder,no_shift
+
+      """
   })
 }
 
