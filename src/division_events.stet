@@ -1,10 +1,11 @@
 // Reads the events out of a division's trace.
 part proofs/division_events
 
-import ./division { Choice, Estimate, Inverse, Step, Trace }
+import ./division { Estimate, Inverse, Step, Trace }
 import ./events { Event, Finding, Operation, lists, literal, when, words_up_to }
 import ./proofs/numbers
 import ./reciprocal { Pair }
+import ./step_wording { at, describe }
 import ./word { Width }
 
 // An event that happens at several digits is explained at the first of them.
@@ -50,14 +51,25 @@ fn explain(width: Width, trace: Trace, event: Event) -> Text? {
     :shift_spills =>
       when(trace.spill != 0, "the dividend gains the top word {literal(width, trace.spill)}")
 
-    :estimate_base => tested_story(width, trace, estimate => estimate.first == base)
-    :estimate_above_base => tested_story(width, trace, estimate => estimate.first > base)
-    :one_correction =>
-      tested_story(width, trace, estimate => corrections_below(base, estimate) == 1)
-    :two_corrections =>
-      tested_story(width, trace, estimate => corrections_below(base, estimate) == 2)
-    :base_corrected_twice =>
-      tested_story(width, trace, estimate => estimate.first == base and estimate.corrections() == 2)
+    :estimate_base =>
+      describe(width, try first_knuth_estimate(trace, estimate => estimate.first == base))
+    :estimate_above_base =>
+      describe(width, try first_knuth_estimate(trace, estimate => estimate.first > base))
+    :one_correction => describe(
+      width,
+      try first_knuth_estimate(trace, estimate => corrections_below(base, estimate) == 1),
+    )
+    :two_corrections => describe(
+      width,
+      try first_knuth_estimate(trace, estimate => corrections_below(base, estimate) == 2),
+    )
+    :base_corrected_twice => describe(
+      width,
+      try first_knuth_estimate(
+        trace,
+        estimate => estimate.first == base and estimate.corrections() == 2,
+      ),
+    )
     :rest_overflows => {
       step = try trace.steps.first_where(
         step => step.choice is :tested(estimate) and estimate.rest_misleads
@@ -90,16 +102,17 @@ fn explain(width: Width, trace: Trace, event: Event) -> Text? {
       at(step, "word {index} of the product is B - 1, and with the borrow that makes B")
     }
 
-    :add_back => story(width, trace, step => step.add_back is not none)
-    :add_back_first => add_back_story(width, trace, step => step.position == trace.steps.size - 1)
-    :add_back_last => add_back_story(width, trace, step => step.position == 0)
-    :add_back_to_zero => add_back_story(width, trace, step => step.digit == 0)
-    :add_back_corrected => add_back_story(width, trace, step => {
+    :add_back => describe(width, try trace.steps.first_where(step => step.add_back is not none))
+    :add_back_first =>
+      describe(width, try first_add_back(trace, step => step.position == trace.steps.size - 1))
+    :add_back_last => describe(width, try first_add_back(trace, step => step.position == 0))
+    :add_back_to_zero => describe(width, try first_add_back(trace, step => step.digit == 0))
+    :add_back_corrected => describe(width, try first_add_back(trace, step => {
       step.choice is :tested(estimate) and corrections_below(base, estimate) > 0
-    })
-    :add_back_from_base => add_back_story(width, trace, step => {
+    }))
+    :add_back_from_base => describe(width, try first_add_back(trace, step => {
       step.choice is :tested(estimate) and estimate.first == base
-    })
+    }))
     :add_back_twice => {
       for index in 1..trace.steps.size {
         (higher, lower) = (trace.steps[index - 1], trace.steps[index])
@@ -184,28 +197,34 @@ fn explain_reciprocal(width: Width, trace: Trace, event: Event) -> Text? {
         "the top two words and d are both {head}, so the digit is {literal(width, step.digit)}",
       )
     }
-    :estimate_wraps => story(width, trace, step => {
+    :estimate_wraps => describe(width, try trace.steps.first_where(step => {
       step.choice is :adjusted(estimate) and estimate.whole == word.all_ones(width)
-    })
-    :add_back_raised =>
-      add_back_story(width, trace, step => step.choice is :adjusted(estimate) and estimate.raised)
+    }))
+    :add_back_raised => describe(
+      width,
+      try first_add_back(trace, step => step.choice is :adjusted(estimate) and estimate.raised),
+    )
 
-    :unadjusted => "{try final_story(width, trace, lowered: false, raised: false)}, which is right"
-    :lowered => final_story(width, trace, lowered: true, raised: false)
-    :raised => final_story(width, trace, lowered: false, raised: true)
-    :lowered_and_raised => final_story(width, trace, lowered: true, raised: true)
+    :unadjusted => {
+      step = try first_adjustment(trace, lowered: false, raised: false)
+      "{describe(width, step)}, which is right"
+    }
+    :lowered => describe(width, try first_adjustment(trace, lowered: true, raised: false))
+    :raised => describe(width, try first_adjustment(trace, lowered: false, raised: true))
+    :lowered_and_raised => describe(width, try first_adjustment(trace, lowered: true, raised: true))
 
     // A tie always lowers the estimate, and only one that was too high stays lowered.
     :lowering_ties => {
-      (step, estimate) = try first_final(trace, estimate => estimate.tied and not estimate.raised)
-      "{step_story(width, step)}, as r's top word and f are both {literal(width, estimate.fraction)}"
+      (step, estimate) =
+        try first_without_add_back(trace, estimate => estimate.tied and not estimate.raised)
+      "{describe(width, step)}, as r's top word and f are both {literal(width, estimate.fraction)}"
     }
     :raising_ties => {
-      (step, _) = try first_final(trace, estimate => estimate.rest == d)
+      (step, _) = try first_without_add_back(trace, estimate => estimate.rest == d)
       at(step, "r and d are both {head}, so the digit is raised to {literal(width, step.digit)}")
     }
     :raising_nearly => {
-      (step, estimate) = try first_final(trace, estimate => {
+      (step, estimate) = try first_without_add_back(trace, estimate => {
         size >= 2 and estimate.rest.0 == d.0 and not estimate.raised
       })
 
@@ -217,8 +236,18 @@ fn explain_reciprocal(width: Width, trace: Trace, event: Event) -> Text? {
   }
 }
 
-// Returns the first step whose estimate from the reciprocal matches, and that has no add-back.
-fn first_final(
+// Returns the first step whose estimate from Knuth's D3 matches.
+fn first_knuth_estimate(trace: Trace, matches: fn(Estimate) -> Bool) -> read Step? {
+  trace.steps.first_where(step => step.choice is :tested(estimate) and matches(estimate))
+}
+
+// Returns the first step that has an add-back and matches.
+fn first_add_back(trace: Trace, matches: fn(Step) -> Bool) -> read Step? {
+  trace.steps.first_where(step => step.add_back is not none and matches(step))
+}
+
+// Returns the first step that has no add-back, and whose estimate from the reciprocal matches.
+fn first_without_add_back(
   trace: Trace,
   matches: fn(reciprocal.Estimate) -> Bool,
 ) -> (Step, reciprocal.Estimate)? {
@@ -229,10 +258,12 @@ fn first_final(
   if step.choice is :adjusted(estimate) { (step, estimate) } else { none }
 }
 
-fn final_story(width: Width, trace: Trace, lowered: Bool, raised: Bool) -> Text? {
-  (step, _) =
-    try first_final(trace, estimate => estimate.lowered == lowered and estimate.raised == raised)
-  step_story(width, step)
+fn first_adjustment(trace: Trace, lowered: Bool, raised: Bool) -> Step? {
+  (step, _) = try first_without_add_back(trace, estimate => {
+    estimate.lowered == lowered and estimate.raised == raised
+  })
+
+  step
 }
 
 fn spell(width: Width, pair: Pair) -> Text { "{literal(width, pair.0)} {literal(width, pair.1)}" }
@@ -247,53 +278,3 @@ fn wrap_below_top(chain: division.Chain, size: Size) -> Size? {
   index = try chain.first_wrap
   if index < size - 1 { index } else { none }
 }
-
-fn story(width: Width, trace: Trace, matches: fn(Step) -> Bool) -> Text? {
-  step_story(width, try trace.steps.first_where(matches))
-}
-
-// Tells how the step got from its first estimate to its digit.
-fn step_story(width: Width, step: Step) -> Text {
-  var text = choice_story(width, step.choice)
-  if step.add_back is not none {
-    text.add(", added back to give {literal(width, step.digit)}")
-  }
-
-  at(step, text)
-}
-
-fn choice_story(width: Width, choice: Choice) -> Text {
-  tried = literal(width, u64(choice.tried(width)))
-  match choice {
-    :tested(estimate) => {
-      var text = estimated(width, estimate.first)
-      if estimate.corrections() > 0 { text.add(", lowered to {tried}") }
-      text
-    }
-    :adjusted(estimate) => {
-      var text = estimated(width, estimate.first())
-      if estimate.lowered { text.add(", lowered to {literal(width, estimate.whole)}") }
-      if estimate.raised { text.add(", raised to {tried}") }
-      text
-    }
-    :top_words_equal => "took {tried}"
-  }
-}
-
-fn estimated(width: Width, first: i128) -> Text {
-  match first - word.base(width) {
-    0 => "estimated B"
-    1 => "estimated B + 1"
-    else => "estimated {literal(width, u64(first))}"
-  }
-}
-
-fn tested_story(width: Width, trace: Trace, matches: fn(Estimate) -> Bool) -> Text? {
-  story(width, trace, step => step.choice is :tested(estimate) and matches(estimate))
-}
-
-fn add_back_story(width: Width, trace: Trace, matches: fn(Step) -> Bool) -> Text? {
-  story(width, trace, step => step.add_back is not none and matches(step))
-}
-
-fn at(step: Step, detail: Str) -> Text { "digit {step.position}: {detail}" }
