@@ -286,9 +286,9 @@ fn invert(width: Width, divisor: [u64]) -> Inverse {
   proof numbers.parts_of_value(width, divisor, max(divisor.size - 2, 0))
   proof numbers.parts_of_value(width, divisor, divisor.size - 1)
   Inverse {
-    v: invert_head(width, divisor.last_items(2)),
+    v: invert_head(width, reciprocal.head(divisor)),
     of_top_word: invert_head(width, divisor.last_items(1)),
-    wrong_v: reciprocal.miss_tie(width, divisor.last_items(2)),
+    wrong_v: reciprocal.miss_tie(width, reciprocal.head(divisor)),
   }
 }
 

@@ -4,7 +4,7 @@ part proofs/division_events
 import ./division { Estimate, Inverse, Step, Trace }
 import ./events { Event, Finding, Operation, lists, literal, when, words_up_to }
 import ./proofs/numbers
-import ./reciprocal { Pair }
+import ./reciprocal
 import ./step_wording { at, describe }
 import ./word { Width }
 
@@ -162,40 +162,25 @@ fn explain_reciprocal(width: Width, trace: Trace, event: Event) -> Text? {
   claim (result is not none) == trace.run.triggers(event)
 
   inverse = try trace.inverse
-  (size, v) = (trace.divisor.size, literal(width, inverse.v))
-  d: Pair = if size == 1 {
-    (0, trace.divisor[0])
-  } else {
-    (trace.divisor[size - 1], trace.divisor[size - 2])
-  }
+  proof some_reciprocal_step_shows(trace, inverse, event)
 
-  prove is_head(trace, d) by {
-    numbers.parts_of_value(width, trace.divisor, max(size - 2, 0))
-  }
-
-  proof some_reciprocal_step_shows(trace, inverse, d, event)
-
-  head = if size == 1 { literal(width, d.1) } else { spell(width, d) }
-  inverted = "the normalized divisor's head d is {head}, so v is {v}"
-
+  (d, v) = (reciprocal.head(trace.divisor), inverse.v)
   match event {
-    :reciprocal_largest => when(inverse.v == word.all_ones(width), inverted)
-    :reciprocal_zero => when(inverse.v == 0, inverted)
-    :reciprocal_drops_four => when(
-      i128(inverse.v) + 4 == inverse.of_top_word,
-      "{inverted}, down from {literal(width, inverse.of_top_word)}",
-    )
+    :reciprocal_largest => if v == word.all_ones(width) { describe_v(width, d, v) } else { none }
+    :reciprocal_zero => if v == 0 { describe_v(width, d, v) } else { none }
+    :reciprocal_drops_four => {
+      if i128(v) + 4 != inverse.of_top_word { return none }
+      "{describe_v(width, d, v)}, down from {literal(width, inverse.of_top_word)}"
+    }
     :reciprocal_ties => {
       step = try trace.steps.first_where(step => step.tie_misleads and step.add_back is none)
-      wrong_v = literal(width, try inverse.wrong_v)
-      at(step, "v is {v}, but missing the tie makes it {wrong_v}, which gives another digit")
+      (right, wrong) = (literal(width, v), literal(width, try inverse.wrong_v))
+      at(step, "v is {right}, but missing the tie makes it {wrong}, which gives another digit")
     }
     :top_words_equal => {
       step = try trace.steps.first_where(step => step.choice is :top_words_equal)
-      at(
-        step,
-        "the top two words and d are both {head}, so the digit is {literal(width, step.digit)}",
-      )
+      digit = literal(width, step.digit)
+      at(step, "the top two words and d are both {spell(width, d)}, so the digit is {digit}")
     }
     :estimate_wraps => describe(width, try trace.steps.first_where(step => {
       step.choice is :adjusted(estimate) and estimate.whole == word.all_ones(width)
@@ -215,21 +200,21 @@ fn explain_reciprocal(width: Width, trace: Trace, event: Event) -> Text? {
 
     // A tie always lowers the estimate, and only one that was too high stays lowered.
     :lowering_ties => {
-      (step, estimate) =
-        try first_without_add_back(trace, estimate => estimate.tied and not estimate.raised)
+      (step, estimate) = try first_without_add_back(
+        trace,
+        estimate => estimate.lowering_tied and not estimate.raised,
+      )
       "{describe(width, step)}, as r's top word and f are both {literal(width, estimate.fraction)}"
     }
     :raising_ties => {
-      (step, _) = try first_without_add_back(trace, estimate => estimate.rest == d)
-      at(step, "r and d are both {head}, so the digit is raised to {literal(width, step.digit)}")
+      (step, _) = try first_without_add_back(trace, estimate => estimate.raising_tied)
+      digit = literal(width, step.digit)
+      at(step, "r and d are both {spell(width, d)}, so the digit is raised to {digit}")
     }
     :raising_nearly => {
-      (step, estimate) = try first_without_add_back(trace, estimate => {
-        size >= 2 and estimate.rest.0 == d.0 and not estimate.raised
-      })
-
-      r = spell(width, estimate.rest)
-      at(step, "r is {r} and d is {head}, so {literal(width, step.digit)} is kept")
+      (step, estimate) = try first_without_add_back(trace, estimate => estimate.nearly_raised)
+      r = spell(width, [estimate.rest.1, estimate.rest.0])
+      at(step, "r is {r} and d is {spell(width, d)}, so {literal(width, step.digit)} is kept")
     }
 
     else => panic("{event.name} isn't an event of the reciprocal step")
@@ -266,7 +251,14 @@ fn first_adjustment(trace: Trace, lowered: Bool, raised: Bool) -> Step? {
   step
 }
 
-fn spell(width: Width, pair: Pair) -> Text { "{literal(width, pair.0)} {literal(width, pair.1)}" }
+fn describe_v(width: Width, d: [u64], v: u64) -> Text {
+  "the normalized divisor's head d is {spell(width, d)}, so v is {literal(width, v)}"
+}
+
+// Writes a number's words, top word first.
+fn spell(width: Width, words: [u64]) -> Text {
+  words.reversed().map(next => literal(width, next)).join(" ")
+}
 
 // Returns how often D3 lowered the estimate, or 0 if it began at B or above.
 fn corrections_below(base: i128, estimate: Estimate) -> i128 {

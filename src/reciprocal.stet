@@ -12,11 +12,13 @@ pub type Pair = (u64, u64)
 
 // What steps 2 to 4 did.
 pub data Estimate {
-  whole: u64,     // P's high word. The estimate is 1 more, and so can be B
-  fraction: u64,  // P's low word, f
-  tied: Bool,     // r has two words, and step 3 found the top one equal to f
+  whole: u64,           // P's high word. The estimate is 1 more, and so can be B
+  fraction: u64,        // P's low word, f
+  lowering_tied: Bool,  // r has two words, and step 3 found the top one equal to f
   lowered: Bool,
-  rest: Pair,  // r, as step 4 found it
+  rest: Pair,           // r, as step 4 found it
+  raising_tied: Bool,   // step 4 found r equal to d
+  nearly_raised: Bool,  // r has two words, and step 4 found it below d with the same top word
   raised: Bool,
 }
 
@@ -27,9 +29,14 @@ pub spec fn Estimate.records(self, heads: Heads) -> Bool {
   not heads.are_equal()
     and @whole + 1 == heads.estimate()
     and @fraction == heads.f()
-    and @tied == (heads.k == 2 and heads.r() / radix(heads.width) == heads.f())
+    and @lowering_tied == (heads.k == 2 and heads.r() / radix(heads.width) == heads.f())
     and @lowered == heads.lowers()
     and holds(heads.width, @rest, heads.later_r())
+    and @raising_tied == (heads.later_r() == heads.d)
+    and @nearly_raised
+      == (heads.k == 2
+        and heads.later_r() < heads.d
+        and heads.later_r() / radix(heads.width) == heads.d / radix(heads.width))
     and @raised == heads.raises()
 }
 
@@ -47,15 +54,18 @@ pub spec fn heads_of(width: Width, v: u64, u: [u64], d: [u64]) -> Heads {
   Heads { width, k: d.size, d: value(width, d), u: value(width, u), v }
 }
 
+// Returns d: the normalized divisor's top two words, or its only one.
+pub fn head(divisor: [u64]) -> [u64] { divisor.last_items(2) }
+
 // Returns the v of a library that misses the tie in p >= d1, or none if d has no such tie.
 pub fn miss_tie(width: Width, d: [u64]) -> u64? {
-  spec head = value(width, d)
+  spec whole = value(width, d)
   proved require are_words(width, d), 1 <= d.size <= 2, 2 * d[d.size - 1] >= radix(width)
-  claim (result is not none) == has_tie(width, d.size, head)
-  claim if result is some(v) { v == wrong_reciprocal(width, head) }
+  claim (result is not none) == has_tie(width, d.size, whole)
+  claim if result is some(v) { v == wrong_reciprocal(width, whole) }
 
   [d0, d1] = d else return none
-  prove head == number(width, (d1, d0))
+  prove whole == number(width, (d1, d0))
   proof pair_splits(width, (d1, d0))
   if d0 <= d1 { return none }
 
@@ -92,7 +102,16 @@ fn two_by_one(width: Width, v: u64, top: u64, low: u64, d: u64) -> Estimate {
 
   lowered = r > fraction
   rest = if lowered { word.add(width, r, d).0 } else { r }
-  Estimate { whole, fraction, tied: false, lowered, rest: (0, rest), raised: rest >= d }
+  Estimate {
+    whole,
+    fraction,
+    lowering_tied: false,
+    lowered,
+    rest: (0, rest),
+    raising_tied: rest == d,
+    nearly_raised: false,
+    raised: rest >= d,
+  }
 }
 
 fn three_by_two(width: Width, v: u64, top: u64, low: Pair, d: Pair) -> Estimate {
@@ -124,7 +143,18 @@ fn three_by_two(width: Width, v: u64, top: u64, low: Pair, d: Pair) -> Estimate 
   prove lowered == heads.lowers()
   prove holds(width, rest, heads.later_r())
   proof pairs_compare(width, rest, d)
-  Estimate { whole, fraction, tied: r.0 == fraction, lowered, rest, raised: rest >= d }
+  proof pair_splits(width, rest)
+  proof pair_splits(width, d)
+  Estimate {
+    whole,
+    fraction,
+    lowering_tied: r.0 == fraction,
+    lowered,
+    rest,
+    raising_tied: rest == d,
+    nearly_raised: rest.0 == d.0 and rest.1 < d.1,
+    raised: rest >= d,
+  }
 }
 
 // Returns P, which always fits in two words.

@@ -21,9 +21,11 @@ test "a lowering, worked by hand" {
   expect estimate(8, 0x24, [0x60, 1], [0xe0]) == Estimate {
     whole: 1,
     fraction: 0x84,
-    tied: false,
+    lowering_tied: false,
     lowered: true,
     rest: (0, 0x80),
+    raising_tied: false,
+    nearly_raised: false,
     raised: false,
   }
 }
@@ -32,5 +34,5 @@ test "an estimate of B is lowered, even with 64 bits" {
   ones = u64.max_value()
   found = estimate(64, 0, [ones, ones - 1, ones], [ones, ones]) else panic("step 1 doesn't apply")
   expect found.first() == word.base(64) and found.adjusted() == ones
-  expect found.fraction == ones - 1 and not found.tied and found.rest == (ones, ones - 1)
+  expect found.fraction == ones - 1 and not found.lowering_tied and found.rest == (ones, ones - 1)
 }

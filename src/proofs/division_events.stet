@@ -102,13 +102,7 @@ proof fn whole_run_shows(trace: Trace) {
 }
 
 // The test that `explain_reciprocal` makes of each step.
-spec fn reciprocal_shows(
-  trace: Trace,
-  inverse: Inverse,
-  d: Pair,
-  step: Step,
-  event: Event,
-) -> Bool {
+spec fn reciprocal_shows(trace: Trace, inverse: Inverse, step: Step, event: Event) -> Bool {
   base = word.radix(trace.run.width)
   match event {
     :reciprocal_largest => inverse.v == base - 1
@@ -124,36 +118,26 @@ spec fn reciprocal_shows(
       :lowered => estimate.lowered and not estimate.raised
       :raised => not estimate.lowered and estimate.raised
       :lowered_and_raised => estimate.lowered and estimate.raised
-      :lowering_ties => estimate.tied and not estimate.raised
-      :raising_ties => estimate.rest == d
-      :raising_nearly => trace.divisor.size >= 2 and estimate.rest.0 == d.0 and not estimate.raised
+      :lowering_ties => estimate.lowering_tied and not estimate.raised
+      :raising_ties => estimate.raising_tied
+      :raising_nearly => estimate.nearly_raised
       else => false
     }
   }
 }
 
-spec fn is_head(trace: Trace, d: Pair) -> Bool {
-  run = trace.run
-  reciprocal.holds(
-    run.width,
-    d,
-    run.divisor * run.scale() / word.place(run.width, run.n - min(run.n, 2)),
-  )
-}
-
-proof fn reciprocal_step_shows(trace: Trace, inverse: Inverse, d: Pair, index: Int, event: Event) {
-  require trace.inverse == inverse, is_head(trace, d), event.only_in == :reciprocal
+proof fn reciprocal_step_shows(trace: Trace, inverse: Inverse, index: Int, event: Event) {
+  require trace.inverse == inverse, event.only_in == :reciprocal
   require 0 <= index < trace.steps.size
 
   spec pass = trace.run.pass(trace.steps.size - 1 - index)
-  claim reciprocal_shows(trace, inverse, d, trace.steps[index], event) == pass.triggers(event)
+  claim reciprocal_shows(trace, inverse, trace.steps[index], event) == pass.triggers(event)
 
   (step, heads) = (trace.steps[index], pass.heads())
   prove step.records(:reciprocal, pass)
   division.window_follows(trace.run, trace.steps.size - 1 - index)
   division.reciprocal_gives_tried(pass)
   reciprocal.step_is_exact(heads)
-  reciprocal.pair_splits(pass.width, d)
   prove pass.triggers(event) == heads.triggers(event, step.add_back is not none)
   prove (inverse.v + 4 == inverse.of_top_word) == heads.triggers(:reciprocal_drops_four, false) by {
     if pass.n >= 2 {
@@ -164,25 +148,20 @@ proof fn reciprocal_step_shows(trace: Trace, inverse: Inverse, d: Pair, index: I
       )
     }
   }
-
-  if step.choice is :adjusted(estimate) {
-    reciprocal.pair_splits(pass.width, estimate.rest)
-    reciprocal.pairs_compare(pass.width, estimate.rest, d)
-  }
 }
 
-proof fn some_reciprocal_step_shows(trace: Trace, inverse: Inverse, d: Pair, event: Event) {
-  require trace.inverse == inverse, is_head(trace, d), event.only_in == :reciprocal
-  claim (any step in trace.steps { reciprocal_shows(trace, inverse, d, step, event) })
+proof fn some_reciprocal_step_shows(trace: Trace, inverse: Inverse, event: Event) {
+  require trace.inverse == inverse, event.only_in == :reciprocal
+  claim (any step in trace.steps { reciprocal_shows(trace, inverse, step, event) })
     == trace.run.triggers(event)
   claim trace.steps.size > 0
 
   count = trace.steps.size
   prove every i in 0..count {
-    reciprocal_shows(trace, inverse, d, trace.steps[i], event)
+    reciprocal_shows(trace, inverse, trace.steps[i], event)
       == trace.run.pass(count - 1 - i).triggers(event)
   } by {
-    reciprocal_step_shows(trace, inverse, d, i, event)
+    reciprocal_step_shows(trace, inverse, i, event)
   }
 
   prove trace.run.triggers(event) == any j in 0..count { trace.run.pass(j).triggers(event) }
