@@ -6,8 +6,10 @@ part proofs/division
 import big { power }
 import ./division_meanings { Heads, Pass, Run, Sum, has_tie, reciprocal_of, wrong_reciprocal }
 import ./events { Algorithm }
+import ./knuth { KnuthEstimate }
 import ./proofs/numbers
 import ./reciprocal
+import ./windows { is_window, pass_of }
 import ./word { Width, are_words, has_length, place, radix, value, word_at }
 
 pub type Trace {
@@ -60,15 +62,7 @@ pub data Step {
 }
 
 // How D3 chose what D4 multiplies by. The last two are the reciprocal step's ways.
-pub type Choice = tested(Estimate) | adjusted(reciprocal.Estimate) | top_words_equal
-
-// What Knuth's D3 did.
-pub data Estimate {
-  first: i128,          // the top two words over the divisor's top word, which can be B or B + 1
-  corrected: u64,       // what D4 multiplies by
-  tied: Bool,           // the test compared two equal numbers
-  rest_misleads: Bool,  // the rest outgrew a word, and its low word alone would fail the test
-}
+pub type Choice = tested(KnuthEstimate) | adjusted(reciprocal.Estimate) | top_words_equal
 
 // How the carries or borrows moved in one pass over the divisor.
 pub data Chain {
@@ -82,8 +76,6 @@ pub fn Trace.algorithm(self) -> Algorithm {
 
   if @inverse is none { :knuth } else { :reciprocal }
 }
-
-pub fn Estimate.corrections(self) -> i128 { @first - @corrected }
 
 // Returns what D4 multiplies by.
 pub fn Choice.tried(self, width: Width) -> i128 {
@@ -123,13 +115,6 @@ pub spec fn Step.records(self, algorithm: Algorithm, pass: Pass) -> Bool {
     and @digit == pass.digit()
 }
 
-pub spec fn Estimate.records(self, pass: Pass) -> Bool {
-  @first == pass.first()
-    and @corrected == pass.tried()
-    and @tied == pass.ties()
-    and @rest_misleads == pass.rest_misleads()
-}
-
 // The chain is right about the sum's lowest `size` words.
 pub spec fn Chain.records(self, sum: Sum, size: Int) -> Bool {
   0 <= @ripple < max(size, 1)
@@ -148,17 +133,6 @@ pub spec fn run_of(algorithm: Algorithm, width: Width, dividend: [u64], divisor:
     divisor: value(width, divisor),
     n: divisor.size,
   }
-}
-
-spec fn pass_of(width: Width, window: [u64], divisor: [u64]) -> Pass {
-  Pass { width, window: value(width, window), divisor: value(width, divisor), n: divisor.size }
-}
-
-spec fn is_window(width: Width, window: [u64], divisor: [u64]) -> Bool {
-  window.size == divisor.size + 1
-    and are_words(width, window)
-    and are_words(width, divisor)
-    and pass_of(width, window, divisor).is_valid()
 }
 
 pub fn divide(algorithm: Algorithm, width: Width, dividend: [u64], divisor: [u64]) -> Trace {
@@ -250,13 +224,13 @@ fn find_digit(
   claim result.position == position
     and result.records(if inverse is none { :knuth } else { :reciprocal }, pass)
 
-  proof estimate_is_close(pass)
+  proof knuth.estimate_is_close(pass)
   proof reciprocal_gives_tried(pass)
   proof reciprocal.step_fits(pass.heads())
   choice: Choice = if inverse is some(known) {
     choose_by_reciprocal(width, window, divisor, known.v)
   } else {
-    :tested(estimate_digit(width, window, divisor))
+    :tested(knuth.estimate(width, window, divisor))
   }
 
   prove choice.tried(width) == pass.tried()
@@ -301,7 +275,7 @@ fn invert_head(width: Width, d: [u64]) -> u64 {
   ones = word.all_ones(width)
   window = List.filled_by(d.size + 1, index => if index == 0 { ones } else { ones - d[index - 1] })
   proof window_gives_reciprocal(width, window, d)
-  estimate_digit(width, window, d).corrected
+  knuth.estimate(width, window, d).corrected
 }
 
 // D3, as the reciprocal step.
@@ -331,64 +305,6 @@ fn misleads(width: Width, window: [u64], divisor: [u64], inverse: Inverse, tried
   wrong_v = inverse.wrong_v else return false
   proof reciprocal.wrong_step_fits(heads)
   choose_by_reciprocal(width, window, divisor, wrong_v).tried(width) != tried
-}
-
-// D3. Knuth calls the guess q-hat, and the rest r-hat.
-fn estimate_digit(width: Width, window: [u64], divisor: [u64]) -> Estimate {
-  proved require is_window(width, window, divisor)
-  spec pass = pass_of(width, window, divisor)
-  claim result.records(pass)
-
-  proof heads_are_top_words(width, window, divisor)
-  size = divisor.size
-  (high, low, top) = (window[size], window[size - 1], divisor[size - 1])
-  base = word.base(width)
-  (first, first_rest) = if high < top {
-    (quotient, remainder) = word.divide(width, high, low, top)
-    (i128(quotient), remainder)
-  } else {
-    (base + low / top, low % top)  // The window is below B times the divisor, so high equals top.
-  }
-
-  prove first >= 0 and first * top + first_rest == pass.window_head(1) and first_rest < top
-  proof division_is_unique(pass.window_head(1), top, first, first_rest)
-
-  // With one word, the guess is exact and there's nothing to test it against.
-  if size == 1 {
-    return Estimate { first, corrected: u64(first), tied: false, rest_misleads: false }
-  }
-
-  (third, second) = (window[size - 2], divisor[size - 2])
-  var guess = first, rest = first_rest
-  proof test_in_words(width, window, divisor, first + 1)
-  loop {
-    invariant 0 <= guess <= first and rest < base and rest == pass.rest(guess)
-    invariant guess + 1 >= base or pass.margin(guess + 1) < 0
-
-    proof test_in_words(width, window, divisor, guess)
-    if guess < base {
-      product = word.multiply(width, u64(guess), second)
-      proof pairs_compare(base, product, (rest, third))
-      if product <= (rest, third) {
-        proof guess_is_tried(pass, guess)
-        tied = product == (rest, third)
-        return Estimate { first, corrected: u64(guess), tied, rest_misleads: false }
-      }
-    }
-
-    guess -= 1
-    (low_rest, overflowed) = word.add(width, rest, top)
-    if overflowed {
-      proof test_in_words(width, window, divisor, guess)
-      proof guess_is_tried(pass, guess)
-      proof division_is_unique(pass.rest(guess), base, 1, low_rest)
-      proof pairs_compare(base, word.multiply(width, u64(guess), second), (low_rest, third))
-      rest_misleads = word.multiply(width, u64(guess), second) > (low_rest, third)
-      return Estimate { first, corrected: u64(guess), tied: false, rest_misleads }
-    }
-
-    rest = low_rest
-  }
 }
 
 // D4. The product's carry and the subtraction's borrow are kept apart.
@@ -430,7 +346,7 @@ fn subtract_multiple(width: Width, edit window: [u64], divisor: [u64], digit: u6
     window[index] = difference
     borrow = starts | passes
 
-    proof numbers.step_fits(radix(width), digit, factor, 0, carry_in, carry, subtrahend)
+    proof numbers.high_word_fits(radix(width), digit, factor, 0, carry_in, carry, subtrahend)
     prove difference - radix(width) * Int(borrow) == before[index] - subtrahend - Int(borrow_in)
     proof numbers.prefix_grows(width, window, index)
     proof numbers.prefix_grows(width, old window, index)

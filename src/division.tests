@@ -36,7 +36,7 @@ test "an add-back, worked by hand" {
 
   step = trace.steps[1]
   expect step.choice
-    == :tested(Estimate { first: 8, corrected: 8, tied: true, rest_misleads: false })
+    == :tested(KnuthEstimate { first: 8, corrected: 8, tied: true, rest_misleads: false })
   expect step.subtraction == Chain { ripple: 2, escapes: true }
   expect step.add_back == Chain { ripple: 0, escapes: true }  // 0xfff8 + 0x801
 

@@ -1,8 +1,9 @@
 // Explains the events that only happen with Knuth's own D3.
 part proofs/knuth_events
 
-import ./division { Estimate, Step, Trace }
+import ./division { Step, Trace }
 import ./events { Event, literal }
+import ./knuth { KnuthEstimate }
 import ./step_wording { at, describe }
 import ./word { Width }
 
@@ -44,11 +45,11 @@ fn first_step_with(base: i128, trace: Trace, event: Event) -> read Step? {
   }
 }
 
-fn first_where(trace: Trace, matches: fn(Step, Estimate) -> Bool) -> read Step? {
+fn first_where(trace: Trace, matches: fn(Step, KnuthEstimate) -> Bool) -> read Step? {
   trace.steps.first_where(step => step.choice is :tested(estimate) and matches(step, estimate))
 }
 
 // Returns how often D3 lowered the estimate, or 0 if it began at B or above.
-fn corrections_below(base: i128, estimate: Estimate) -> i128 {
+fn corrections_below(base: i128, estimate: KnuthEstimate) -> i128 {
   if estimate.first < base { estimate.corrections() } else { 0 }
 }

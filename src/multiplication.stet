@@ -138,7 +138,7 @@ fn add_row(
 
     prove carry * radix(width) + sum == factor * digit + before[index] + carry_in
     proof step_agrees(width, old total, multiplicand, digit, index, high, low, carry - high, sum)
-    proof numbers.step_fits(radix(width), factor, digit, before[index], carry_in, carry, sum)
+    proof numbers.high_word_fits(radix(width), factor, digit, before[index], carry_in, carry, sum)
     proof numbers.prefix_grows(width, total, index)
     proof numbers.prefix_grows(width, old total, index)
     proof numbers.prefix_grows(width, multiplicand, index)

@@ -142,7 +142,7 @@ fn three_by_two(width: Width, v: u64, top: u64, low: Pair, d: Pair) -> Estimate 
   // These steps make the proof much quicker.
   prove lowered == heads.lowers()
   prove holds(width, rest, heads.later_r())
-  proof pairs_compare(width, rest, d)
+  proof numbers.pairs_compare(b, d, rest)
   proof pair_splits(width, rest)
   proof pair_splits(width, d)
   Estimate {

@@ -27,7 +27,6 @@ proof fn step_shows(trace: Trace, index: Int, event: Event) {
   pass = trace.run.pass(position)
   prove trace.steps[index].records(trace.run.algorithm, pass)
   division.window_follows(trace.run, position)
-  division.first_is_bounded(pass)
   division.reciprocal_gives_tried(pass)
   prove trace.steps[index].choice.tried(pass.width) == pass.tried()
   prove every i in 0..pass.n {

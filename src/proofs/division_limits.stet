@@ -3,6 +3,7 @@ import big { power }
 import ../division
 import ../division_meanings { Pass, Run }
 import ../events { Event }
+import ../knuth
 import ../reciprocal
 import ../word { place, radix, word_at }
 import ./numbers
@@ -83,7 +84,7 @@ proof fn knuth_needs(run: Run, position: Int, event: Event) {
 
   pass = run.pass(position)
   division.window_follows(run, position)
-  division.estimate_is_close(pass)
+  knuth.estimate_is_close(pass)
   small_estimate_is_close(pass)
   prove if run.width <= 2 { radix(run.width) == 2 * run.width }
   prove not pass.subtraction().wraps(0)
@@ -119,7 +120,7 @@ proof fn first_digit_is_small(run: Run) {
   claim 2 * pass.first() * (pass.divisor % base) <= base * base - 2 * (pass.divisor % base)
 
   division.shift_normalizes(run)
-  division.first_is_bounded(pass)
+  knuth.first_is_bounded(pass)
 
   below = place(run.width, run.m - run.n)
   numbers.places_multiply(run.width, run.m - run.n, run.n)
@@ -199,14 +200,14 @@ proof fn twice_needs(run: Run, position: Int) {
 
   division.window_follows(run, position + 1)
   division.window_follows(run, position)
-  division.estimate_is_close(higher)
-  division.estimate_is_close(lower)
+  knuth.estimate_is_close(higher)
+  knuth.estimate_is_close(lower)
   (base, unit, divisor) = (radix(run.width), place(run.width, run.n - 2), higher.divisor)
   low = divisor % unit
   deficit = higher.tried() * divisor - higher.window
 
   prove deficit <= higher.tried() * low by {
-    division.heads_overestimate(higher, 2)
+    knuth.heads_overestimate(higher, 2)
     mul_monotonic(higher.tried() * higher.divisor_head(2), higher.window_head(2), unit)
     big.multiply_both_sides(higher.tried(), divisor, higher.divisor_head(2) * unit + low)
   }

@@ -29,7 +29,7 @@ proof fn knuth_step_shows(trace: Trace, index: Int, event: Event) {
   pass = trace.run.pass(position)
   prove trace.steps[index].records(:knuth, pass)
   division.window_follows(trace.run, position)
-  division.first_is_bounded(pass)
+  knuth.first_is_bounded(pass)
 }
 
 proof fn some_knuth_step_shows(trace: Trace, event: Event) {

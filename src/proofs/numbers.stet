@@ -119,8 +119,15 @@ pub proof fn top_word(width: Width, words: [u64]) {
   claim has_length(width, value(width, words), words.size) == (words[words.size - 1] != 0)
 }
 
+// Comparing two pairs of words is comparing the numbers that they stand for.
+pub proof fn pairs_compare(base: Int, a: (u64, u64), b: (u64, u64)) {
+  require a.1 < base, b.1 < base
+  claim (a <= b) == (a.0 * base + a.1 <= b.0 * base + b.1)
+  claim (a == b) == (a.0 * base + a.1 == b.0 * base + b.1)
+}
+
 // A product of two words, plus two more words, fits in two words.
-pub proof fn step_fits(base: Int, a: Int, b: Int, c: Int, d: Int, high: Int, low: Int) {
+pub proof fn high_word_fits(base: Int, a: Int, b: Int, c: Int, d: Int, high: Int, low: Int) {
   require 0 <= a < base, 0 <= b < base, c < base, d < base, low >= 0
   require high * base + low == a * b + c + d
   claim high < base

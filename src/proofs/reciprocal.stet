@@ -204,12 +204,6 @@ pub proof fn pair_splits(width: Width, pair: Pair) {
   claim 0 <= whole < place(width, 2)
 }
 
-pub proof fn pairs_compare(width: Width, a: Pair, b: Pair) {
-  require is_pair(width, a), is_pair(width, b)
-  claim (a >= b) == (number(width, a) >= number(width, b))
-  claim (a == b) == (number(width, a) == number(width, b))
-}
-
 proof fn heads_in_words(width: Width, v: u64, u: [u64], d: [u64]) {
   require 1 <= d.size <= 2, u.size == d.size + 1, are_words(width, u), are_words(width, d)
 
@@ -222,7 +216,9 @@ proof fn heads_in_words(width: Width, v: u64, u: [u64], d: [u64]) {
   }
 
   numbers.parts_of_value(width, u, 1)
-  if d.size == 2 { pairs_compare(width, (u[2], u[1]), (d[1], d[0])) }
+  if d.size == 2 {
+    numbers.pairs_compare(radix(width), (u[2], u[1]), (d[1], d[0]))
+  }
 }
 
 proof fn p_in_words(heads: Heads, top: Int, second: Int) {
