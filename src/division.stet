@@ -4,21 +4,21 @@
 part proofs/division
 
 import big { power }
-import ./division_meanings { Heads, Pass, Run, Sum, has_tie, reciprocal_of, wrong_reciprocal }
+import ./division_meanings { Pass, Run, Sum }
 import ./events { Algorithm }
 import ./knuth { KnuthEstimate }
 import ./proofs/numbers
-import ./reciprocal
+import ./reciprocal as reciprocal_step { Reciprocal, ReciprocalEstimate }
 import ./windows { is_window, pass_of }
 import ./word { Width, are_words, has_length, place, radix, value, word_at }
 
 pub type Trace {
   pub readonly run: ProofOnly<Run>,
-  pub readonly shift: Int,          // how many bits D1 shifted both operands by
-  pub readonly spill: u64,          // the word that the shift added on top of the dividend
-  pub readonly divisor: List<u64>,  // after the shift
-  pub readonly inverse: Inverse?,   // none with Knuth's D3
-  pub readonly steps: List<Step>,   // in the order they ran, so the top digit is first
+  pub readonly shift: Int,               // how many bits D1 shifted both operands by
+  pub readonly spill: u64,               // the word that the shift added on top of the dividend
+  pub readonly divisor: List<u64>,       // after the shift
+  pub readonly reciprocal: Reciprocal?,  // none with Knuth's D3
+  pub readonly steps: List<Step>,        // in the order they ran, so the top digit is first
   pub readonly quotient: List<u64>,
   pub readonly remainder: List<u64>,
 }
@@ -32,9 +32,9 @@ pub type Trace {
     and @spill == @run.dividend * @run.scale() / place(@run.width, @run.m)
   claim @divisor.size == @run.n and are_words(@run.width, @divisor)
   claim value(@run.width, @divisor) == @run.divisor * @run.scale()
-  claim if @inverse is some(inverse) {
+  claim if @reciprocal is some(reciprocal) {
     @run.algorithm is :reciprocal
-      and inverse.records(@run.width, @run.divisor * @run.scale(), @run.n)
+      and reciprocal.records(@run.width, @run.divisor * @run.scale(), @run.n)
   } else {
     @run.algorithm is :knuth
   }
@@ -44,25 +44,20 @@ pub type Trace {
     step.position == @run.m - @run.n - i and step.records(@run.algorithm, @run.pass(step.position))
   }
 
-// The reciprocal v, and what it would be for the divisor's top word alone.
-pub data Inverse {
-  v: u64,
-  of_top_word: u64,
-  wrong_v: u64? = none,  // if working out v meets a tie, what a library that misses it gets
-}
-
 // The work for one quotient digit.
 pub data Step {
   position: Size,
   choice: Choice,
-  tie_misleads: Bool,  // with the inverse's wrong v, D3 would have chosen another digit
+  tie_misleads: Bool,  // with the reciprocal's wrong v, D3 would have chosen another digit
   subtraction: Chain,
   add_back: Chain?,
   digit: u64,
 }
 
-// How D3 chose what D4 multiplies by. The last two are the reciprocal step's ways.
-pub type Choice = tested(KnuthEstimate) | adjusted(reciprocal.Estimate) | top_words_equal
+// How D3 chose what D4 multiplies by, in each algorithm.
+pub type Choice =
+  | knuth(KnuthEstimate)
+  | reciprocal(ReciprocalEstimate?)  // none if the top words were equal, as in step 1
 
 // How the carries or borrows moved in one pass over the divisor.
 pub data Chain {
@@ -74,32 +69,22 @@ pub data Chain {
 pub fn Trace.algorithm(self) -> Algorithm {
   claim result == @run.algorithm
 
-  if @inverse is none { :knuth } else { :reciprocal }
+  if @reciprocal is none { :knuth } else { :reciprocal }
 }
 
 // Returns what D4 multiplies by.
 pub fn Choice.tried(self, width: Width) -> i128 {
   match self {
-    :tested(estimate) => estimate.corrected
-    :adjusted(estimate) => estimate.adjusted()
-    :top_words_equal => word.all_ones(width)
+    :knuth(estimate) => estimate.corrected
+    :reciprocal(estimate) => reciprocal_step.digit(width, estimate)
   }
-}
-
-pub spec fn Inverse.records(self, width: Width, divisor: Int, n: Int) -> Bool {
-  k = min(n, 2)
-  d = divisor / place(width, n - k)
-  @v == reciprocal_of(width, k, d)
-    and @of_top_word == reciprocal_of(width, 1, divisor / place(width, n - 1))
-    and (@wrong_v is not none) == has_tie(width, k, d)
-    and if @wrong_v is some(v) { v == wrong_reciprocal(width, d) }
 }
 
 pub spec fn Choice.records(self, algorithm: Algorithm, pass: Pass) -> Bool {
   match self {
-    :tested(estimate) => algorithm is :knuth and estimate.records(pass)
-    :adjusted(estimate) => algorithm is :reciprocal and estimate.records(pass.heads())
-    :top_words_equal => algorithm is :reciprocal and pass.heads().are_equal()
+    :knuth(estimate) => algorithm is :knuth and estimate.records(pass)
+    :reciprocal(estimate) =>
+      algorithm is :reciprocal and reciprocal_step.records(estimate, pass.heads())
   }
 }
 
@@ -159,7 +144,11 @@ pub fn divide(algorithm: Algorithm, width: Width, dividend: [u64], divisor: [u64
   var rest = shift_left(width, dividend, shift)
   spill = rest[dividend.size]
   proof numbers.top_word(width, normalized)
-  inverse: Inverse? = if algorithm is :reciprocal { invert(width, normalized) } else { none }
+  reciprocal: Reciprocal? = if algorithm is :reciprocal {
+    Reciprocal(width, normalized)
+  } else {
+    none
+  }
 
   spec start = rest
   spec shifted = run.dividend * run.scale()
@@ -181,7 +170,7 @@ pub fn divide(algorithm: Algorithm, width: Width, dividend: [u64], divisor: [u64
     proof numbers.lowest_word_splits(width, rest[position..position + size + 1])
     prove pass_of(width, rest[position..position + size + 1], normalized) == run.pass(position)
     edit window = rest[position..position + size + 1]
-    steps.push(find_digit(width, edit window, normalized, inverse, position))
+    steps.push(find_digit(width, edit window, normalized, reciprocal, position))
   }
 
   quotient = steps.map(step => step.digit).reversed()
@@ -198,7 +187,7 @@ pub fn divide(algorithm: Algorithm, width: Width, dividend: [u64], divisor: [u64
     shift,
     spill,
     divisor: normalized,
-    inverse,
+    reciprocal,
     steps,
     quotient,
     remainder,
@@ -210,11 +199,11 @@ fn find_digit(
   width: Width,
   edit window: [u64],
   divisor: [u64],
-  inverse: Inverse?,
+  reciprocal: Reciprocal?,
   position: Size,
 ) -> Step {
   proved require is_window(width, window, divisor)
-  proved require if inverse is some(known) {
+  proved require if reciprocal is some(known) {
     known.records(width, value(width, divisor), divisor.size)
   }
 
@@ -222,20 +211,20 @@ fn find_digit(
   claim are_words(width, window)
   claim value(width, window[..divisor.size]) == pass.window % pass.divisor
   claim result.position == position
-    and result.records(if inverse is none { :knuth } else { :reciprocal }, pass)
+    and result.records(if reciprocal is none { :knuth } else { :reciprocal }, pass)
 
   proof knuth.estimate_is_close(pass)
-  proof reciprocal_gives_tried(pass)
-  proof reciprocal.step_fits(pass.heads())
-  choice: Choice = if inverse is some(known) {
-    choose_by_reciprocal(width, window, divisor, known.v)
+  proof reciprocal_step.agrees_with_knuth(pass)
+  proof reciprocal_step.fits_in_words(pass.heads())
+  choice: Choice = if reciprocal is some(known) {
+    :reciprocal(known.estimate(width, window, divisor))
   } else {
-    :tested(knuth.estimate(width, window, divisor))
+    :knuth(knuth.estimate(width, window, divisor))
   }
 
   prove choice.tried(width) == pass.tried()
   tried = u64(choice.tried(width))
-  tie_misleads = inverse is some(known) and misleads(width, window, divisor, known, tried)
+  tie_misleads = reciprocal is some(known) and known.tie_misleads(width, window, divisor, tried)
   subtraction = subtract_multiple(width, edit window, divisor, tried)
   proof numbers.value_is_below(width, window)
   prove subtraction.escapes == (pass.tried() > pass.digit()) by {
@@ -250,61 +239,6 @@ fn find_digit(
   add_back = add_divisor(width, edit window, divisor)
   prove value(width, window) == pass.window % pass.divisor
   Step { position, choice, tie_misleads, subtraction, add_back, digit: tried - 1 }
-}
-
-fn invert(width: Width, divisor: [u64]) -> Inverse {
-  proved require are_words(width, divisor), divisor.size >= 1
-  proved require 2 * divisor[divisor.size - 1] >= radix(width)
-  claim result.records(width, value(width, divisor), divisor.size)
-
-  proof numbers.parts_of_value(width, divisor, max(divisor.size - 2, 0))
-  proof numbers.parts_of_value(width, divisor, divisor.size - 1)
-  Inverse {
-    v: invert_head(width, reciprocal.head(divisor)),
-    of_top_word: invert_head(width, divisor.last_items(1)),
-    wrong_v: reciprocal.miss_tie(width, reciprocal.head(divisor)),
-  }
-}
-
-// The reciprocal is B^(k + 1) - 1 - B * d over d. That's one digit, and with a divisor this short,
-// Knuth's D3 finds it exactly.
-fn invert_head(width: Width, d: [u64]) -> u64 {
-  proved require are_words(width, d), 1 <= d.size <= 2, 2 * d[d.size - 1] >= radix(width)
-  claim result == reciprocal_of(width, d.size, value(width, d))
-
-  ones = word.all_ones(width)
-  window = List.filled_by(d.size + 1, index => if index == 0 { ones } else { ones - d[index - 1] })
-  proof window_gives_reciprocal(width, window, d)
-  knuth.estimate(width, window, d).corrected
-}
-
-// D3, as the reciprocal step.
-fn choose_by_reciprocal(width: Width, window: [u64], divisor: [u64], v: u64) -> Choice {
-  spec heads = Heads { ..pass_of(width, window, divisor).heads(), v }
-  proved require is_window(width, window, divisor), heads.fit_in_words()
-  claim if result is :adjusted(estimate) {
-    estimate.records(heads)
-  } else {
-    result is :top_words_equal and heads.are_equal()
-  }
-
-  low = max(divisor.size - 2, 0)
-  proof heads_are_slices(width, window, divisor, low, v)
-  :adjusted(
-    reciprocal.estimate(width, v, window[low..], divisor[low..]) else return :top_words_equal
-  )
-}
-
-// Returns whether a library that misses the reciprocal's tie would give D4 another digit.
-fn misleads(width: Width, window: [u64], divisor: [u64], inverse: Inverse, tried: u64) -> Bool {
-  spec heads = pass_of(width, window, divisor).heads()
-  proved require is_window(width, window, divisor), heads.is_valid(), tried == heads.digit()
-  proved require inverse.records(width, value(width, divisor), divisor.size)
-  claim result == heads.tie_misleads()
-
-  wrong_v = inverse.wrong_v else return false
-  proof reciprocal.wrong_step_fits(heads)
-  choose_by_reciprocal(width, window, divisor, wrong_v).tried(width) != tried
 }
 
 // D4. The product's carry and the subtraction's borrow are kept apart.

@@ -36,7 +36,7 @@ test "an add-back, worked by hand" {
 
   step = trace.steps[1]
   expect step.choice
-    == :tested(KnuthEstimate { first: 8, corrected: 8, tied: true, rest_misleads: false })
+    == :knuth(KnuthEstimate { first: 8, corrected: 8, tied: true, rest_misleads: false })
   expect step.subtraction == Chain { ripple: 2, escapes: true }
   expect step.add_back == Chain { ripple: 0, escapes: true }  // 0xfff8 + 0x801
 
@@ -48,16 +48,16 @@ test "an add-back, worked by hand" {
 test "an estimate of B + 1 is corrected twice, even with 64 bits" {
   ones = u64.max_value()
   trace = divide(:knuth, 64, [0, ones - 1, 1 << 63], [ones, 1 << 63])
-  :tested(estimate) = trace.steps[1].choice else panic("it isn't Knuth's D3")
+  :knuth(estimate) = trace.steps[1].choice else panic("it isn't Knuth's D3")
   expect estimate.first == word.base(64) + 1 and estimate.corrected == ones
 }
 
 test "the reciprocal is that of the divisor's top two words, after the shift" {
-  expect divide(:reciprocal, 8, [0, 0, 1], [0x80, 0xe8, 0x40]).inverse
-    == Inverse { v: 0xf8, of_top_word: 0xfc }
-  expect divide(:reciprocal, 64, [1], [1]).inverse?.v == u64.max_value()
-  expect divide(:reciprocal, 64, [1], [u64.max_value()]).inverse?.v == 1
-  expect divide(:knuth, 64, [1], [1]).inverse is none
+  expect divide(:reciprocal, 8, [0, 0, 1], [0x80, 0xe8, 0x40]).reciprocal
+    == Reciprocal { v: 0xf8, of_top_word: 0xfc }
+  expect divide(:reciprocal, 64, [1], [1]).reciprocal?.v == u64.max_value()
+  expect divide(:reciprocal, 64, [1], [u64.max_value()]).reciprocal?.v == 1
+  expect divide(:knuth, 64, [1], [1]).reciprocal is none
 }
 
 test "both operands are shifted, and the remainder is shifted back" {

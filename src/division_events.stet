@@ -6,6 +6,7 @@ import ./division { Chain, Step, Trace }
 import ./events { Event, Finding, Operation, lists, literal, when, words_up_to }
 import ./knuth_events
 import ./proofs/numbers
+import ./reciprocal
 import ./reciprocal_events
 import ./step_wording { at, describe }
 import ./word { Width }

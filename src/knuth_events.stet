@@ -46,7 +46,7 @@ fn first_step_with(base: i128, trace: Trace, event: Event) -> read Step? {
 }
 
 fn first_where(trace: Trace, matches: fn(Step, KnuthEstimate) -> Bool) -> read Step? {
-  trace.steps.first_where(step => step.choice is :tested(estimate) and matches(step, estimate))
+  trace.steps.first_where(step => step.choice is :knuth(estimate) and matches(step, estimate))
 }
 
 // Returns how often D3 lowered the estimate, or 0 if it began at B or above.

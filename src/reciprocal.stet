@@ -1,17 +1,27 @@
 // The reference reciprocal step, which can take the place of D3: Möller and Granlund's division of
 // two words by one, or of three by two (Improved division by invariant integers, 2011).
+// NOTES.md spells out its four steps, and defines k, d, v, U, P, f and r.
 part proofs/reciprocal
 
 import big
-import ./division_meanings { Heads, has_tie, wrong_reciprocal }
+import ./division_meanings { Heads, Pass, has_tie, reciprocal_of, wrong_reciprocal }
+import ./knuth
 import ./proofs/numbers
+import ./windows { is_window, pass_of }
 import ./word { Width, are_words, place, radix, value }
 
 // A high word and a low word. With a divisor of one word, the high words of d and r are 0.
 pub type Pair = (u64, u64)
 
+// What's worked out once for a divisor.
+pub data Reciprocal {
+  v: u64,
+  of_top_word: u64,      // what v would be for the divisor's top word alone
+  wrong_v: u64? = none,  // if working out v meets a tie, what a library that misses it gets
+}
+
 // What steps 2 to 4 did.
-pub data Estimate {
+pub data ReciprocalEstimate {
   whole: u64,           // P's high word. The estimate is 1 more, and so can be B
   fraction: u64,        // P's low word, f
   lowering_tied: Bool,  // r has two words, and step 3 found the top one equal to f
@@ -22,10 +32,23 @@ pub data Estimate {
   raised: Bool,
 }
 
-pub fn Estimate.first(self) -> i128 { i128(@whole) + 1 }
-pub fn Estimate.adjusted(self) -> i128 { @first() - Int(@lowered) + Int(@raised) }
+pub fn ReciprocalEstimate.first(self) -> i128 { i128(@whole) + 1 }
+pub fn ReciprocalEstimate.adjusted(self) -> i128 { @first() - Int(@lowered) + Int(@raised) }
 
-pub spec fn Estimate.records(self, heads: Heads) -> Bool {
+pub spec fn Reciprocal.records(self, width: Width, divisor: Int, n: Int) -> Bool {
+  k = min(n, 2)
+  d = divisor / place(width, n - k)
+  @v == reciprocal_of(width, k, d)
+    and @of_top_word == reciprocal_of(width, 1, divisor / place(width, n - 1))
+    and (@wrong_v is not none) == has_tie(width, k, d)
+    and if @wrong_v is some(v) { v == wrong_reciprocal(width, d) }
+}
+
+pub spec fn records(estimate: ReciprocalEstimate?, heads: Heads) -> Bool {
+  if estimate is some(found) { found.records(heads) } else { heads.are_equal() }
+}
+
+pub spec fn ReciprocalEstimate.records(self, heads: Heads) -> Bool {
   not heads.are_equal()
     and @whole + 1 == heads.estimate()
     and @fraction == heads.f()
@@ -40,25 +63,51 @@ pub spec fn Estimate.records(self, heads: Heads) -> Bool {
     and @raised == heads.raises()
 }
 
-pub spec fn is_pair(width: Width, pair: Pair) -> Bool {
+spec fn is_pair(width: Width, pair: Pair) -> Bool {
   pair.0 < radix(width) and pair.1 < radix(width)
 }
 
-pub spec fn number(width: Width, pair: Pair) -> Int { pair.0 * radix(width) + pair.1 }
+spec fn number(width: Width, pair: Pair) -> Int { pair.0 * radix(width) + pair.1 }
 
-pub spec fn holds(width: Width, pair: Pair, whole: Int) -> Bool {
+spec fn holds(width: Width, pair: Pair, whole: Int) -> Bool {
   is_pair(width, pair) and number(width, pair) == whole
 }
 
-pub spec fn heads_of(width: Width, v: u64, u: [u64], d: [u64]) -> Heads {
+spec fn heads_of(width: Width, v: u64, u: [u64], d: [u64]) -> Heads {
   Heads { width, k: d.size, d: value(width, d), u: value(width, u), v }
 }
 
 // Returns d: the normalized divisor's top two words, or its only one.
 pub fn head(divisor: [u64]) -> [u64] { divisor.last_items(2) }
 
+pub fn Reciprocal.new(width: Width, divisor: [u64]) -> Reciprocal {
+  proved require are_words(width, divisor), divisor.size >= 1
+  proved require 2 * divisor[divisor.size - 1] >= radix(width)
+  claim result.records(width, value(width, divisor), divisor.size)
+
+  proof numbers.parts_of_value(width, divisor, max(divisor.size - 2, 0))
+  proof numbers.parts_of_value(width, divisor, divisor.size - 1)
+  Reciprocal {
+    v: find_v(width, head(divisor)),
+    of_top_word: find_v(width, divisor.last_items(1)),
+    wrong_v: find_wrong_v(width, head(divisor)),
+  }
+}
+
+// The reciprocal is B^(k + 1) - 1 - B * d over d. That's one digit, and with a divisor this short,
+// Knuth's D3 finds it exactly.
+fn find_v(width: Width, d: [u64]) -> u64 {
+  proved require are_words(width, d), 1 <= d.size <= 2, 2 * d[d.size - 1] >= radix(width)
+  claim result == reciprocal_of(width, d.size, value(width, d))
+
+  ones = word.all_ones(width)
+  window = List.filled_by(d.size + 1, index => if index == 0 { ones } else { ones - d[index - 1] })
+  proof window_gives_reciprocal(width, window, d)
+  knuth.estimate(width, window, d).corrected
+}
+
 // Returns the v of a library that misses the tie in p >= d1, or none if d has no such tie.
-pub fn miss_tie(width: Width, d: [u64]) -> u64? {
+fn find_wrong_v(width: Width, d: [u64]) -> u64? {
   spec whole = value(width, d)
   proved require are_words(width, d), 1 <= d.size <= 2, 2 * d[d.size - 1] >= radix(width)
   claim (result is not none) == has_tie(width, d.size, whole)
@@ -76,12 +125,51 @@ pub fn miss_tie(width: Width, d: [u64]) -> u64? {
   if rest == 0 { v } else { none }
 }
 
-// Returns none if step 1 applies, so that the digit is B - 1.
-pub fn estimate(width: Width, v: u64, u: [u64], d: [u64]) -> Estimate? {
+// D3. Returns none if step 1 applies.
+pub fn Reciprocal.estimate(
+  self,
+  width: Width,
+  window: [u64],
+  divisor: [u64],
+) -> ReciprocalEstimate? {
+  spec heads = Heads { ..pass_of(width, window, divisor).heads(), v: @v }
+  proved require is_window(width, window, divisor), heads.fit_in_words()
+  claim records(result, heads)
+
+  low = max(divisor.size - 2, 0)
+  proof heads_are_slices(width, window, divisor, low, @v)
+  estimate_heads(width, @v, window[low..], divisor[low..])
+}
+
+// Returns what D4 multiplies by.
+pub fn digit(width: Width, estimate: ReciprocalEstimate?) -> i128 {
+  if estimate is some(found) { found.adjusted() } else { word.all_ones(width) }
+}
+
+// Returns whether a library that misses the tie in working out v would give D4 another digit.
+pub fn Reciprocal.tie_misleads(
+  self,
+  width: Width,
+  window: [u64],
+  divisor: [u64],
+  tried: u64,
+) -> Bool {
+  spec heads = pass_of(width, window, divisor).heads()
+  proved require is_window(width, window, divisor), heads.is_valid(), tried == heads.digit()
+  proved require @records(width, value(width, divisor), divisor.size)
+  claim result == heads.tie_misleads()
+
+  wrong = Reciprocal { ..self, v: @wrong_v else return false }
+  proof fits_in_words_with_wrong_v(heads)
+  digit(width, wrong.estimate(width, window, divisor)) != tried
+}
+
+// Steps 1 to 4.
+fn estimate_heads(width: Width, v: u64, u: [u64], d: [u64]) -> ReciprocalEstimate? {
   spec heads = heads_of(width, v, u, d)
   proved require u.size == d.size + 1, are_words(width, u), are_words(width, d)
   proved require heads.fit_in_words()
-  claim if result is some(estimate) { estimate.records(heads) } else { heads.are_equal() }
+  claim records(result, heads)
 
   proof heads_in_words(width, v, u, d)
   if u[1..] == d { return none }
@@ -89,7 +177,7 @@ pub fn estimate(width: Width, v: u64, u: [u64], d: [u64]) -> Estimate? {
   three_by_two(width, v, u[2], (u[1], u[0]), (d[1], d[0]))
 }
 
-fn two_by_one(width: Width, v: u64, top: u64, low: u64, d: u64) -> Estimate {
+fn two_by_one(width: Width, v: u64, top: u64, low: u64, d: u64) -> ReciprocalEstimate {
   spec heads = Heads { width, k: 1, d, u: top * radix(width) + low, v }
   proved require heads.fit_in_words(), top < d, low < radix(width)
   claim result.records(heads)
@@ -102,7 +190,7 @@ fn two_by_one(width: Width, v: u64, top: u64, low: u64, d: u64) -> Estimate {
 
   lowered = r > fraction
   rest = if lowered { word.add(width, r, d).0 } else { r }
-  Estimate {
+  ReciprocalEstimate {
     whole,
     fraction,
     lowering_tied: false,
@@ -114,7 +202,7 @@ fn two_by_one(width: Width, v: u64, top: u64, low: u64, d: u64) -> Estimate {
   }
 }
 
-fn three_by_two(width: Width, v: u64, top: u64, low: Pair, d: Pair) -> Estimate {
+fn three_by_two(width: Width, v: u64, top: u64, low: Pair, d: Pair) -> ReciprocalEstimate {
   spec b = radix(width)
   spec heads = Heads { width, k: 2, d: number(width, d), u: top * b * b + number(width, low), v }
   proved require is_pair(width, low), is_pair(width, d), top < b
@@ -145,7 +233,7 @@ fn three_by_two(width: Width, v: u64, top: u64, low: Pair, d: Pair) -> Estimate 
   proof numbers.pairs_compare(b, d, rest)
   proof pair_splits(width, rest)
   proof pair_splits(width, d)
-  Estimate {
+  ReciprocalEstimate {
     whole,
     fraction,
     lowering_tied: r.0 == fraction,

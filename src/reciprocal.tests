@@ -10,7 +10,7 @@ test "the step gives U over d, but at most B - 1, for all small operands" {
   for d in b.pow(k) / 2..b.pow(k) {
     v = u64((b.pow(k + 1) - 1) / d - b)
     for u in 0..b * (d + k - 1) {
-      found = estimate(width, v, words(width, u, k + 1), words(width, d, k))
+      found = estimate_heads(width, v, words(width, u, k + 1), words(width, d, k))
       expect (u, d, found?.adjusted()) == (u, d, if u / d < b { i128(u / d) } else { none })
     }
   }
@@ -18,7 +18,7 @@ test "the step gives U over d, but at most B - 1, for all small operands" {
 
 test "a lowering, worked by hand" {
   // P is 0x24 * 1 + 0x160, and r is 0x160 - 2 * 0xe0, modulo B.
-  expect estimate(8, 0x24, [0x60, 1], [0xe0]) == Estimate {
+  expect estimate_heads(8, 0x24, [0x60, 1], [0xe0]) == ReciprocalEstimate {
     whole: 1,
     fraction: 0x84,
     lowering_tied: false,
@@ -32,7 +32,8 @@ test "a lowering, worked by hand" {
 
 test "an estimate of B is lowered, even with 64 bits" {
   ones = u64.max_value()
-  found = estimate(64, 0, [ones, ones - 1, ones], [ones, ones]) else panic("step 1 doesn't apply")
+  found =
+    estimate_heads(64, 0, [ones, ones - 1, ones], [ones, ones]) else panic("step 1 doesn't apply")
   expect found.first() == word.base(64) and found.adjusted() == ones
   expect found.fraction == ones - 1 and not found.lowering_tied and found.rest == (ones, ones - 1)
 }

@@ -1,9 +1,9 @@
 // Explains the events that only happen with the reciprocal step as D3.
 part proofs/reciprocal_events
 
-import ./division { Inverse, Step, Trace }
+import ./division { Step, Trace }
 import ./events { Event, literal }
-import ./reciprocal { Estimate }
+import ./reciprocal as reciprocal_step { Reciprocal, ReciprocalEstimate }
 import ./step_wording { at, describe }
 import ./word { Width }
 
@@ -12,25 +12,25 @@ pub fn explain(width: Width, trace: Trace, event: Event) -> Text? {
   proved require width == trace.run.width, event.only_in == :reciprocal
   claim (result is not none) == trace.run.triggers(event)
 
-  inverse = try trace.inverse
-  proof some_reciprocal_step_shows(trace, inverse, event)
+  reciprocal = try trace.reciprocal
+  proof some_reciprocal_step_shows(trace, reciprocal, event)
 
-  (d, v, ones) = (reciprocal.head(trace.divisor), inverse.v, word.all_ones(width))
+  (d, v, ones) = (reciprocal_step.head(trace.divisor), reciprocal.v, word.all_ones(width))
   match event {
     :reciprocal_largest => if v == ones { describe_v(width, d, v) } else { none }
     :reciprocal_zero => if v == 0 { describe_v(width, d, v) } else { none }
     :reciprocal_drops_four => {
-      if i128(v) + 4 != inverse.of_top_word { return none }
-      "{describe_v(width, d, v)}, down from {literal(width, inverse.of_top_word)}"
+      if i128(v) + 4 != reciprocal.of_top_word { return none }
+      "{describe_v(width, d, v)}, down from {literal(width, reciprocal.of_top_word)}"
     }
     :reciprocal_ties => {
       step = try trace.steps.first_where(step => step.tie_misleads and step.add_back is none)
-      (right, wrong) = (literal(width, v), literal(width, try inverse.wrong_v))
+      (right, wrong) = (literal(width, v), literal(width, try reciprocal.wrong_v))
       at(step, "v is {right}, but missing the tie makes it {wrong}, which gives another digit")
     }
 
     :top_words_equal => {
-      step = try trace.steps.first_where(step => step.choice is :top_words_equal)
+      step = try trace.steps.first_where(step => step.choice is :reciprocal(none))
       digit = literal(width, step.digit)
       at(step, "the top two words and d are both {spell(width, d)}, so the digit is {digit}")
     }
@@ -71,14 +71,19 @@ pub fn explain(width: Width, trace: Trace, event: Event) -> Text? {
 }
 
 // This passes over any step where the top words were equal, since that has no estimate.
-fn first_where(trace: Trace, matches: fn(Step, Estimate) -> Bool) -> read Step? {
-  trace.steps.first_where(step => step.choice is :adjusted(estimate) and matches(step, estimate))
+fn first_where(trace: Trace, matches: fn(Step, ReciprocalEstimate) -> Bool) -> read Step? {
+  trace.steps.first_where(
+    step => step.choice is :reciprocal(some(estimate)) and matches(step, estimate)
+  )
 }
 
 // An add-back can hide a slip, so most events only count at a step that has none.
-fn first_without_add_back(trace: Trace, matches: fn(Estimate) -> Bool) -> (Step, Estimate)? {
+fn first_without_add_back(
+  trace: Trace,
+  matches: fn(ReciprocalEstimate) -> Bool,
+) -> (Step, ReciprocalEstimate)? {
   step = try first_where(trace, (step, estimate) => step.add_back is none and matches(estimate))
-  if step.choice is :adjusted(estimate) { (step, estimate) } else { none }
+  if step.choice is :reciprocal(some(estimate)) { (step, estimate) } else { none }
 }
 
 // Returns the first step with no add-back whose estimate was adjusted in just this way.

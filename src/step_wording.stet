@@ -19,18 +19,18 @@ pub fn describe(width: Width, step: Step) -> Text {
 fn describe_choice(width: Width, choice: Choice) -> Text {
   tried = literal(width, u64(choice.tried(width)))
   match choice {
-    :tested(estimate) => {
+    :knuth(estimate) => {
       var text = describe_estimate(width, estimate.first)
       if estimate.corrections() > 0 { text.add(", lowered to {tried}") }
       text
     }
-    :adjusted(estimate) => {
+    :reciprocal(some(estimate)) => {
       var text = describe_estimate(width, estimate.first())
       if estimate.lowered { text.add(", lowered to {literal(width, estimate.whole)}") }
       if estimate.raised { text.add(", raised to {tried}") }
       text
     }
-    :top_words_equal => "took {tried}"
+    :reciprocal(none) => "took {tried}"
   }
 }
 

@@ -126,54 +126,3 @@ proof fn product_word(
   division_is_unique(digit * whole / place(width, index), radix(width), carry + digit * above, low)
   big.division_by_product(digit * whole, place(width, index), radix(width))
 }
-
-// The reciprocal step leaves just what Knuth's D3 does.
-pub proof fn reciprocal_gives_tried(pass: Pass) {
-  require pass.is_valid()
-  claim pass.heads().is_valid() and pass.heads().digit() == pass.tried()
-
-  (width, base, k) = (pass.width, radix(pass.width), min(pass.n, 2))
-  reciprocal.small_places(width)
-  knuth.heads_overestimate(pass, k)
-  numbers.places_multiply(width, k, pass.n - k)
-  quotient_bound(pass.divisor, place(width, pass.n - k), place(width, k))
-  if k == 2 {
-    numbers.head_splits(width, pass.divisor, pass.n - 2)
-    mul_monotonic(base, 2 * pass.divisor_head(1), base)
-  }
-
-  reciprocal.step_is_exact(pass.heads())
-}
-
-proof fn heads_are_slices(width: Width, window: [u64], divisor: [u64], low: Int, v: u64) {
-  require is_window(width, window, divisor), low == max(divisor.size - 2, 0)
-
-  spec heads = pass_of(width, window, divisor).heads()
-  claim reciprocal.heads_of(width, v, window[low..], divisor[low..]) == Heads { ..heads, v }
-
-  numbers.parts_of_value(width, window, low)
-  numbers.parts_of_value(width, divisor, low)
-}
-
-proof fn window_gives_reciprocal(width: Width, window: [u64], d: [u64]) {
-  spec base = radix(width)
-
-  require are_words(width, d), 1 <= d.size <= 2, 2 * d[d.size - 1] >= base
-  require window.size == d.size + 1, window[0] == base - 1
-  require every i in 1..window.size { window[i] == base - 1 - d[i - 1] }
-
-  claim is_window(width, window, d)
-  claim pass_of(width, window, d).tried() == reciprocal_of(width, d.size, value(width, d))
-
-  (size, divisor) = (place(width, d.size), value(width, d))
-  reciprocal.small_places(width)
-  numbers.top_word(width, d)
-  prove divisor == d[0] + if d.size == 2 { base * d[1] } else { 0 }
-  prove value(width, window)
-    == window[0] + base * window[1] + if d.size == 2 { base * base * window[2] } else { 0 }
-  prove value(width, window) == base * size - 1 - base * divisor
-  mul_monotonic(size, 2 * divisor, base)
-  pass = pass_of(width, window, d)
-  knuth.estimate_is_close(pass)
-  division_is_unique(base * size - 1, divisor, base + pass.digit(), pass.window % divisor)
-}

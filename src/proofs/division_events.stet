@@ -27,7 +27,7 @@ proof fn step_shows(trace: Trace, index: Int, event: Event) {
   pass = trace.run.pass(position)
   prove trace.steps[index].records(trace.run.algorithm, pass)
   division.window_follows(trace.run, position)
-  division.reciprocal_gives_tried(pass)
+  reciprocal.agrees_with_knuth(pass)
   prove trace.steps[index].choice.tried(pass.width) == pass.tried()
   prove every i in 0..pass.n {
     word.word_at(pass.width, pass.divisor, i) == trace.divisor[i]

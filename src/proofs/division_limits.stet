@@ -242,7 +242,7 @@ proof fn reciprocal_needs(run: Run, position: Int, event: Event) {
   heads = pass.heads()
   prove heads.triggers(event, pass.adds_back())
   division.window_follows(run, position)
-  division.reciprocal_gives_tried(pass)
+  reciprocal.agrees_with_knuth(pass)
   reciprocal_limits.least_reciprocal(heads)
   reciprocal_limits.drop_needs_width(heads)
   reciprocal_limits.tie_needs_width(heads)
@@ -274,7 +274,7 @@ proof fn one_word_is_not_raised(run: Run) {
   (pass, base, scale) = (run.pass(0), radix(run.width), run.scale())
   first_digit_is_small(run)
   division.quotient_fits(run)
-  division.reciprocal_gives_tried(pass)
+  reciprocal.agrees_with_knuth(pass)
   reciprocal.small_places(run.width)
   quotient_bound(run.dividend * scale, base, pass.divisor)
   prove pass.heads().u == run.dividend * scale

@@ -3,7 +3,7 @@ part of knuth_events
 
 // The test that `explain` makes of each step.
 spec fn knuth_shows(trace: Trace, step: Step, event: Event) -> Bool {
-  :tested(estimate) = step.choice else return false
+  :knuth(estimate) = step.choice else return false
   base = word.radix(trace.run.width)
   corrections = if estimate.first < base { estimate.first - estimate.corrected } else { 0 }
   match event {

@@ -58,7 +58,7 @@ pub proof fn step_is_exact(heads: Heads) {
   }
 }
 
-pub proof fn step_fits(heads: Heads) {
+pub proof fn fits_in_words(heads: Heads) {
   require heads.is_valid()
   claim heads.fit_in_words()
 
@@ -67,14 +67,14 @@ pub proof fn step_fits(heads: Heads) {
 }
 
 // B + v' times d1 is B^2 - d0, and U's top two words are below d. So P is still below B^2.
-pub proof fn wrong_step_fits(heads: Heads) {
+proof fn fits_in_words_with_wrong_v(heads: Heads) {
   require heads.is_valid(), has_tie(heads.width, heads.k, heads.d)
   claim heads.with_wrong_v().fit_in_words()
 
   (b, wrong) = (radix(heads.width), heads.with_wrong_v())
   (d1, d0) = (heads.d / b, heads.d % b)
   small_places(heads.width)
-  step_fits(heads)
+  fits_in_words(heads)
   prove b <= 2 * d1 and (b + wrong.v) * d1 + d0 == b * b
   if not heads.are_equal() {
     big.division_by_product(heads.u, b, b)
@@ -196,7 +196,7 @@ proof fn error_is_between(b: Int, unit: Int, d: Int, f: Int, shortfall: Int, err
   if error >= max(gap, f * unit) { mul_monotonic(gap, error, gap) }
 }
 
-pub proof fn pair_splits(width: Width, pair: Pair) {
+proof fn pair_splits(width: Width, pair: Pair) {
   require is_pair(width, pair)
 
   spec whole = number(width, pair)
@@ -261,4 +261,55 @@ proof fn product_wraps(width: Width, factor: u64, pair: Pair, lost: u64, middle:
   claim factor * number(width, pair) % size == (number(width, lower) + middle * b) % size
 
   small_places(width)
+}
+
+// The reciprocal step leaves just what Knuth's D3 does.
+pub proof fn agrees_with_knuth(pass: Pass) {
+  require pass.is_valid()
+  claim pass.heads().is_valid() and pass.heads().digit() == pass.tried()
+
+  (width, base, k) = (pass.width, radix(pass.width), min(pass.n, 2))
+  small_places(width)
+  knuth.heads_overestimate(pass, k)
+  numbers.places_multiply(width, k, pass.n - k)
+  quotient_bound(pass.divisor, place(width, pass.n - k), place(width, k))
+  if k == 2 {
+    numbers.head_splits(width, pass.divisor, pass.n - 2)
+    mul_monotonic(base, 2 * pass.divisor_head(1), base)
+  }
+
+  step_is_exact(pass.heads())
+}
+
+proof fn heads_are_slices(width: Width, window: [u64], divisor: [u64], low: Int, v: u64) {
+  require is_window(width, window, divisor), low == max(divisor.size - 2, 0)
+
+  spec heads = pass_of(width, window, divisor).heads()
+  claim heads_of(width, v, window[low..], divisor[low..]) == Heads { ..heads, v }
+
+  numbers.parts_of_value(width, window, low)
+  numbers.parts_of_value(width, divisor, low)
+}
+
+proof fn window_gives_reciprocal(width: Width, window: [u64], d: [u64]) {
+  spec base = radix(width)
+
+  require are_words(width, d), 1 <= d.size <= 2, 2 * d[d.size - 1] >= base
+  require window.size == d.size + 1, window[0] == base - 1
+  require every i in 1..window.size { window[i] == base - 1 - d[i - 1] }
+
+  claim is_window(width, window, d)
+  claim pass_of(width, window, d).tried() == reciprocal_of(width, d.size, value(width, d))
+
+  (size, divisor) = (place(width, d.size), value(width, d))
+  small_places(width)
+  numbers.top_word(width, d)
+  prove divisor == d[0] + if d.size == 2 { base * d[1] } else { 0 }
+  prove value(width, window)
+    == window[0] + base * window[1] + if d.size == 2 { base * base * window[2] } else { 0 }
+  prove value(width, window) == base * size - 1 - base * divisor
+  mul_monotonic(size, 2 * divisor, base)
+  pass = pass_of(width, window, d)
+  knuth.estimate_is_close(pass)
+  division_is_unique(base * size - 1, divisor, base + pass.digit(), pass.window % divisor)
 }

@@ -4,18 +4,19 @@ part of reciprocal_events
 import big
 
 // The test that `explain` makes of each step.
-spec fn reciprocal_shows(trace: Trace, inverse: Inverse, step: Step, event: Event) -> Bool {
+spec fn reciprocal_shows(trace: Trace, reciprocal: Reciprocal, step: Step, event: Event) -> Bool {
   base = word.radix(trace.run.width)
   match event {
-    :reciprocal_largest => inverse.v == base - 1
-    :reciprocal_zero => inverse.v == 0
-    :reciprocal_drops_four => inverse.v + 4 == inverse.of_top_word
-    :reciprocal_ties => step.tie_misleads and step.add_back is none and inverse.wrong_v is not none
-    :top_words_equal => step.choice is :top_words_equal
-    :estimate_wraps => step.choice is :adjusted(estimate) and estimate.whole == base - 1
+    :reciprocal_largest => reciprocal.v == base - 1
+    :reciprocal_zero => reciprocal.v == 0
+    :reciprocal_drops_four => reciprocal.v + 4 == reciprocal.of_top_word
+    :reciprocal_ties =>
+      step.tie_misleads and step.add_back is none and reciprocal.wrong_v is not none
+    :top_words_equal => step.choice is :reciprocal(none)
+    :estimate_wraps => step.choice is :reciprocal(some(estimate)) and estimate.whole == base - 1
     :add_back_raised =>
-      step.add_back is not none and step.choice is :adjusted(estimate) and estimate.raised
-    else => step.add_back is none and step.choice is :adjusted(estimate) and match event {
+      step.add_back is not none and step.choice is :reciprocal(some(estimate)) and estimate.raised
+    else => step.add_back is none and step.choice is :reciprocal(some(estimate)) and match event {
       :unadjusted => not estimate.lowered and not estimate.raised
       :lowered => estimate.lowered and not estimate.raised
       :raised => not estimate.lowered and estimate.raised
@@ -28,20 +29,21 @@ spec fn reciprocal_shows(trace: Trace, inverse: Inverse, step: Step, event: Even
   }
 }
 
-proof fn reciprocal_step_shows(trace: Trace, inverse: Inverse, index: Int, event: Event) {
-  require trace.inverse == inverse, event.only_in == :reciprocal
+proof fn reciprocal_step_shows(trace: Trace, reciprocal: Reciprocal, index: Int, event: Event) {
+  require trace.reciprocal == reciprocal, event.only_in == :reciprocal
   require 0 <= index < trace.steps.size
 
   spec pass = trace.run.pass(trace.steps.size - 1 - index)
-  claim reciprocal_shows(trace, inverse, trace.steps[index], event) == pass.triggers(event)
+  claim reciprocal_shows(trace, reciprocal, trace.steps[index], event) == pass.triggers(event)
 
   (step, heads) = (trace.steps[index], pass.heads())
   prove step.records(:reciprocal, pass)
   division.window_follows(trace.run, trace.steps.size - 1 - index)
-  division.reciprocal_gives_tried(pass)
-  reciprocal.step_is_exact(heads)
+  reciprocal_step.agrees_with_knuth(pass)
+  reciprocal_step.step_is_exact(heads)
   prove pass.triggers(event) == heads.triggers(event, step.add_back is not none)
-  prove (inverse.v + 4 == inverse.of_top_word) == heads.triggers(:reciprocal_drops_four, false) by {
+  prove (reciprocal.v + 4 == reciprocal.of_top_word)
+      == heads.triggers(:reciprocal_drops_four, false) by {
     if pass.n >= 2 {
       big.division_by_product(
         pass.divisor,
@@ -52,18 +54,18 @@ proof fn reciprocal_step_shows(trace: Trace, inverse: Inverse, index: Int, event
   }
 }
 
-proof fn some_reciprocal_step_shows(trace: Trace, inverse: Inverse, event: Event) {
-  require trace.inverse == inverse, event.only_in == :reciprocal
-  claim (any step in trace.steps { reciprocal_shows(trace, inverse, step, event) })
+proof fn some_reciprocal_step_shows(trace: Trace, reciprocal: Reciprocal, event: Event) {
+  require trace.reciprocal == reciprocal, event.only_in == :reciprocal
+  claim (any step in trace.steps { reciprocal_shows(trace, reciprocal, step, event) })
     == trace.run.triggers(event)
   claim trace.steps.size > 0
 
   count = trace.steps.size
   prove every i in 0..count {
-    reciprocal_shows(trace, inverse, trace.steps[i], event)
+    reciprocal_shows(trace, reciprocal, trace.steps[i], event)
       == trace.run.pass(count - 1 - i).triggers(event)
   } by {
-    reciprocal_step_shows(trace, inverse, i, event)
+    reciprocal_step_shows(trace, reciprocal, i, event)
   }
 
   prove trace.run.triggers(event) == any j in 0..count { trace.run.pass(j).triggers(event) }
