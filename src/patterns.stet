@@ -18,8 +18,19 @@ pub type Pattern =
   | low_steep
   | tied
 
-// The last four patterns are only for aiming. Drawing them too would change every seed's cases.
-pub fn any_pattern(edit rng: Rng) -> Pattern { pick(Pattern.all[..Pattern.all.size - 4], edit rng) }
+// The other patterns are only for aiming. Any change to this list changes every seed's cases.
+const general_patterns: List<Pattern> = [
+  :mixed,
+  :extreme,
+  :ones,
+  :hollow,
+  :round,
+  :tailless,
+  :steep,
+  :notched,
+]
+
+pub fn any_pattern(edit rng: Rng) -> Pattern { pick(general_patterns, edit rng) }
 
 // Describes an operand of `size` words from its top word down. A short one has only what fits.
 table description(pattern: Pattern, size: Size) -> Str {
@@ -51,67 +62,94 @@ pub fn Pattern.describe(self, size: Size, shift: Size) -> Text {
   "{description(self, size)}{shifted}"
 }
 
-// Returns a number that follows the pattern, shifted right.
+// Returns a number of `size` words that follows the pattern, with its top bit set, and then shifted
+// right. Words are drawn lowest first, and another order would change every seed's cases.
 pub fn Pattern.operand(self, width: Width, size: Size, shift: Size, edit rng: Rng) -> Nat {
+  require size >= 1
   proved require shift < width
   claim word.has_length(width, result.value(), size)
 
-  drawn = @draw(width, size, shift, edit rng)
-  proof numbers.shift_keeps_length(width, drawn.value(), size, shift)
-  drawn.shr(shift)
+  (ones, two) = (word.all_ones(width), min(size, 2))
+  words = match self {
+    :mixed => random_words(width, size, edit rng)
+    :extreme => List.filled_by(size, _ => extreme_word(width, edit rng))
+    :ones => List.filled(size, ones)
+    :hollow => hollow_words(width, size, edit rng)
+    :round => with_head(size, [any_word(width, edit rng)], below: 0)
+    :tailless => with_head(size, random_words(width, two, edit rng), below: 0)
+    :steep => with_head(size, [0], below: ones)
+    :notched => with_head(size, [0, 0], below: ones)
+    :low_mixed => low_words(width, size, edit rng)
+    :low_tailless => with_head(size, low_words(width, two, edit rng), below: 0)
+    :low_steep => with_head(size, low_words(width, 1, edit rng), below: ones)
+    :tied => with_head(size, tied_head(width, size, shift, edit rng), below: 0)
+  }
+
+  unshifted = normalized(width, words)
+  proof numbers.shift_keeps_length(width, unshifted.value(), size, shift)
+  unshifted.shr(shift)
 }
 
-// Returns a number of `size` words that follows the pattern, and has its top bit set.
-fn Pattern.draw(self, width: Width, size: Size, shift: Size, edit rng: Rng) -> Nat {
-  require size >= 1, shift < width
+// Returns the number that the words stand for, once its top bit is set.
+fn normalized(width: Width, take words: List<u64>) -> Nat {
+  spec size = (old words).size
+  proved require words.size >= 1, are_words(width, words)
   claim place(width, size) <= 2 * result.value() and result.value() < place(width, size)
 
-  ones = word.all_ones(width)
-  (top, second) = if self is :tied {
-    tied_head(width, lost: if size == 2 { shift } else { 0 }, edit rng)
-  } else {
-    (0, 0)
-  }
-
-  var words = List<u64>()
-  for index in 0..size {
-    depth = size - 1 - index
-    words.push(match self {
-      :mixed => any_word(width, edit rng)
-      :extreme => extreme_word(width, edit rng)
-      :ones => ones
-      // The lowest word's top bit keeps it from becoming zero in a shift.
-      :hollow => if index == 0 or depth == 0 {
-        word.with_top_bit(width, any_word(width, edit rng))
-      } else {
-        0
-      }
-      :round => if depth < 1 { any_word(width, edit rng) } else { 0 }
-      :tailless => if depth < 2 { any_word(width, edit rng) } else { 0 }
-      :steep => if depth < 1 { 0 } else { ones }
-      :notched => if depth < 2 { 0 } else { ones }
-      :low_mixed | :low_tailless | :low_steep if depth < 1 => any_word(width, edit rng) / 8
-      :low_mixed => any_word(width, edit rng)
-      :low_tailless => if depth < 2 { any_word(width, edit rng) } else { 0 }
-      :low_steep => ones
-      :tied => if depth == 0 { top } else if depth == 1 { second } else { 0 }
-    })
-  }
-
-  words[size - 1] = word.with_top_bit(width, words[size - 1])
+  top = words.size - 1
+  words[top] = word.with_top_bit(width, words[top])
   proof numbers.value_is_below(width, words)
-  proof mul_monotonic(radix(width), 2 * words[size - 1], place(width, size - 1))
+  proof mul_monotonic(radix(width), 2 * words[top], place(width, top))
   word.to_number(width, words)
 }
 
-// Returns a top word t, and the low word of t + (B^2 mod t). The reciprocal of those two ties if
-// that sum fits in a word. So this looks for a t where it does, and where a shift that drops the
-// lowest `lost` bits leaves it whole. The narrowest words and the largest shifts have none.
-fn tied_head(width: Width, lost: Size, edit rng: Rng) -> (u64, u64) {
-  require lost < width
-  claim result.0 < radix(width) and result.1 < radix(width)
+// Returns `size` words that end with the head, or with as much of its top as fits.
+fn with_head(size: Size, head: [u64], below: u64) -> List<u64> {
+  claim result.size == size and every next in result { next == below or head.has(next) }
 
-  // The sum ends in as many zeros as t does, which leaves at most four to luck.
+  start = size - head.size
+  List.filled_by(size, index => if index < start { below } else { head[index - start] })
+}
+
+fn random_words(width: Width, size: Size, edit rng: Rng) -> List<u64> {
+  claim result.size == size and are_words(width, result)
+
+  List.filled_by(size, _ => any_word(width, edit rng))
+}
+
+// The lowest word's top bit keeps it from becoming zero in a shift.
+fn hollow_words(width: Width, size: Size, edit rng: Rng) -> List<u64> {
+  List.filled_by(size, index => {
+    is_end = index == 0 or index == size - 1
+    if is_end { word.with_top_bit(width, any_word(width, edit rng)) } else { 0 }
+  })
+}
+
+// Returns random words whose top one is below B/8, and so is from B/2 to 5B/8 once its top bit is
+// set. A divisor that's just over half of what it can be makes the reciprocal's estimate lowest.
+fn low_words(width: Width, size: Size, edit rng: Rng) -> List<u64> {
+  require size >= 1
+
+  var words = random_words(width, size, edit rng)
+  words[size - 1] /= 8
+  words
+}
+
+// If there's a tie to find, about one try in 30 or better finds it, so this many seldom all miss.
+// The narrowest words and the largest shifts have none, so there has to be a limit. Giving up only
+// costs the search one of its own tries.
+const max_tie_tries = 100
+
+// Returns the low word of t + (B^2 mod t), and a top word t. The reciprocal of those two ties if
+// that sum fits in a word. So this looks for a t where it does, and where the shift leaves it
+// whole.
+fn tied_head(width: Width, size: Size, shift: Size, edit rng: Rng) -> [u64; 2] {
+  require shift < width
+  claim result[0] < radix(width) and result[1] < radix(width)
+
+  // A shift only drops bits of the sum if that's the lowest word. The sum ends in as many zeros as
+  // t does, which leaves at most four to luck.
+  lost = if size == 2 { shift } else { 0 }
   zeros = max(lost - 4, 0)
   ones = word.all_ones(width)
   var tries = 0
@@ -120,7 +158,8 @@ fn tied_head(width: Width, lost: Size, edit rng: Rng) -> (u64, u64) {
     (_, below_square) = word.divide(width, ones - top, ones, top)
     (second, _) = word.add(width, top, (below_square + 1) % top)
     tries += 1
-    if (second > top and second.trailing_zeros() >= lost) or tries == 100 { return (top, second) }
+    ties = second > top and second.trailing_zeros() >= lost
+    if ties or tries == max_tie_tries { return [second, top] }
   }
 }
 
@@ -174,14 +213,14 @@ pub fn pick<T: Copy>(choices: [T], edit rng: Rng) -> T { choices[rng.below(choic
 
 test "a pattern fills its words, up to the top bit" (pattern: Pattern, width: Width, size: u8) {
   var rng = random.new(size)
-  expect pattern.draw(width, Int(size) + 1, 0, edit rng).bit_length() == width * (Int(size) + 1)
+  expect pattern.operand(width, Int(size) + 1, 0, edit rng).bit_length() == width * (Int(size) + 1)
 }
 
 test "the fixed patterns" {
   var rng = random.new(0)
-  expect Pattern.steep.draw(4, 4, 0, edit rng) == Nat.from_u64(0x8fff)
-  expect Pattern.notched.draw(4, 4, 0, edit rng) == Nat.from_u64(0x80ff)
-  expect Pattern.ones.draw(4, 4, 0, edit rng) == Nat.from_u64(0xffff)
+  expect Pattern.steep.operand(4, 4, 0, edit rng) == Nat.from_u64(0x8fff)
+  expect Pattern.notched.operand(4, 4, 0, edit rng) == Nat.from_u64(0x80ff)
+  expect Pattern.ones.operand(4, 4, 0, edit rng) == Nat.from_u64(0xffff)
 }
 
 test "a tied pattern's second word is above its first, which divides B^2 less the second" {
