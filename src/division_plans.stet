@@ -4,15 +4,14 @@ import big { Nat }
 import random { Rng }
 import ./cases { Case }
 import ./events { Event }
-import ./patterns { Amount, Pattern, pick }
+import ./patterns { Amount, Pattern, Shift, pick }
 import ./proofs/numbers
 import ./shape { Shape }
 import ./word { Width }
 
 pub data Plan {
   divisor: Pattern = :mixed,  // as it is after D1
-  shift: Amount = :least,
-  top_bits: Width = 64,  // the shift leaves at most this many in the divisor's top word
+  shift: Shift = :least,
   top_digit: Amount = :random,
   lower_digits: Digits = :mixed,
   remainder: Amount = :random,
@@ -33,7 +32,7 @@ pub table Digits | description: Str {
 // digits of B - 1 below any other digit arrange it for that one.
 pub fn aim(event: Event, shape: Shape) -> Plan {
   // The top digit is 0 or 1 unless there's a shift, so a lone digit needs one to be large.
-  shift: Amount = if shape.first == shape.second { :most } else { :least }
+  shift: Shift = if shape.first == shape.second { :most } else { :least }
   just_short = Plan { shift, remainder: :most }
   steep = Plan { divisor: :steep, shift, top_digit: :most, lower_digits: :almost_ones }
   notched = Plan { divisor: :notched, shift: :most, top_digit: :most, lower_digits: :ones }
@@ -66,7 +65,7 @@ pub fn aim(event: Event, shape: Shape) -> Plan {
     // A v that's too high shows when a large digit has the largest remainder. With two words by
     // two, the shift that makes the digit large also has to leave a few bits of d for the tie.
     :reciprocal_ties => if shape.first == 2 {
-      Plan { divisor: :tied, shift: :random, top_bits: 5, remainder: :most }
+      Plan { divisor: :tied, shift: :large, remainder: :most }
     } else {
       Plan { ..just_short, divisor: :tied, lower_digits: :almost_ones }
     }
@@ -115,7 +114,7 @@ pub fn aim(event: Event, shape: Shape) -> Plan {
 pub fn any_plan(edit rng: Rng) -> Plan {
   Plan {
     divisor: patterns.any_pattern(edit rng),
-    shift: pick(Amount.all, edit rng),
+    shift: patterns.any_shift(edit rng),
     top_digit: pick(Amount.all, edit rng),
     lower_digits: pick(Digits.all, edit rng),
     remainder: pick(Amount.all, edit rng),
@@ -128,8 +127,7 @@ pub fn Plan.build(self, shape: Shape, edit rng: Rng) -> Case? {
   claim if result is some(case) { case.shape == shape }
 
   width = shape.width
-  top_bits = min(@top_bits, width)
-  shift = width - top_bits + @shift.shift(top_bits, edit rng)
+  shift = @shift.draw(width, edit rng)
   divisor = @divisor.operand(width, shape.second, shift, edit rng)
   remainder = @remainder.between(Nat.zero(), less_one(divisor), edit rng)
   lower_count = shape.first - shape.second

@@ -79,13 +79,14 @@ test "the sentences on how a division was built are true of its numbers, for eve
   var rng = random.new(0), built = 0
   for divisor in Pattern.all {
     for lower_digits in Digits.all {
-      for choice in 0..27 {
-        [shift, top_digit, remainder] =
-          [1, 3, 9].map(place => Amount.all[choice / place % 3]) else panic("there are three")
-        plan = Plan { divisor, shift, top_digit, lower_digits, remainder }
-        case = plan.build(shape, edit rng) else continue
-        expect_true_sentences(case, shape)
-        built += 1
+      for shift in Shift.all {
+        for choice in 0..9 {
+          (top_digit, remainder) = (Amount.all[choice % 3], Amount.all[choice / 3])
+          plan = Plan { divisor, shift, top_digit, lower_digits, remainder }
+          case = plan.build(shape, edit rng) else continue
+          expect_true_sentences(case, shape)
+          built += 1
+        }
       }
     }
   }

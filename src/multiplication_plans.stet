@@ -4,14 +4,14 @@ import big { Nat }
 import random { Rng }
 import ./cases { Case }
 import ./events { Event }
-import ./patterns { Amount, Pattern, pick }
+import ./patterns { Pattern, Shift, pick }
 import ./shape { Shape }
 import ./word { Width }
 
 pub data Plan {
   multiplicand: Pattern = :mixed,  // with a target, this only suggests how large the target is
   multiplier: Pattern = :mixed,
-  shift: Amount = :least,
+  shift: Shift = :least,
   target: Target? = none,
 }
 
@@ -42,7 +42,7 @@ pub fn any_plan(edit rng: Rng) -> Plan {
   Plan {
     multiplicand: patterns.any_pattern(edit rng),
     multiplier: patterns.any_pattern(edit rng),
-    shift: pick(Amount.all, edit rng),
+    shift: patterns.any_shift(edit rng),
     target: if rng.chance(0.5) { pick(Target.all, edit rng) } else { none },
   }
 }
@@ -53,7 +53,7 @@ pub fn Plan.build(self, shape: Shape, edit rng: Rng) -> Case? {
   claim if result is some(case) { case.shape == shape }
 
   width = shape.width
-  (first_shift, second_shift) = (@shift.shift(width, edit rng), @shift.shift(width, edit rng))
+  (first_shift, second_shift) = (@shift.draw(width, edit rng), @shift.draw(width, edit rng))
   drawn = @multiplicand.operand(width, shape.first, first_shift, edit rng)
   multiplier = @multiplier.operand(width, shape.second, second_shift, edit rng)
   origin = "The multiplier has {@multiplier.describe(shape.second, second_shift)}.\n"

@@ -66,7 +66,7 @@ test "the sentences on how a multiplication was built are true of its numbers, f
     var built = 0
     for multiplicand in Pattern.all {
       for multiplier in Pattern.all {
-        for shift in Amount.all {
+        for shift in Shift.all {
           plan = Plan { multiplicand, multiplier, shift, target }
           case = plan.build(shape, edit rng) else continue
           expect_true_sentences(case, shape.width)

@@ -141,8 +141,7 @@ fn low_words(width: Width, size: Size, edit rng: Rng) -> List<u64> {
 const max_tie_tries = 100
 
 // Returns the low word of t + (B^2 mod t), and a top word t. The reciprocal of those two ties if
-// that sum fits in a word. So this looks for a t where it does, and where the shift leaves it
-// whole.
+// that sum fits in a word. So this looks for a t where it does, and is left whole by the shift.
 fn tied_head(width: Width, size: Size, shift: Size, edit rng: Rng) -> [u64; 2] {
   require shift < width
   claim result[0] < radix(width) and result[1] < radix(width)
@@ -179,13 +178,23 @@ pub fn Amount.between(self, low: Nat, high: Nat, edit rng: Rng) -> Nat {
   }
 }
 
-// Returns how far to shift an operand right. Its top word never becomes zero.
-pub fn Amount.shift(self, width: Width, edit rng: Rng) -> Size {
+// How far to shift an operand right. A large shift leaves 1 to 5 bits in its top word.
+pub type Shift = least | random | large | most
+
+// A large shift is only for aiming. As with the patterns, this list fixes every seed's cases.
+pub fn any_shift(edit rng: Rng) -> Shift { pick([Shift.least, :random, :most], edit rng) }
+
+// Returns a number of bits, which never makes the operand's top word zero.
+pub fn Shift.draw(self, width: Width, edit rng: Rng) -> Size {
   claim result < width
 
   match self {
     :least => 0
     :random => rng.below(width)
+    :large => {
+      most_bits_left = min(5, width)
+      width - most_bits_left + rng.below(most_bits_left)
+    }
     :most => width - 1
   }
 }

@@ -10,11 +10,13 @@ import ./shape { Shape }
 
 // The effort is counted in word multiplications and never in time, so that a run repeats exactly.
 const work_budget = 50_000_000
+
+// Short operands get this many. The tie with two words by two needs them, since its aimed plan may
+// hit only one time in 200.
 const max_tries = 4000
 
-// At the usual widths an aimed plan hits at least one time in ten, so this many rarely all miss.
-// One exception hits about one time in fifty. The other is the tie with two words by two, which
-// hits one time in 200 at worst, but such short operands always get the most tries.
+// At the usual widths an aimed plan hits at least one time in ten, so 200 tries rarely all miss.
+// The plan for lowered_and_raised hits about one time in fifty, so it gets five times as many.
 fn min_aimed_tries(event: Event) -> Int {
   if event is :lowered_and_raised { 1000 } else { 200 }
 }
