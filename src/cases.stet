@@ -33,7 +33,7 @@ pub type Case {
   pub readonly shape: Shape,
   pub readonly problem: Problem,
   pub readonly findings: List<Finding>,
-  pub readonly origin: Text,  // how the operands were built, with a sentence on each line
+  pub readonly construction: Text,  // how the operands were built, with a sentence on each line
 }
   // The operands have exactly the shape's lengths, with no zero word at the top.
   claim match @problem {
@@ -94,7 +94,12 @@ pub fn Case.triggers(self, event: Event) -> Bool {
   @findings.any(finding => finding.event == event)
 }
 
-pub fn divide(shape: Shape, take dividend: Nat, take divisor: Nat, take origin: Text) -> Case {
+pub fn divide(
+  shape: Shape,
+  take dividend: Nat,
+  take divisor: Nat,
+  take construction: Text,
+) -> Case {
   proved require shape.operation is :divide, fits(shape, dividend, divisor)
   claim result.shape == shape
 
@@ -118,14 +123,19 @@ pub fn divide(shape: Shape, take dividend: Nat, take divisor: Nat, take origin: 
   }
 
   problem = Division { dividend, divisor, quotient, remainder }
-  Case { shape, problem: :division(problem), findings: division_events.find(width, trace), origin }
+  Case {
+    shape,
+    problem: :division(problem),
+    findings: division_events.find(width, trace),
+    construction,
+  }
 }
 
 pub fn multiply(
   shape: Shape,
   take multiplicand: Nat,
   take multiplier: Nat,
-  take origin: Text,
+  take construction: Text,
 ) -> Case {
   proved require shape.operation is :multiply, fits(shape, multiplicand, multiplier)
   claim result.shape == shape
@@ -149,7 +159,7 @@ pub fn multiply(
     shape,
     problem: :multiplication(problem),
     findings: multiplication_events.find(width, trace),
-    origin,
+    construction,
   }
 }
 

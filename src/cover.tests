@@ -29,10 +29,10 @@ test "an empty set reaches nothing" {
 test "of two cases with the same events, the first is kept" {
   (first, second) = (small_case(770, 48), small_case(771, 48))
   expect unreached([first], Event.all) == unreached([second], Event.all)
-  expect trim([first, second]).map(case => case.origin) == ["770 / 48"]
+  expect trim([first, second]).map(case => case.construction) == ["770 / 48"]
 }
 
 test "a case is dropped if later ones have all its events" {
   (plain, exact) = (small_case(770, 48), small_case(768, 48))
-  expect drop_spares([plain, exact]).map(case => case.origin) == ["768 / 48"]
+  expect drop_spares([plain, exact]).map(case => case.construction) == ["768 / 48"]
 }

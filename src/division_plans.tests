@@ -26,7 +26,7 @@ test "a plan builds what it says, at the right lengths" (
 // These read the sentences as a user would, and don't look at the plan that they came from.
 fn expect_true_sentences(case: Case, shape: Shape) {
   :division(problem) = case.problem else panic("it isn't a division")
-  [divisor, quotient, remainder] = case.origin.lines() else panic("it isn't three sentences")
+  [divisor, quotient, remainder] = case.construction.lines() else panic("it isn't three sentences")
   (width, lower_count) = (shape.width, shape.first - shape.second)
   expect_operand(between("The divisor has ", divisor, "."), width, problem.divisor)
 

@@ -57,7 +57,7 @@ fn entry(case: Case) -> Entry {
     Reached { event: found.event, meaning: found.event.meaning, detail: found.detail }
   })
 
-  Entry { numbers, construction: case.origin.replace("\n", " "), events }
+  Entry { numbers, construction: case.construction.replace("\n", " "), events }
 }
 
 fn unreached(event: Event, shape: Shape) -> Unreached {

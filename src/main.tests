@@ -86,7 +86,7 @@ test "each case of the search for that seed is printed, with how it was built" w
       .lines()
       .filter(line => line.starts_with("  The "))
       .map(line => line.trim())
-    expect printed.join("\n") == outcome.cases.map(case => case.origin).join("\n")
+    expect printed.join("\n") == outcome.cases.map(case => case.construction).join("\n")
   })
 }
 

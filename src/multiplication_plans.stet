@@ -56,17 +56,17 @@ pub fn Plan.build(self, shape: Shape, edit rng: Rng) -> Case? {
   (first_shift, second_shift) = (@shift.draw(width, edit rng), @shift.draw(width, edit rng))
   drawn = @multiplicand.operand(width, shape.first, first_shift, edit rng)
   multiplier = @multiplier.operand(width, shape.second, second_shift, edit rng)
-  origin = "The multiplier has {@multiplier.describe(shape.second, second_shift)}.\n"
+  opening = "The multiplier has {@multiplier.describe(shape.second, second_shift)}.\n"
 
   some(target) = @target else {
     pattern = "The multiplicand has {@multiplicand.describe(shape.first, first_shift)}."
-    return cases.multiply(shape, drawn, multiplier, origin + pattern)
+    return cases.multiply(shape, drawn, multiplier, opening + pattern)
   }
 
   multiplicand = try target.solve(width, drawn, multiplier)
   if word.count(width, multiplicand) != shape.first { return none }
   reason = "The multiplicand was worked out so that {target.description}."
-  cases.multiply(shape, multiplicand, multiplier, origin + reason)
+  cases.multiply(shape, multiplicand, multiplier, opening + reason)
 }
 
 // Returns the multiplicand, at or below `rough`, that meets the target.

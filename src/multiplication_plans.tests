@@ -27,7 +27,7 @@ test "a target is met as closely as it can be" {
 // These read the sentences as a user would, and don't look at the plan that they came from.
 fn expect_true_sentences(case: Case, width: Width) {
   :multiplication(problem) = case.problem else panic("it isn't a multiplication")
-  [multiplier, multiplicand] = case.origin.lines() else panic("it isn't two sentences")
+  [multiplier, multiplicand] = case.construction.lines() else panic("it isn't two sentences")
   expect_operand(between("The multiplier has ", multiplier, "."), width, problem.multiplier)
   if multiplicand.starts_with("The multiplicand has ") {
     return expect_operand(

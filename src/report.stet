@@ -58,7 +58,7 @@ pub fn text(outcome: Outcome) -> Text {
   for index, case in outcome.cases {
     out.add("\nCase {index + 1}\n")
     add_table(edit out, numbers(case).map(number => [number.name, spaced(number, shape)]))
-    for line in case.origin.lines() { out.add("  {line}\n") }
+    for line in case.construction.lines() { out.add("  {line}\n") }
     add_table(edit out, case.findings.map(finding => ["* {finding.event.name}", finding.detail]))
   }
 

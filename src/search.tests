@@ -96,8 +96,9 @@ test "the set is small, and depends only on the seed" {
   shape = Shape { operation: each(Operation.all), width: 32, first: 8, second: 4 }
   outcome = run(shape, 7)
   expect outcome.unreached.is_empty() and outcome.cases.size <= 6
-  expect run(shape, 7).cases.map(case => case.origin) == outcome.cases.map(case => case.origin)
-  expect run(shape, 8).cases.map(case => case.origin) != outcome.cases.map(case => case.origin)
+  constructions = outcome.cases.map(case => case.construction)
+  expect run(shape, 7).cases.map(case => case.construction) == constructions
+  expect run(shape, 8).cases.map(case => case.construction) != constructions
 }
 
 test "with a reciprocal, the events that need a longer divisor are ruled out" {
