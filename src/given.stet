@@ -1,9 +1,7 @@
-// Runs a division whose operands the user gave, and writes its answer and its events.
+// Reads the operands that the user gave, and runs their division.
 import big { Nat }
-import json { Json }
 import ./cases { Case }
 import ./events { Algorithm }
-import ./report
 import ./shape { Shape }
 import ./word { Width }
 
@@ -14,8 +12,6 @@ pub table Refusal    | message: LogLine {
   zero_divisor       | "the divisor can't be zero"
   short_dividend     | "the dividend can't have fewer words than the divisor"
 }
-
-data Summary is Json { quotient: Text, remainder: Text, events: List<Text> }
 
 // Each operand has the fewest words that hold it.
 pub fn divide(algorithm: Algorithm, width: Width, dividend_hex: Str, divisor_hex: Str) -> Case {
@@ -33,21 +29,4 @@ pub fn divide(algorithm: Algorithm, width: Width, dividend_hex: Str, divisor_hex
 fn parse(hex: Str) -> Nat? {
   digits = hex.strip_prefix("0x") else hex.strip_prefix("0X") else hex
   Nat.parse_radix(digits, 16, digits.size)
-}
-
-pub fn text(case: Case) -> Text {
-  summary = summarize(case)
-  names = summary.events.map(name => " {name}").join("")
-  "quotient {summary.quotient}\nremainder {summary.remainder}\nevents{names}\n"
-}
-
-pub fn json_text(case: Case) -> Text { json.encode(summarize(case)) + "\n" }
-
-fn summarize(case: Case) -> Summary {
-  :division(problem) = case.problem else panic("it isn't a division")
-  Summary {
-    quotient: report.hex(problem.quotient),
-    remainder: report.hex(problem.remainder),
-    events: report.event_names(case),
-  }
 }

@@ -1,10 +1,10 @@
-// Writes a search's outcome for a test harness to read. Numbers are hexadecimal strings, because
-// many JSON readers round anything over 2^53.
+// Writes a report for a test harness to read. Numbers are hexadecimal strings, because many JSON
+// readers round anything over 2^53.
 import json { Json }
 import ./cases { Case }
 import ./events { Algorithm, Event, Operation, literal }
 import ./obstacles
-import ./report
+import ./report { Report, answer, event_names, hex, why_unreached }
 import ./search { Outcome }
 import ./shape { Shape }
 import ./word
@@ -19,17 +19,32 @@ data Document is Json {
   unreached: List<Unreached>,
 }
 
-data Entry is Json { numbers: Map<Text, Number>, construction: Text, events: List<Reached> }
+data Entry is Json { numbers: Map<Text, HexNumber>, construction: Text, events: List<Reached> }
 
 // The words are lowest first, as a library stores them.
-data Number is Json { hex: Text, words: List<Text> }
+data HexNumber is Json { hex: Text, words: List<Text> }
 
 data Reached is Json { event: Event, meaning: Text, detail: Text }
 data Unreached is Json { event: Event, meaning: Text, impossible: Bool, reason: Text }
 
-pub fn text(outcome: Outcome) -> Text {
+// The whole output for a division that the user gave.
+data Summary is Json { quotient: Text, remainder: Text, events: List<Text> }
+
+pub fn text(report: Report) -> Text {
+  match report {
+    :search(outcome) => json.encode(document(outcome)) + "\n"
+    :given(case) => json.encode(summary(case)) + "\n"
+  }
+}
+
+fn summary(case: Case) -> Summary {
+  (quotient, remainder) = answer(case)
+  Summary { quotient, remainder, events: event_names(case) }
+}
+
+fn document(outcome: Outcome) -> Document {
   shape = outcome.shape
-  document = Document {
+  Document {
     operation: shape.operation,
     algorithm: if shape.algorithm is :knuth { none } else { shape.algorithm },
     width: shape.width,
@@ -38,17 +53,15 @@ pub fn text(outcome: Outcome) -> Text {
     cases: outcome.cases.map(case => entry(case)),
     unreached: outcome.unreached.map(event => unreached(event, shape)),
   }
-
-  json.encode(document) + "\n"
 }
 
 fn entry(case: Case) -> Entry {
   width = case.shape.width
-  var numbers = Map<Text, Number>()
+  var numbers = Map<Text, HexNumber>()
   for number in report.numbers(case) {
     words = word.from_number(width, number.value, number.size)
-    numbers[number.name] = Number {
-      hex: report.hex(number.value),
+    numbers[number.name] = HexNumber {
+      hex: hex(number.value),
       words: words.map(next => literal(width, next)),
     }
   }
@@ -65,10 +78,5 @@ fn unreached(event: Event, shape: Shape) -> Unreached {
   claim if result.impossible { obstacles.is_impossible(event, shape) }
 
   impossible = obstacles.lacking(event, shape) is not none
-  Unreached {
-    event,
-    meaning: event.meaning,
-    impossible,
-    reason: report.why_unreached(event, shape),
-  }
+  Unreached { event, meaning: event.meaning, impossible, reason: why_unreached(event, shape) }
 }

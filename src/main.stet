@@ -5,9 +5,10 @@ import ./events { Algorithm }
 import ./given
 import ./json_report
 import ./line_report
-import ./report
+import ./report { Report }
 import ./search
 import ./shape { Length, Shape }
+import ./text_report
 import ./word { Width }
 
 // Finds operands that drive long division and multiplication through their rarest corrections.
@@ -33,6 +34,17 @@ Options is cli.Cli {
 data Output { text: Text, warnings: List<Text> = [] }
 
 fn Options.output(self) -> Output {
+  report = @run()
+  if @lines {
+    Output { text: line_report.text(report), warnings: line_report.warnings(report) }
+  } else if @json {
+    Output { text: json_report.text(report) }
+  } else {
+    Output { text: text_report.text(report) }
+  }
+}
+
+fn Options.run(self) -> Report {
   algorithm: Algorithm = if @reciprocal { :reciprocal } else { :knuth }
   match @command {
     :divide(first, second) => {
@@ -40,33 +52,25 @@ fn Options.output(self) -> Output {
         fail cli.invalid("rarecarry", "the dividend can't be shorter than the divisor")
       }
 
-      @search(Shape { operation: :divide, algorithm, width: @width, first, second })
+      shape = Shape { operation: :divide, algorithm, width: @width, first, second }
+      :search(search.run(shape, @seed))
     }
     :multiply(first, second) => {
       if @reciprocal {
         fail cli.invalid("rarecarry", "--reciprocal is only for division")
       }
 
-      @search(Shape { operation: :multiply, width: @width, first, second })
+      shape = Shape { operation: :multiply, width: @width, first, second }
+      :search(search.run(shape, @seed))
     }
     :events(dividend, divisor) => {
       case = given.divide(algorithm, @width, dividend, divisor) catch refusal {
         fail cli.invalid("rarecarry", refusal.message)
       }
 
-      if @lines { return Output { text: line_report.line(case) } }
-      Output { text: if @json { given.json_text(case) } else { given.text(case) } }
+      :given(case)
     }
   }
-}
-
-fn Options.search(self, shape: Shape) -> Output {
-  outcome = search.run(shape, @seed)
-  if @lines {
-    return Output { text: line_report.text(outcome), warnings: line_report.warnings(outcome) }
-  }
-
-  Output { text: if @json { json_report.text(outcome) } else { report.text(outcome) } }
 }
 
 fn main() -> u8 {
