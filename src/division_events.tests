@@ -1,11 +1,5 @@
 import ./events { Algorithm }
-
-// The explanation of each event, from the first place where it happened.
-type Told { details: Map<Event, Text> = Map() }
-
-fn Told.add(edit self, event: Event, take detail: Text) {
-  if not @details.has(event) { @details[event] = detail }
-}
+import ./helpers { Told, words }
 
 // A plain version, written from the events' meanings. It works on whole numbers and has no carries
 // of its own, so it only suits operands that fit in an Int, and words of one hexadecimal digit.
@@ -240,10 +234,6 @@ fn hex(number: Int) -> Text { "0x{number.hex(1)}" }
 
 fn hex_words(b: Int, number: Int, size: Int) -> Text {
   if size == 1 { hex(number) } else { "{hex(number / b)} {hex(number % b)}" }
-}
-
-fn words(width: Width, number: Int, size: Size) -> List<u64> {
-  List.filled_by(size, index => u64((number >> (index * width)) % (1 << width)))
 }
 
 fn expect_as_model(width: Width, u: Int, m: Int, v: Int, n: Int) {

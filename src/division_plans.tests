@@ -1,3 +1,4 @@
+import ./helpers { count_hits }
 import ./sentences { between, expect_operand, is_extreme, may_be_random }
 
 type Few = Int where 0 <= it <= 5
@@ -99,13 +100,7 @@ test "each aimed plan triggers its event often" {
   shape = Shape { operation: :divide, width: each(16, 32, 64), first: 9, second: each(3, 4, 7) }
   var rng = random.new(1)
   for event in shape.events() {
-    var hits = 0
-    for _ in 0..100 {
-      if aim(event, shape).build(shape, edit rng) is some(case) and case.triggers(event) {
-        hits += 1
-      }
-    }
-
+    hits = count_hits(event, 100, () => aim(event, shape).build(shape, edit rng))
     expect (event, hits >= 15) == (event, true)
   }
 }
@@ -116,13 +111,7 @@ test "with a reciprocal, each aimed plan triggers its event as often as the sear
   shape = Shape { operation: :divide, algorithm: :reciprocal, width, first: 9, second }
   var rng = random.new(1)
   for event in shape.events() {
-    var hits = 0
-    for _ in 0..1000 {
-      if aim(event, shape).build(shape, edit rng) is some(case) and case.triggers(event) {
-        hits += 1
-      }
-    }
-
+    hits = count_hits(event, 1000, () => aim(event, shape).build(shape, edit rng))
     expect (event, hits >= if event is :lowered_and_raised { 10 } else { 100 }) == (event, true)
   }
 }

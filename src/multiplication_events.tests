@@ -1,9 +1,4 @@
-// The explanation of each event, from the first place where it happened.
-type Told { details: Map<Event, Text> = Map() }
-
-fn Told.add(edit self, event: Event, row: Int, detail: Str) {
-  if not @details.has(event) { @details[event] = "row {row}: {detail}" }
-}
+import ./helpers { Told, words }
 
 // A plain version, written from the events' meanings. It works out each carry from whole numbers,
 // so it only suits operands whose product fits in an Int, and words of one hexadecimal digit.
@@ -11,7 +6,7 @@ fn model(width: Width, u: Int, m: Int, v: Int, n: Int) -> Map<Event, Text> {
   b = 1 << width
   var told = Told {}
   if u * v < b.pow(m + n - 1) {
-    told.details[:short_product] = "the product is a word shorter than its room"
+    told.add(:short_product, "the product is a word shorter than its room")
   }
 
   upper_words = if m == 2 { "word 1" } else { "words 1 to {m - 1}" }
@@ -20,8 +15,7 @@ fn model(width: Width, u: Int, m: Int, v: Int, n: Int) -> Map<Event, Text> {
     if digit == 0 {
       told.add(
         :zero_word,
-        j,
-        "there's nothing to add, but the total's new top word still has to be 0",
+        "row {j}: there's nothing to add, but the total's new top word still has to be 0",
       )
       continue
     }
@@ -30,7 +24,7 @@ fn model(width: Width, u: Int, m: Int, v: Int, n: Int) -> Map<Event, Text> {
     after = total + u * digit
     top = "0x{(after / b.pow(m)).hex(1)}"
     if after / b.pow(m) == b - 1 {
-      told.add(:largest_carry, j, "the carry {top} becomes the total's top word")
+      told.add(:largest_carry, "row {j}: the carry {top} becomes the total's top word")
     }
 
     var ripples = m >= 2, nearly_ripples = m >= 2
@@ -39,11 +33,14 @@ fn model(width: Width, u: Int, m: Int, v: Int, n: Int) -> Map<Event, Text> {
       carry = (total % place + u % place * digit) / place
       (product, added) = (u / place % b * digit, total / place % b)
       if product % b + added + carry >= 2 * b {
-        told.add(:double_carry, j, "at word {i}, the product's high word gains 2")
+        told.add(:double_carry, "row {j}: at word {i}, the product's high word gains 2")
       }
 
       if product + added + carry == b * b - 1 {
-        told.add(:largest_step, j, "at word {i}, both factors, the total and the carry are B - 1")
+        told.add(
+          :largest_step,
+          "row {j}: at word {i}, both factors, the total and the carry are B - 1",
+        )
       }
 
       if carry == 0 or after / place % b != 0 { ripples = false }
@@ -52,24 +49,19 @@ fn model(width: Width, u: Int, m: Int, v: Int, n: Int) -> Map<Event, Text> {
 
     if ripples {
       detail = "word 0's carry ripples through {upper_words}, and {top} comes out of the top"
-      if j == 0 { told.add(:first_row_ripples, j, detail) }
-      if j == n - 1 and j > 0 { told.add(:last_row_ripples, j, detail) }
+      if j == 0 { told.add(:first_row_ripples, "row {j}: {detail}") }
+      if j == n - 1 and j > 0 { told.add(:last_row_ripples, "row {j}: {detail}") }
     }
 
     if nearly_ripples {
       told.add(
         :row_nearly_ripples,
-        j,
-        "one more carry out of word 0 would ripple through {upper_words}",
+        "row {j}: one more carry out of word 0 would ripple through {upper_words}",
       )
     }
   }
 
   told.details
-}
-
-fn words(width: Width, number: Int, size: Size) -> List<u64> {
-  List.filled_by(size, index => u64((number >> (index * width)) % (1 << width)))
 }
 
 test "the events and their explanations are the plain version's, for all small operands" {

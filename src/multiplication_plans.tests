@@ -1,3 +1,4 @@
+import ./helpers { count_hits }
 import ./sentences { between, expect_operand }
 
 type Few = Int where 1 <= it <= 6
@@ -91,11 +92,7 @@ test "each aimed plan triggers its event often" {
 
   var rng = random.new(1)
   for event in shape.events() {
-    var hits = 0
-    for _ in 0..100 {
-      if aim(event).build(shape, edit rng) is some(case) and case.triggers(event) { hits += 1 }
-    }
-
+    hits = count_hits(event, 100, () => aim(event).build(shape, edit rng))
     expect (event, hits >= 15) == (event, true)
   }
 }

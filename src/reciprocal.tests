@@ -1,8 +1,4 @@
-import big { Nat }
-
-fn words(width: Width, number: Int, size: Size) -> List<u64> {
-  word.from_number(width, Nat.from_u64(u64(number)), size)
-}
+import ./helpers { words }
 
 test "the step gives U over d, but at most B - 1, for all small operands" {
   (width, k) = each((1, 1), (2, 1), (5, 1), (7, 1), (1, 2), (2, 2), (3, 2), (4, 2))
