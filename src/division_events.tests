@@ -3,32 +3,39 @@ import ./helpers { Told, words }
 
 // A plain version, written from the events' meanings. It works on whole numbers and has no carries
 // of its own, so it only suits operands that fit in an Int, and words of one hexadecimal digit.
-fn model(algorithm: Algorithm, width: Width, u: Int, m: Int, v: Int, n: Int) -> Map<Event, Text> {
+fn model(
+  algorithm: Algorithm,
+  width: Width,
+  dividend: Int,
+  m: Int,
+  divisor: Int,
+  n: Int,
+) -> Map<Event, Text> {
   b = 1 << width
   var told = Told {}, shift = 0
-  while v << shift < b.pow(n) / 2 { shift += 1 }
-  (dividend, divisor) = (u << shift, v << shift)
+  while divisor << shift < b.pow(n) / 2 { shift += 1 }
+  (shifted, normalized) = (dividend << shift, divisor << shift)
 
   if shift == 0 { told.add(:no_shift, "the divisor is already normalized") }
-  if v / b.pow(n - 1) == 1 {
+  if divisor / b.pow(n - 1) == 1 {
     bits = if shift == 1 { "1 bit" } else { "{shift} bits" }
     told.add(:full_shift, "the divisor's top word is 1, so both operands shift by {bits}")
   }
 
-  if dividend >= b.pow(m) {
-    told.add(:shift_spills, "the dividend gains the top word {hex(dividend / b.pow(m))}")
+  if shifted >= b.pow(m) {
+    told.add(:shift_spills, "the dividend gains the top word {hex(shifted / b.pow(m))}")
   }
 
-  if u % v == 0 { told.add(:zero_remainder, "nothing is left over") }
-  if v > 1 and u % v == v - 1 {
+  if dividend % divisor == 0 { told.add(:zero_remainder, "nothing is left over") }
+  if divisor > 1 and dividend % divisor == divisor - 1 {
     told.add(:largest_remainder, "a dividend that's 1 larger would divide exactly")
   }
 
-  if algorithm is :reciprocal { model_inverse(edit told, b, divisor, n) }
+  if algorithm is :reciprocal { model_v(edit told, b, normalized, n) }
 
   var previous_added_back = false
   for j in reverse 0..m - n + 1 {
-    here = model_digit(algorithm, b, dividend / b.pow(j) % (divisor * b), divisor, n)
+    here = model_digit(algorithm, b, shifted / b.pow(j) % (normalized * b), normalized, n)
     for event, detail in here { told.add(event, "digit {j}: {detail}") }
     if here.get(:add_back) is some(story) {
       if j == m - n { told.add(:add_back_first, "digit {j}: {story}") }
@@ -38,7 +45,7 @@ fn model(algorithm: Algorithm, width: Width, u: Int, m: Int, v: Int, n: Int) -> 
       }
     }
 
-    if u / v / b.pow(j) % b == 0 and u / v / b.pow(j) > 0 {
+    if dividend / divisor / b.pow(j) % b == 0 and dividend / divisor / b.pow(j) > 0 {
       told.add(:zero_digit, "digit {j}: the digit is 0, and still has to be stored")
     }
 
@@ -49,19 +56,19 @@ fn model(algorithm: Algorithm, width: Width, u: Int, m: Int, v: Int, n: Int) -> 
 }
 
 // Both versions of D3 return what D4 multiplies by, and how the digit came about.
-fn model_test(edit told: Told, b: Int, window: Int, v: Int, n: Int) -> (Int, Text) {
-  (digit, v1) = (window / v, v / b.pow(n - 1))
-  first = window / b.pow(n - 1) / v1
+fn model_knuth(edit told: Told, b: Int, window: Int, divisor: Int, n: Int) -> (Int, Text) {
+  (digit, top) = (window / divisor, divisor / b.pow(n - 1))
+  first = window / b.pow(n - 1) / top
   var tried = digit
   if n >= 2 {
-    (u3, v2) = (window / b.pow(n - 2), v / b.pow(n - 2))
-    tried = min(u3 / v2, b - 1)
-    rest = u3 / b - tried * v1
-    if tried < first and rest >= b and tried * (v2 % b) > rest % b * b + u3 % b {
+    (window_head, divisor_head) = (window / b.pow(n - 2), divisor / b.pow(n - 2))
+    tried = min(window_head / divisor_head, b - 1)
+    rest = window_head / b - tried * top
+    if tried < first and rest >= b and tried * (divisor_head % b) > rest % b * b + window_head % b {
       told.add(:rest_overflows, "r-hat passes B - 1, so D3 has to stop at {hex(tried)}")
     }
 
-    if tried == digit and digit > 0 and digit * v2 == u3 {
+    if tried == digit and digit > 0 and digit * divisor_head == window_head {
       told.add(:test_ties, "D3's test is a tie, and {hex(digit)} has to be kept")
     }
   }
@@ -80,15 +87,15 @@ fn model_test(edit told: Told, b: Int, window: Int, v: Int, n: Int) -> (Int, Tex
   (tried, story)
 }
 
-fn model_inverse(edit told: Told, b: Int, divisor: Int, n: Int) {
+fn model_v(edit told: Told, b: Int, divisor: Int, n: Int) {
   k = min(n, 2)
   d = divisor / b.pow(n - k)
   v = (b.pow(k + 1) - 1) / d - b
-  inverted = "the normalized divisor's head d is {hex_words(b, d, k)}, so v is {hex(v)}"
-  if v == b - 1 { told.add(:reciprocal_largest, inverted) }
-  if v == 0 { told.add(:reciprocal_zero, inverted) }
+  about_v = "the normalized divisor's head d is {hex_words(b, d, k)}, so v is {hex(v)}"
+  if v == b - 1 { told.add(:reciprocal_largest, about_v) }
+  if v == 0 { told.add(:reciprocal_zero, about_v) }
   if k == 2 and v == (b * b - 1) / (d / b) - b - 4 {
-    told.add(:reciprocal_drops_four, "{inverted}, down from {hex(v + 4)}")
+    told.add(:reciprocal_drops_four, "{about_v}, down from {hex(v + 4)}")
   }
 }
 
@@ -163,18 +170,24 @@ fn model_reciprocal(edit told: Told, b: Int, window: Int, divisor: Int, n: Int) 
   (tried, story)
 }
 
-fn model_digit(algorithm: Algorithm, b: Int, window: Int, v: Int, n: Int) -> Map<Event, Text> {
+fn model_digit(
+  algorithm: Algorithm,
+  b: Int,
+  window: Int,
+  divisor: Int,
+  n: Int,
+) -> Map<Event, Text> {
   var told = Told {}
   (tried, story) = match algorithm {
-    :knuth => model_test(edit told, b, window, v, n)
-    :reciprocal => model_reciprocal(edit told, b, window, v, n)
+    :knuth => model_knuth(edit told, b, window, divisor, n)
+    :reciprocal => model_reciprocal(edit told, b, window, divisor, n)
   }
 
-  (digit, product) = (window / v, tried * v)
+  (digit, product) = (window / divisor, tried * divisor)
   var borrow_ripples = n >= 2 and window % b < product % b
   for i in 0..n {
     place = b.pow(i)
-    if tried == b - 1 and v / place % b == b - 1 {
+    if tried == b - 1 and divisor / place % b == b - 1 {
       told.add(
         :largest_product,
         "B - 1 is multiplied by word {i} of the normalized divisor, which is B - 1 too",
@@ -200,11 +213,11 @@ fn model_digit(algorithm: Algorithm, b: Int, window: Int, v: Int, n: Int) -> Map
   if digit == 0 { told.add(:add_back_to_zero, story) }
 
   negative = window - product + b.pow(n + 1)
-  var carry_ripples = negative % b + v % b >= b
+  var carry_ripples = negative % b + divisor % b >= b
   for i in 1..n - 1 {
     place = b.pow(i)
-    if negative / place % b + v / place % b != b - 1 { carry_ripples = false }
-    if v / place % b == b - 1 and negative % place + v % place >= place {
+    if negative / place % b + divisor / place % b != b - 1 { carry_ripples = false }
+    if divisor / place % b == b - 1 and negative % place + divisor % place >= place {
       told.add(
         :addend_wraps,
         "word {i} of the normalized divisor is B - 1, and with the carry that makes B",
@@ -236,52 +249,57 @@ fn hex_words(b: Int, number: Int, size: Int) -> Text {
   if size == 1 { hex(number) } else { "{hex(number / b)} {hex(number % b)}" }
 }
 
-fn expect_as_model(width: Width, u: Int, m: Int, v: Int, n: Int) {
+fn expect_as_model(width: Width, dividend: Int, m: Int, divisor: Int, n: Int) {
   for algorithm in Algorithm.all {
-    trace = division.divide(algorithm, width, words(width, u, m), words(width, v, n))
+    trace = division.divide(algorithm, width, words(width, dividend, m), words(width, divisor, n))
     found = Map.of(find(width, trace), finding => (finding.event, finding.detail))
-    expect (u, v, found) == (u, v, model(algorithm, width, u, m, v, n))
+    expect (dividend, divisor, found)
+      == (dividend, divisor, model(algorithm, width, dividend, m, divisor, n))
   }
 }
 
 test "the events and their explanations are the plain version's, for all small operands" {
   set_time_limit(120s)
   (width, m, n) = each((1, 7, 5), (2, 3, 1), (2, 4, 2), (2, 3, 3), (2, 5, 3), (2, 4, 4), (3, 3, 2))
-  for v in 1 << (width * (n - 1))..1 << (width * n) {
-    for u in 1 << (width * (m - 1))..1 << (width * m) { expect_as_model(width, u, m, v, n) }
+  for divisor in 1 << (width * (n - 1))..1 << (width * n) {
+    for dividend in 1 << (width * (m - 1))..1 << (width * m) {
+      expect_as_model(width, dividend, m, divisor, n)
+    }
   }
 }
 
 // Only words of three or more bits have every event, and there are too many of those to try all.
-test "they're also the plain version's just below each multiple of a longer divisor" {
+test "the plain version agrees just below each multiple of a longer divisor" {
   set_time_limit(120s)
-  for v in 0x40..0x200 by 3 {
-    for u in v - 1..0x8000 by v {
-      if u >= 0x1000 { expect_as_model(3, u, 5, v, 3) }
+  for divisor in 0x40..0x200 by 3 {
+    for dividend in divisor - 1..0x8000 by divisor {
+      if dividend >= 0x1000 { expect_as_model(3, dividend, 5, divisor, 3) }
     }
   }
 }
 
 // An estimate can only be raised without being lowered if words have four bits or more.
-test "they're also the plain version's around the largest multiples of a divisor near B/2" {
+test "the plain version agrees around the largest multiples of a divisor near B/2" {
   set_time_limit(120s)
   n = each(2, 3)
-  for v in 0x80 << (4 * (n - 2))..0xb0 << (4 * (n - 2)) {
+  for divisor in 0x80 << (4 * (n - 2))..0xb0 << (4 * (n - 2)) {
     for digit in 12..=16 {
-      for u in digit * v - 2..digit * v + 20 { expect_as_model(4, u, n + 1, v, n) }
+      for dividend in digit * divisor - 2..digit * divisor + 20 {
+        expect_as_model(4, dividend, n + 1, divisor, n)
+      }
     }
   }
 }
 
 // These are the only two heads whose reciprocal ties with words of four bits, and fewer have none.
-test "they're also the plain version's for divisors whose reciprocal ties" {
+test "the plain version agrees for divisors whose reciprocal ties" {
   set_time_limit(120s)
   d = each(0x9d, 0xbe)
-  for u in 0x1000..0x10000 { expect_as_model(4, u, 4, d, 2) }
+  for dividend in 0x1000..0x10000 { expect_as_model(4, dividend, 4, d, 2) }
 
   // These have add-backs, and half of them have a shift.
-  for v in [d * 16, d * 16 + 15, d * 8, d * 8 + 7] {
-    for u in 0x1000..0x10000 by 3 { expect_as_model(4, u, 4, v, 3) }
+  for divisor in [d * 16, d * 16 + 15, d * 8, d * 8 + 7] {
+    for dividend in 0x1000..0x10000 by 3 { expect_as_model(4, dividend, 4, divisor, 3) }
   }
 }
 

@@ -2,16 +2,16 @@ import ./helpers { Told, words }
 
 // A plain version, written from the events' meanings. It works out each carry from whole numbers,
 // so it only suits operands whose product fits in an Int, and words of one hexadecimal digit.
-fn model(width: Width, u: Int, m: Int, v: Int, n: Int) -> Map<Event, Text> {
+fn model(width: Width, multiplicand: Int, m: Int, multiplier: Int, n: Int) -> Map<Event, Text> {
   b = 1 << width
   var told = Told {}
-  if u * v < b.pow(m + n - 1) {
+  if multiplicand * multiplier < b.pow(m + n - 1) {
     told.add(:short_product, "the product is a word shorter than its room")
   }
 
   upper_words = if m == 2 { "word 1" } else { "words 1 to {m - 1}" }
   for j in 0..n {
-    digit = v / b.pow(j) % b
+    digit = multiplier / b.pow(j) % b
     if digit == 0 {
       told.add(
         :zero_word,
@@ -20,8 +20,8 @@ fn model(width: Width, u: Int, m: Int, v: Int, n: Int) -> Map<Event, Text> {
       continue
     }
 
-    total = u * (v % b.pow(j)) / b.pow(j)
-    after = total + u * digit
+    total = multiplicand * (multiplier % b.pow(j)) / b.pow(j)
+    after = total + multiplicand * digit
     top = "0x{(after / b.pow(m)).hex(1)}"
     if after / b.pow(m) == b - 1 {
       told.add(:largest_carry, "row {j}: the carry {top} becomes the total's top word")
@@ -30,8 +30,8 @@ fn model(width: Width, u: Int, m: Int, v: Int, n: Int) -> Map<Event, Text> {
     var ripples = m >= 2, nearly_ripples = m >= 2
     for i in 1..m {
       place = b.pow(i)
-      carry = (total % place + u % place * digit) / place
-      (product, added) = (u / place % b * digit, total / place % b)
+      carry = (total % place + multiplicand % place * digit) / place
+      (product, added) = (multiplicand / place % b * digit, total / place % b)
       if product % b + added + carry >= 2 * b {
         told.add(:double_carry, "row {j}: at word {i}, the product's high word gains 2")
       }
@@ -67,11 +67,13 @@ fn model(width: Width, u: Int, m: Int, v: Int, n: Int) -> Map<Event, Text> {
 test "the events and their explanations are the plain version's, for all small operands" {
   set_time_limit(120s)
   (width, m, n) = each((1, 6, 5), (2, 1, 3), (2, 4, 1), (2, 4, 3), (3, 2, 2), (3, 3, 2))
-  for v in 1 << (width * (n - 1))..1 << (width * n) {
-    for u in 1 << (width * (m - 1))..1 << (width * m) {
-      trace = multiplication.multiply(width, words(width, u, m), words(width, v, n))
+  for multiplier in 1 << (width * (n - 1))..1 << (width * n) {
+    for multiplicand in 1 << (width * (m - 1))..1 << (width * m) {
+      trace =
+        multiplication.multiply(width, words(width, multiplicand, m), words(width, multiplier, n))
       found = Map.of(find(width, trace), finding => (finding.event, finding.detail))
-      expect (u, v, found) == (u, v, model(width, u, m, v, n))
+      expect (multiplicand, multiplier, found)
+        == (multiplicand, multiplier, model(width, multiplicand, m, multiplier, n))
     }
   }
 }
