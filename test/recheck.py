@@ -6,11 +6,13 @@ The tests in src/ do this for all small operands. This covers real word widths, 
 import json
 import os
 import subprocess
-from functools import partial
+from collections import namedtuple
+
+from plain_events import division_events, multiplication_events
 
 EVENT_COUNTS = {("divide", False): 25, ("divide", True): 30, ("multiply", False): 8}
 
-# The definitions that the versions below were written from. If one changes, they have to follow.
+# The definitions that plain_events.py was written from.
 with open(os.path.join(os.path.dirname(__file__), "meanings.txt")) as file:
     MEANINGS = dict(line.strip().split(maxsplit=1) for line in file)
 
@@ -49,330 +51,31 @@ def run(*arguments):
     return stdout
 
 
-def explained(**details):
-    """Keeps the events that happened. The others have False or None in place of an explanation."""
-    return {name: detail for name, detail in details.items() if detail}
+class Search(namedtuple("Search", "operation width m n seed reciprocal")):
+    def options(self):
+        return "--width", self.width, "--seed", self.seed, *["--reciprocal"] * self.reciprocal
+
+    def arguments(self):
+        return self.operation, self.m, self.n, *self.options()
+
+    def shape(self):
+        return self.width, self.m, self.n
 
 
-def first_of(details):
-    return next(details, None)
+def values_of(case):
+    return [int(number["hex"], 16) for number in case["numbers"].values()]
 
 
-def literal(width, word):
-    return f"0x{word:0{-(-width // 4)}x}"
+def names_of(events):
+    return {event["event"] for event in events}
 
 
-def words_up_to(last):
-    return "word 1" if last == 1 else f"words 1 to {last}"
+def reached_in(document):
+    return set().union(*(names_of(case["events"]) for case in document["cases"]))
 
 
-# Both versions of D3 return what D4 multiplies by, how the digit came about, and their events.
-def knuth_d3(width, n, window, v):
-    def word(number, i):
-        return number // b**i % b
-
-    b = 2**width
-    top = word(v, n - 1)
-    first, rest = divmod(window // b ** (n - 1), top)
-    guess, tied, misleads = first, False, False
-    while n > 1:
-        left, right = guess * word(v, n - 2), rest % b * b + word(window, n - 2)
-        if rest >= b:
-            misleads = left > right
-            break
-        if guess < b and left <= right:
-            tied = left == right
-            break
-        guess, rest = guess - 1, rest + top
-
-    back = guess * v > window
-    story = "estimated " + {b: "B", b + 1: "B + 1"}.get(first, literal(width, first))
-    if guess < first:
-        story += f", lowered to {literal(width, guess)}"
-    if back:
-        story += f", added back to give {literal(width, window // v)}"
-
-    return guess, story, explained(
-        estimate_base=first == b and story,
-        estimate_above_base=first == b + 1 and story,
-        one_correction=first < b and guess == first - 1 and story,
-        two_corrections=first < b and guess == first - 2 and story,
-        base_corrected_twice=first == b and guess == b - 2 and story,
-        rest_overflows=misleads
-        and f"r-hat passes B - 1, so D3 has to stop at {literal(width, guess)}",
-        test_ties=tied
-        and guess > 0
-        and not back
-        and f"D3's test is a tie, and {literal(width, guess)} has to be kept",
-        add_back_corrected=back and guess < first < b and story,
-        add_back_from_base=back and first == b and story,
-    )
-
-
-def head_and_reciprocal(width, n, divisor, k):
-    d = divisor >> width * (n - k)
-    return d, (2 ** (width * (k + 1)) - 1) // d - 2**width
-
-
-def spelled(width, number, k):
-    return " ".join(literal(width, word) for word in divmod(number, 2**width)[-k:])
-
-
-def reciprocal_events(width, n, divisor):
-    k = min(n, 2)
-    d, v = head_and_reciprocal(width, n, divisor, k)
-    _, alone = head_and_reciprocal(width, n, divisor, 1)
-    told = f"the normalized divisor's head d is {spelled(width, d, k)}, so v is {literal(width, v)}"
-    return explained(
-        reciprocal_largest=v == 2**width - 1 and told,
-        reciprocal_zero=v == 0 and told,
-        reciprocal_drops_four=k == 2
-        and v == alone - 4
-        and f"{told}, down from {literal(width, alone)}",
-    )
-
-
-def missed_tie(width, u, d, v):
-    """Returns the explanation, if a library that misses d's tie would get another digit for u."""
-    b = 2**width
-    d1, d0 = divmod(d, b)
-    if d0 <= d1 or (b * b - d0) % d1 != 0:
-        return None
-
-    wrong = (b * b - d0) // d1 - b
-    whole, f = divmod(wrong * (u // b**2) + u // b, b)
-    digit, r = whole + 1, (u - (whole + 1) * d) % b**2
-    if r // b >= f:
-        digit, r = digit - 1, (r + d) % b**2
-    return digit + (r >= d) != u // d and (
-        f"v is {literal(width, v)}, but missing the tie makes it {literal(width, wrong)}, "
-        "which gives another digit"
-    )
-
-
-def reciprocal_d3(width, n, window, divisor):
-    b, k = 2**width, min(n, 2)
-    d, v = head_and_reciprocal(width, n, divisor, k)
-    u, head = window // b ** (n - k), spelled(width, d, k)
-    if u // b == d:
-        told = f"the top two words and d are both {head}, so the digit is {literal(width, b - 1)}"
-        return b - 1, None, explained(top_words_equal=told)
-
-    whole, f = divmod(v * (u // b**k) + u // b ** (k - 1), b)
-    guess = estimate = whole + 1
-    r = first_r = (u - estimate * d) % b**k
-    story = "estimated " + ("B" if estimate == b else literal(width, estimate))
-    if lowers := (r > f if k == 1 else r // b >= f):
-        guess, r = guess - 1, (r + d) % b**k
-        story += f", lowered to {literal(width, guess)}"
-    if raises := (r >= d):
-        guess += 1
-        story += f", raised to {literal(width, guess)}"
-    if guess * divisor > window:
-        story += f", added back to give {literal(width, guess - 1)}"
-        return guess, story, explained(
-            estimate_wraps=estimate == b and story, add_back_raised=raises and story
-        )
-
-    return guess, story, explained(
-        estimate_wraps=estimate == b and story,
-        reciprocal_ties=k == 2 and missed_tie(width, u, d, v),
-        unadjusted=not lowers and not raises and f"{story}, which is right",
-        lowered=lowers and not raises and story,
-        raised=raises and not lowers and story,
-        lowered_and_raised=lowers and raises and story,
-        lowering_ties=k == 2
-        and first_r // b == f
-        and estimate * d > u
-        and f"{story}, as r's top word and f are both {literal(width, f)}",
-        raising_ties=r == d
-        and f"r and d are both {head}, so the digit is raised to {literal(width, guess)}",
-        raising_nearly=k == 2
-        and r < d
-        and r // b == d // b
-        and f"r is {spelled(width, r, k)} and d is {head}, so {literal(width, guess)} is kept",
-    )
-
-
-def digit_events(d3, width, n, window, v):
-    def word(number, i):
-        return number // b**i % b
-
-    b = 2**width
-    guess, story, events = d3(width, n, window, v)
-    product = guess * v
-    back = product > window
-    negative = (window - product) % b ** (n + 1)
-    middle = range(1, n - 1)
-
-    return events | explained(
-        largest_product=first_of(
-            f"B - 1 is multiplied by word {i} of the normalized divisor, which is B - 1 too"
-            for i in range(n)
-            if guess == word(v, i) == b - 1
-        ),
-        borrow_ripples=n > 1
-        and window % b < product % b
-        and all(word(window, i) == word(product, i) for i in range(1, n))
-        and f"word 0 borrows, and that ripples through {words_up_to(n - 1)}",
-        subtrahend_wraps=first_of(
-            f"word {i} of the product is B - 1, and with the borrow that makes B"
-            for i in middle
-            if word(product, i) == b - 1 and window % b**i < product % b**i
-        ),
-        add_back=back and story,
-        add_back_to_zero=back and guess == 1 and story,
-        add_back_ripples=back
-        and negative % b + v % b >= b
-        and all(word(negative, i) + word(v, i) == b - 1 for i in middle)
-        and f"in the add-back, word 0 carries, and that ripples through {words_up_to(n - 2)}",
-        addend_wraps=first_of(
-            f"word {i} of the normalized divisor is B - 1, and with the carry that makes B"
-            for i in middle
-            if back and word(v, i) == b - 1 and negative % b**i + v % b**i >= b**i
-        ),
-    )
-
-
-def division_events(width, m, n, u, v, q, r, reciprocal=False):
-    assert q * v + r == u and 0 <= r < v
-    b, shift = 2**width, n * width - v.bit_length()
-    windows = [(u << shift) // b**j % (b * v << shift) for j in range(m - n + 1)]
-    d3 = reciprocal_d3 if reciprocal else knuth_d3
-    digits = [digit_events(d3, width, n, window, v << shift) for window in windows]
-    digits = [{name: f"digit {j}: {at[name]}" for name in at} for j, at in enumerate(digits)]
-    backs = [events.get("add_back") for events in digits]
-    spill = (u << shift) // b**m
-    events = explained(
-        no_shift=shift == 0 and "the divisor is already normalized",
-        full_shift=v // b ** (n - 1) == 1
-        and f"the divisor's top word is 1, so both operands shift by {shift} bit{'s' * (shift != 1)}",
-        shift_spills=spill > 0 and f"the dividend gains the top word {literal(width, spill)}",
-        add_back_first=backs[-1],
-        add_back_last=backs[0],
-        add_back_twice=first_of(
-            f"digits {j + 1} and {j} both need an add-back"
-            for j in reversed(range(m - n))
-            if backs[j + 1] and backs[j]
-        ),
-        zero_digit=first_of(
-            f"digit {j}: the digit is 0, and still has to be stored"
-            for j in reversed(range(m - n + 1))
-            if q // b**j % b == 0 < q // b**j
-        ),
-        zero_remainder=r == 0 and "nothing is left over",
-        largest_remainder=0 < r == v - 1 and "a dividend that's 1 larger would divide exactly",
-    )
-    if reciprocal:
-        events |= reciprocal_events(width, n, v << shift)
-    for at in digits:  # The top digit is worked out first, so its explanations are kept.
-        events |= at
-    return events
-
-
-def multiplication_events(width, m, n, u, v, product):
-    assert u * v == product
-    b, total = 2**width, [0] * (m + n)
-    events = explained(
-        short_product=product < b ** (m + n - 1) and "the product is a word shorter than its room"
-    )
-    for j in range(n):
-        carry, left, row = 0, set(), {}
-        for i in range(m):
-            term, added = (u // b**i % b) * (v // b**j % b), total[i + j] + carry
-            step = explained(
-                double_carry=term % b + added >= 2 * b
-                and f"at word {i}, the product's high word gains 2",
-                largest_step=term + added == b * b - 1
-                and f"at word {i}, both factors, the total and the carry are B - 1",
-            )
-            row = step | row
-            if i > 0:
-                left.add((term + added) % b if carry else None)
-            carry, total[i + j] = divmod(term + added, b)
-        total[j + m] = carry
-        top, upper = literal(width, carry), words_up_to(m - 1)
-        ripple = f"word 0's carry ripples through {upper}, and {top} comes out of the top"
-        row |= explained(
-            zero_word=v // b**j % b == 0
-            and "there's nothing to add, but the total's new top word still has to be 0",
-            largest_carry=carry == b - 1 and f"the carry {top} becomes the total's top word",
-            first_row_ripples=j == 0 and left == {0} and ripple,
-            last_row_ripples=0 < j == n - 1 and left == {0} and ripple,
-            row_nearly_ripples=left == {b - 1}
-            and f"one more carry out of word 0 would ripple through {upper}",
-        )
-        events = {name: f"row {j}: {detail}" for name, detail in row.items()} | events
-    return events
-
-
-def check(operation, width, m, n, seed, reciprocal=False):
-    options = ("--width", width, "--seed", seed, *["--reciprocal"] * reciprocal)
-    arguments = (operation, m, n, *options)
-    document = json.loads(run(*arguments, "--json"))
-    assert document.get("algorithm", "left out") == ("reciprocal" if reciprocal else "left out")
-    model = partial(division_events, reciprocal=reciprocal)
-    if operation == "multiply":
-        model = multiplication_events
-    listed = []
-    for case in document["cases"]:
-        values = []
-        for number in case["numbers"].values():
-            words = [int(word, 16) for word in number["words"]]
-            values.append(int(number["hex"], 16))
-            assert all(word < 2**width for word in words)
-            assert sum(word << width * i for i, word in enumerate(words)) == values[-1]
-
-        assert [-(-value.bit_length() // width) for value in values[:2]] == [m, n]
-        details = [(event["event"], event["detail"]) for event in case["events"]]
-        assert sorted(details) == sorted(model(width, m, n, *values).items()), (arguments, case)
-        listed.append({name for name, _ in details})
-
-        if operation == "divide":
-            u, v, q, r = map(hex, values)
-            summary = json.loads(run("events", u, v, *options, "--json"))
-            assert summary == dict(quotient=q, remainder=r, events=sorted(listed[-1])), arguments
-            assert run("events", u, v, *options, "--lines") == case_line(case), arguments
-
-    reached = set().union(*listed)
-    missed = {event["event"] for event in document["unreached"]}
-    assert not reached & missed, arguments
-    assert len(reached | missed) == EVENT_COUNTS[operation, reciprocal], arguments
-    for index, events in enumerate(listed):
-        assert events.difference(*listed[:index], *listed[index + 1 :]), arguments
-    if width >= 8:
-        assert all(event["impossible"] for event in document["unreached"]), arguments
-
-    header = [document[key] for key in ("operation", "width", "lengths", "seed")]
-    assert header == [operation, width, [m, n], seed], arguments
-    sizes = {
-        "divide": [("dividend", m), ("divisor", n), ("quotient", m - n + 1), ("remainder", n)],
-        "multiply": [("multiplicand", m), ("multiplier", n), ("product", m + n)],
-    }
-    for case in document["cases"]:
-        numbers = case["numbers"]
-        assert [(name, len(numbers[name]["words"])) for name in numbers] == sizes[operation]
-
-    for event in document["unreached"]:
-        need = event["reason"].removeprefix("impossible, since it needs ")
-        if event["impossible"]:
-            assert not NEEDS[need](width, m, n), (arguments, event)
-            stated_needs.add((event["event"], need))
-        else:
-            assert event["reason"] == "not found, though it may be possible", (arguments, event)
-            not_found.add(event["event"])
-    for name in reached:
-        shapes_that_reach.setdefault(name, []).append((width, m, n))
-
-    lines = [" ".join(line.split()) for line in run(*arguments).splitlines()]
-    assert lines == text_lines(document), arguments
-
-    stdout, stderr = stdout_and_stderr(*arguments, "--lines")
-    assert stdout == "".join(map(case_line, document["cases"])), arguments
-    assert stderr.splitlines() == [
-        f"rarecarry: {event['event']} wasn't reached ({event['reason']})"
-        for event in document["unreached"]
-    ], arguments
+def need_of(event):
+    return event["reason"].removeprefix("impossible, since it needs ")
 
 
 def case_line(case):
@@ -413,17 +116,143 @@ def text_lines(document):
     return lines
 
 
-stated_needs, not_found, shapes_that_reach = set(), set(), {}
-for width in (1, 2, 3, 7, 8, 15, 30, 32, 33, 52, 63, 64):
-    for m, n in ((1, 1), (3, 1), (2, 2), (4, 2), (3, 3), (4, 3), (5, 4), (8, 4), (17, 9)):
-        check("divide", width, m, n, seed=width + m)
-        check("divide", width, m, n, seed=width + m, reciprocal=True)
-        check("multiply", width, m, n, seed=width + m)
-    check("multiply", width, 2, 5, seed=-1)
+def check_header(search, document):
+    header = [document[key] for key in ("operation", "width", "lengths", "seed")]
+    assert header == [search.operation, search.width, [search.m, search.n], search.seed], search
+    algorithm = document.get("algorithm", "left out")
+    assert algorithm == ("reciprocal" if search.reciprocal else "left out"), search
 
-# What an event is said to need, it had wherever it was reached.
-for name, need in stated_needs:
-    assert all(NEEDS[need](*shape) for shape in shapes_that_reach[name]), (name, need)
 
-assert set(shapes_that_reach) == set(MEANINGS), "some event's explanation was never checked"
-assert not_found, "no run had an event that was only not found"
+def check_numbers(search, case):
+    """Each number has its name and its length, and its words say the same as its hex."""
+    width, m, n = search.shape()
+    sizes = {
+        "divide": [("dividend", m), ("divisor", n), ("quotient", m - n + 1), ("remainder", n)],
+        "multiply": [("multiplicand", m), ("multiplier", n), ("product", m + n)],
+    }[search.operation]
+    numbers, values = case["numbers"], values_of(case)
+    assert [(name, len(numbers[name]["words"])) for name in numbers] == sizes, search
+    assert [-(-value.bit_length() // width) for value in values[:2]] == [m, n], search
+
+    for number, value in zip(numbers.values(), values):
+        words = [int(word, 16) for word in number["words"]]
+        assert all(word < 2**width for word in words), search
+        assert sum(word << width * i for i, word in enumerate(words)) == value, search
+
+
+def check_answer(search, case):
+    if search.operation == "divide":
+        dividend, divisor, quotient, remainder = values_of(case)
+        assert quotient * divisor + remainder == dividend and 0 <= remainder < divisor, search
+    else:
+        multiplicand, multiplier, product = values_of(case)
+        assert multiplicand * multiplier == product, search
+
+
+def check_explanations(search, case):
+    if search.operation == "divide":
+        expected = division_events(*search.shape(), *values_of(case), search.reciprocal)
+    else:
+        expected = multiplication_events(*search.shape(), *values_of(case))
+    details = [(event["event"], event["detail"]) for event in case["events"]]
+    assert sorted(details) == sorted(expected.items()), (search, case)
+
+
+def check_events_command(search, case):
+    """The events command gives a printed division the same answer, events and line."""
+    dividend, divisor, quotient, remainder = map(hex, values_of(case))
+    arguments = ("events", dividend, divisor, *search.options())
+    summary = dict(quotient=quotient, remainder=remainder, events=sorted(names_of(case["events"])))
+    assert json.loads(run(*arguments, "--json")) == summary, search
+    assert run(*arguments, "--lines") == case_line(case), search
+
+
+def check_cover(search, document):
+    """Each event is reached or missed, and never both. Each case has one that no other has."""
+    reached, missed = reached_in(document), names_of(document["unreached"])
+    assert not reached & missed, search
+    assert len(reached | missed) == EVENT_COUNTS[search.operation, search.reciprocal], search
+
+    listed = [names_of(case["events"]) for case in document["cases"]]
+    for index, events in enumerate(listed):
+        assert events.difference(*listed[:index], *listed[index + 1 :]), search
+
+
+def check_reasons(search, document):
+    """A missed event needs something that the shape lacks, or else the words are narrow."""
+    for event in document["unreached"]:
+        if event["impossible"]:
+            assert not NEEDS[need_of(event)](*search.shape()), (search, event)
+        else:
+            assert event["reason"] == "not found, though it may be possible", (search, event)
+            assert search.width < 8, (search, event)
+
+
+def check_text(search, document):
+    lines = [" ".join(line.split()) for line in run(*search.arguments()).splitlines()]
+    assert lines == text_lines(document), search
+
+
+def check_lines(search, document):
+    stdout, stderr = stdout_and_stderr(*search.arguments(), "--lines")
+    assert stdout == "".join(map(case_line, document["cases"])), search
+    assert stderr.splitlines() == [
+        f"rarecarry: {event['event']} wasn't reached ({event['reason']})"
+        for event in document["unreached"]
+    ], search
+
+
+def check_search(search, document):
+    check_header(search, document)
+    for case in document["cases"]:
+        check_numbers(search, case)
+        check_answer(search, case)
+        check_explanations(search, case)
+        if search.operation == "divide":
+            check_events_command(search, case)
+    check_cover(search, document)
+    check_reasons(search, document)
+    check_text(search, document)
+    check_lines(search, document)
+
+
+def check_needs(documents):
+    """What an event is said to need in one search, it had in every search that reached it."""
+    stated_needs = {
+        (event["event"], need_of(event))
+        for document in documents.values()
+        for event in document["unreached"]
+        if event["impossible"]
+    }
+    for search, document in documents.items():
+        reached = reached_in(document)
+        for name, need in stated_needs:
+            assert name not in reached or NEEDS[need](*search.shape()), (search, name, need)
+
+
+def check_nothing_was_skipped(documents):
+    reached = set().union(*map(reached_in, documents.values()))
+    assert reached == set(MEANINGS), "some event's explanation was never checked"
+    missed = [event for document in documents.values() for event in document["unreached"]]
+    assert not all(event["impossible"] for event in missed), "no event was only not found"
+
+
+def searches():
+    for width in (1, 2, 3, 7, 8, 15, 30, 32, 33, 52, 63, 64):
+        for m, n in ((1, 1), (3, 1), (2, 2), (4, 2), (3, 3), (4, 3), (5, 4), (8, 4), (17, 9)):
+            yield Search("divide", width, m, n, seed=width + m, reciprocal=False)
+            yield Search("divide", width, m, n, seed=width + m, reciprocal=True)
+            yield Search("multiply", width, m, n, seed=width + m, reciprocal=False)
+        yield Search("multiply", width, 2, 5, seed=-1, reciprocal=False)
+
+
+def main():
+    documents = {search: json.loads(run(*search.arguments(), "--json")) for search in searches()}
+    for search, document in documents.items():
+        check_search(search, document)
+    check_needs(documents)
+    check_nothing_was_skipped(documents)
+
+
+if __name__ == "__main__":
+    main()
