@@ -19,12 +19,12 @@ for operation, m, n, width in (
     document = json.loads(subprocess.check_output([os.environ["PROGRAM"], *arguments.split()]))
     assert document["unreached"] == [], arguments
     for case in document["cases"]:
-        u, v, *answer = (int(number["hex"], 16) for number in case["numbers"].values())
-        assert [-(-number.bit_length() // width) for number in (u, v)] == [m, n], arguments
+        first, second, *answer = (int(number["hex"], 16) for number in case["numbers"].values())
+        assert [-(-number.bit_length() // width) for number in (first, second)] == [m, n], arguments
         if operation.startswith("divide"):
-            assert answer[0] * v + answer[1] == u and answer[1] < v, arguments
+            assert answer[0] * second + answer[1] == first and answer[1] < second, arguments
         else:
-            assert answer == [u * v], arguments
+            assert answer == [first * second], arguments
 
     if m + n > 200_000:  # These have the longest lines, and are quick enough to run again.
         command = [os.environ["PROGRAM"], *arguments.replace("--json", "--lines").split()]
@@ -34,12 +34,12 @@ for operation, m, n, width in (
         ], arguments
 
 # Linux passes at most 128 KiB in one argument, with the zero byte that ends it.
-u, v = 3**330_000, 7**90_000
+dividend, divisor = 3**330_000, 7**90_000
+numbers = [hex(number) for number in (dividend, divisor, *divmod(dividend, divisor))]
 for options in ([], ["--reciprocal"]):
-    command = [os.environ["PROGRAM"], "events", hex(u), hex(v), "--json", *options]
-    summary = json.loads(subprocess.check_output(command))
-    assert (summary["quotient"], summary["remainder"]) == (hex(u // v), hex(u % v)), options
+    command = [os.environ["PROGRAM"], "events", *numbers[:2], *options]
+    summary = json.loads(subprocess.check_output([*command, "--json"]))
+    assert [summary["quotient"], summary["remainder"]] == numbers[2:], options
 
-    command = [os.environ["PROGRAM"], "events", hex(u), hex(v), "--lines", *options]
-    fields = [*map(hex, (u, v, u // v, u % v)), ",".join(summary["events"]) or "-"]
-    assert subprocess.check_output(command, text=True) == " ".join(fields) + "\n", options
+    line = " ".join([*numbers, ",".join(summary["events"]) or "-"]) + "\n"
+    assert subprocess.check_output([*command, "--lines"], text=True) == line, options
