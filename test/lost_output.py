@@ -26,9 +26,10 @@ def closed_pipe(fd):
 
 
 def run_broken(command, fault, fd):
-    """Returns the exit code as a shell gives it, and what reached standard output."""
+    """Returns the exit code as a shell gives it, and what reached standard output and error."""
     run = subprocess.run(command, capture_output=True, preexec_fn=lambda: fault(fd))
-    return 128 - run.returncode if run.returncode < 0 else run.returncode, run.stdout
+    code = 128 - run.returncode if run.returncode < 0 else run.returncode
+    return code, run.stdout, run.stderr
 
 
 EXIT_CODES = {os.close: 3, read_only: 3, room_for_ten_bytes: 3, closed_pipe: 141}
@@ -50,6 +51,9 @@ for arguments, misses_events in (
 
         for fault, code in EXIT_CODES.items():
             where = (arguments, form, fault.__name__)
-            assert run_broken(command, fault, 1)[0] == code, where
-            expected = (code if whole.stderr else 0, whole.stdout)
-            assert run_broken(command, fault, 2) == expected, where
+            exit_code, _, stderr = run_broken(command, fault, 1)
+            assert exit_code == code, where
+            assert (b"the output is incomplete" in stderr) == (code == 3), where
+
+            exit_code, stdout, _ = run_broken(command, fault, 2)
+            assert exit_code == (code if whole.stderr else 0) and stdout == whole.stdout, where

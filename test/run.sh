@@ -66,14 +66,5 @@ done < out
 expect_exit 2 "$PROGRAM" divide 2 3
 expect_text err 'shorter than the divisor'
 
-if [ -w /dev/full ]; then
-  expect_exit 3 sh -c '"$PROGRAM" divide 3 2 > /dev/full'
-  expect_text err 'the output is incomplete'
-  expect_exit 3 sh -c '"$PROGRAM" divide 3 2 --lines > /dev/full'
-  expect_text err 'the output is incomplete'
-  expect_exit 3 sh -c '"$PROGRAM" divide 3 2 --lines 2> /dev/full'
-  "$PROGRAM" divide 3 2 --lines 2> err | diff - out
-fi
-
 expect_exit 0 "$PROGRAM" --help
 expect_text out usage
