@@ -1,20 +1,64 @@
 # rarecarry
 
-Finds test cases for big-integer libraries. Given a word width and two operand lengths, it builds
-operands that drive long division and multiplication through their rarest paths: overestimated
-quotient digits, add-back steps, and carries that ripple through every word. It prints a few cases
-that cover those events, each with its answer and an explanation, and names any event that it
-didn't reach. The reference algorithms are Knuth's D and M (*The Art of Computer Programming*, 4.3.1).
-For libraries that divide by a reciprocal, Möller and Granlund's step can take the place of D3.
+rarecarry finds test cases for big-integer libraries. Long division and multiplication have steps
+that random operands almost never reach, such as an overestimated quotient digit, an add-back, or a
+carry that ripples through every word. Each such step is called an *event*.
 
-    stet build -o tmp/rarecarry
-    tmp/rarecarry divide 4 3 --width 16     # a dividend of 4 words, and a divisor of 3
-    tmp/rarecarry multiply 8 8 --seed 5     # words have 64 bits unless you say otherwise
-    tmp/rarecarry divide 8 4 -w 32 --json   # for a test harness
-    tmp/rarecarry divide 5 3 -w 30 --lines  # one line for each case, for C or a shell script
-    tmp/rarecarry divide 5 3 --reciprocal   # NOTES.md spells out the step, and its v, d, r and f
+You give it a word width and two operand lengths. It builds operands that trigger the events, and
+prints a few cases that cover them, each with its answer and an explanation. It also names any event
+that it didn't reach. The reference algorithms are Knuth's D and M (*The Art of Computer
+Programming*, 4.3.1).
 
-One of the first command's cases is:
+## Checking a library
+Build the program, save some cases, and compare your library's answers with theirs. This example
+checks the division of Python's own integers, which have words of 30 bits. It asks for dividends of
+5 words and divisors of 3. Run it from the top of the project.
+
+```sh
+stet build -o tmp/rarecarry
+tmp/rarecarry divide 5 3 --width 30 --lines > tmp/cases.txt
+python3 - <<'END'
+for line in open("tmp/cases.txt"):
+    *numbers, events = line.split()
+    dividend, divisor, quotient, remainder = (int(number, 16) for number in numbers)
+    assert divmod(dividend, divisor) == (quotient, remainder), f"wrong answer with {events}"
+print("Every case passed.")
+END
+```
+
+To check your own library, give its word width, and call it in place of `divmod`. For
+multiplication, ask for `multiply 3 2`, whose lines have two factors and their product.
+
+One seed that reaches every event can still miss a bug. The library in test/planted_bugs.py that
+"only expects an estimate of B" passes `divide 8 4 -w 32` with 7 of the seeds 0 to 99. So run several
+seeds, and random tests as well.
+
+## Choosing cases
+`divide M N` finds cases with a dividend of M words and a divisor of N. `multiply M N` finds them
+with a multiplicand of M words and a multiplier of N.
+
+- `--width BITS`, or `-w BITS`, sets the size of a word, from 1 to 64 bits. The default is 64.
+- `--seed N` chooses other cases. The default is 0, and the same command line always prints the same
+  cases.
+- `--reciprocal` is for a library that divides by a reciprocal. `multiply` refuses it.
+
+Division has 25 events, and multiplication has 8. With words of 3 or more bits, `divide 5 3` and
+`multiply 3 2` are the shortest that can reach them all. An event that a search missed is either
+called impossible, with what it needs, or else "not found".
+
+### Dividing by a reciprocal
+With `--reciprocal`, Möller and Granlund's step takes the place of Knuth's step D3. NOTES.md spells
+it out, and defines the v, d, r and f that the explanations use.
+
+There are then 30 events, and `divide 5 3` can reach them all with words of 5 or more bits. A divisor
+of one word takes another form of the step, so also try a shape such as `divide 4 1`. One of the 30,
+`reciprocal_ties`, is for the code that works out v. Its case catches a library that has `p > d1` in
+place of Möller and Granlund's `p >= d1`.
+
+## Reading the output
+### Text
+The usual output is for a person to read. Its numbers are in hexadecimal, with the top word first,
+and B is the base. One of the cases that `tmp/rarecarry divide 4 3 --width 16` prints is:
 
     Case 6
       dividend   6085 4b44 55c8 6bae
@@ -31,35 +75,40 @@ One of the first command's cases is:
       * add_back_ripples   digit 0: in the add-back, word 0 carries, and that ripples through word 1
       * largest_remainder  a dividend that's 1 larger would divide exactly
 
-The output ends by defining each event. There are 25 for division and 8 for multiplication. With
-words of 3 or more bits, `divide 5 3` and `multiply 3 2` are the shortest that can reach them all.
-With `--reciprocal` there are 30, and `divide 5 3` can reach them all with words of 5 or more bits.
-A divisor of one word takes another form of that step, so also try a shape such as `divide 4 1`.
-One of the 30, `reciprocal_ties`, is for the code that works out v. Its case catches a library that
-has `p > d1` in place of Möller and Granlund's `p >= d1`.
+The output ends by defining each event.
 
-One seed that reaches every event can still miss a bug. The library in test/planted_bugs.py that
-"only expects an estimate of B" passes `divide 8 4 -w 32` with 7 of the seeds 0 to 99. So run several
-seeds, and random tests as well.
-
-In JSON, each of `cases` has `numbers`, `construction` and `events`, and `unreached` lists the other
-events. Each number is given as `hex`, and as `words` with the **lowest** first. The text has the top
-word first. With `--reciprocal`, JSON also has `"algorithm":"reciprocal"`.
-
-`--lines` prints the same cases in the same order, one on each line, and can't be used with `--json`.
-Each line ends with a newline, and has these fields, with one space between them:
+### Lines
+`--lines` prints the same cases in the same order, one on each line, for a C program or a shell
+script to read. It can't be used with `--json`. Each line ends with a newline, and has these fields,
+with one space between them:
 
     dividend divisor quotient remainder events
     multiplicand multiplier product events
 
-A number is written as JSON's `hex` is: `0x`, then lowercase digits with no leading zeros. Zero is
-`0x0`. The events are in alphabetical order and joined by commas, or `-` if there are none. Standard
-output holds nothing else, so each event that wasn't reached is named on standard error, with why.
+A number is written as `0x`, and then lowercase digits with no leading zeros. Zero is `0x0`. The
+events are in alphabetical order and joined by commas, or `-` if there are none. Standard output
+holds nothing else, so each event that wasn't reached is named on standard error, with the reason.
 
-To see which paths one of your own tests takes, give `events` its dividend and divisor in hexadecimal.
-`--width`, `--reciprocal`, `--json` and `--lines` apply, so you can add your own tests to a file of
-lines. For a printed case, pass JSON's `hex` or a line's first two fields. Linux limits each operand
-to about 131,000 digits.
+### JSON
+`--json` prints the same cases for a test harness. Each of `cases` has `numbers`, `construction` and
+`events`, and `unreached` lists the other events. Each number is given as `hex`, which is written as
+it is in a line, and as `words`, with the **lowest** first. The document has
+`"algorithm":"reciprocal"` with `--reciprocal`, and otherwise has no `algorithm`.
+
+### Exit codes
+| Code | Meaning |
+|-|-|
+| 0 | The cases were printed, and any event that wasn't reached was named. |
+| 2 | The command line was wrong. |
+| 3 | The cases, or a missed event's name, couldn't be written. |
+| 101 | The help couldn't be written. |
+| 102 | Memory was refused. |
+| 141 | A reader closed its pipe, on standard output or on standard error. |
+
+## Seeing what your own tests reach
+To see which events one of your own divisions triggers, give `events` its dividend and divisor in
+hexadecimal. For a printed case, pass JSON's `hex` or a line's first two fields. `--width`,
+`--reciprocal`, `--json` and `--lines` all apply, so you can add your own tests to a file of lines.
 
     $ tmp/rarecarry events 0b 7 -w 8 --reciprocal
     quotient 0x1
@@ -68,17 +117,15 @@ to about 131,000 digits.
     $ tmp/rarecarry events 0b 7 -w 8 --reciprocal --lines
     0xb 0x7 0x1 0x4 lowered,shift_spills
 
-The exit code is 0 even if some events weren't reached, so long as they were all named. It's 2 for a
-wrong command line, and 3 if the cases or a missed event's name couldn't be written. It's 101 if the
-help couldn't be written, 102 if memory is refused, and 141 if a reader closes its pipe.
-
+## Long operands
 Operands of a few hundred words take about 0.1 s. The time grows with the square of the length, so
 `divide 20000 10000` takes 4 to 10 s, and twice those lengths take about four times as long. An
 event that's "not found" has had at least 200 tries, which can make a long run 20 times slower.
 A long run takes about twice as long with `--reciprocal`.
 
-The time that `events` takes also grows with the square of the number of words. Dividing 131,000
-digits by 65,500 took under a second at width 64, and about 40 seconds at width 3.
+Linux limits each operand of `events` to about 131,000 digits. Its time also grows with the square of
+the number of words. Dividing 131,000 digits by 65,500 took under a second at width 64, and about
+40 seconds at width 3.
 
 ## What's proved
 A *shape* is a word width and two operand lengths. These rules hold for every shape and every seed,
@@ -97,9 +144,9 @@ as text, JSON or lines, are only tested.
 - **The reciprocal step gives D4 the same digit as Knuth's D3 does.** So the 16 events that the two
   share happen with the same operands.
 - **The operands have exactly the lengths that the search was asked for,** with no zero word on top.
-- **Trimming loses no event.** Each event of every case that the search tried is listed beside one
-  that it kept, and each kept case has an event that no other has. The set isn't always the smallest
-  possible.
+- **Trimming the set of cases loses no event.** Each event of every case that the search tried is
+  listed beside one that it kept, and each kept case has an event that no other has. The set isn't
+  always the smallest possible.
 - **Each event of the algorithm is listed beside a case or named as not reached,** and never both.
 - **An event is only called impossible if no operands of that shape trigger it.** An event that's
   "not found" may be impossible too.
@@ -111,8 +158,8 @@ One rule about printing is proved too. A run only exits 0 if it made a write to 
 each of its warnings, and every such write succeeded. That the warnings of `--lines` name the missed
 events is only tested.
 
-The proofs take the big-integer library's own claims as given. They don't show that the search finds
-anything, that trimming comes to an end, or that the code which builds operands and words
+The proofs take the claims of Stet's big-integer library as given. They don't show that the search
+finds anything, that trimming comes to an end, or that the code which builds operands and words
 explanations never panics.
 
 ## What's only tested
@@ -121,8 +168,8 @@ explanations never panics.
   compared on all operands of 13 small shapes, with both versions of D3, and on divisors whose
   reciprocal ties. One in Python is compared on the cases printed at 12 widths up to 64 bits. For
   `no_shift` and `full_shift`, it's proved that the definitions say what's printed of the top word.
-- **The sentences on how a case was built are true.** Every plan is tried at 15 shapes, and each
-  sentence is checked against the numbers.
+- **The sentences on how a case was built are true.** Every way of building one is tried at 15
+  shapes, and each sentence is checked against the numbers.
 - **The search finds what can be found.** It's compared with trying all operands, for words of up to
   4 bits and lengths up to 5 and 4, with 16 bits in total. At larger shapes, samples miss only events
   that are impossible. But the search is random, and with long operands of narrow words a rare seed
