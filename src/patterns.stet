@@ -99,7 +99,6 @@ fn normalized(width: Width, take words: List<u64>) -> Nat {
   top = words.size - 1
   words[top] = word.with_top_bit(width, words[top])
   proof numbers.value_is_below(width, words)
-  proof mul_monotonic(radix(width), 2 * words[top], place(width, top))
   word.to_number(width, words)
 }
 

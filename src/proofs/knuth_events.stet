@@ -27,7 +27,6 @@ proof fn knuth_step_shows(trace: Trace, index: Int, event: Event) {
   claim knuth_shows(trace, trace.steps[index], event) == trace.run.pass(position).triggers(event)
 
   pass = trace.run.pass(position)
-  prove trace.steps[index].records(:knuth, pass)
   division.window_follows(trace.run, position)
   knuth.first_is_bounded(pass)
 }
@@ -42,6 +41,4 @@ proof fn some_knuth_step_shows(trace: Trace, event: Event) {
   } by {
     knuth_step_shows(trace, i, event)
   }
-
-  prove trace.run.triggers(event) == any j in 0..count { trace.run.pass(j).triggers(event) }
 }

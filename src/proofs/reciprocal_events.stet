@@ -67,6 +67,4 @@ proof fn some_reciprocal_step_shows(trace: Trace, reciprocal: Reciprocal, event:
   } by {
     reciprocal_step_shows(trace, reciprocal, i, event)
   }
-
-  prove trace.run.triggers(event) == any j in 0..count { trace.run.pass(j).triggers(event) }
 }
