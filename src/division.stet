@@ -54,10 +54,11 @@ pub data Step {
   digit: u64,
 }
 
-// How D3 chose what D4 multiplies by, in each algorithm.
+// How D3 chose what D4 multiplies by. The searches of a trace are quicker with one level of cases.
 pub type Choice =
   | knuth(KnuthEstimate)
-  | reciprocal(ReciprocalEstimate?)  // none if the top words were equal, as in step 1
+  | reciprocal(ReciprocalEstimate)
+  | top_words_equal  // the reciprocal step ended at step 1
 
 // How the carries or borrows moved in one pass over the divisor.
 pub data Chain {
@@ -76,15 +77,16 @@ pub fn Trace.algorithm(self) -> Algorithm {
 pub fn Choice.tried(self, width: Width) -> i128 {
   match self {
     :knuth(estimate) => estimate.corrected
-    :reciprocal(estimate) => reciprocal_step.digit(width, estimate)
+    :reciprocal(estimate) => estimate.adjusted()
+    :top_words_equal => word.all_ones(width)
   }
 }
 
 pub spec fn Choice.records(self, algorithm: Algorithm, pass: Pass) -> Bool {
   match self {
     :knuth(estimate) => algorithm is :knuth and estimate.records(pass)
-    :reciprocal(estimate) =>
-      algorithm is :reciprocal and reciprocal_step.records(estimate, pass.heads())
+    :reciprocal(estimate) => algorithm is :reciprocal and estimate.records(pass.heads())
+    :top_words_equal => algorithm is :reciprocal and pass.heads().are_equal()
   }
 }
 
@@ -156,6 +158,7 @@ pub fn divide(algorithm: Algorithm, width: Width, dividend: [u64], divisor: [u64
   proof quotient_fits(run)
   proof numbers.parts_of_value(width, rest, count)
   var steps = List<Step>()
+  steps.reserve(dividend.size - size + 1)
   for position in reverse 0..dividend.size - size + 1 {
     invariant are_words(width, rest) and rest[..position] == start[..position]
     invariant value(width, rest[position..position + size])
@@ -173,7 +176,7 @@ pub fn divide(algorithm: Algorithm, width: Width, dividend: [u64], divisor: [u64
     steps.push(find_digit(width, edit window, normalized, reciprocal, position))
   }
 
-  quotient = steps.map(step => step.digit).reversed()
+  quotient = List.filled_by(steps.size, index => steps[steps.size - 1 - index].digit)
   prove every i in 0..count { quotient[i] == word_at(width, run.dividend / run.divisor, i) } by {
     window_follows(run, i)
   }
@@ -217,7 +220,10 @@ fn find_digit(
   proof reciprocal_step.agrees_with_knuth(pass)
   proof reciprocal_step.fits_in_words(pass.heads())
   choice: Choice = if reciprocal is some(known) {
-    :reciprocal(known.estimate(width, window, divisor))
+    match known.estimate(width, window, divisor) {
+      some(estimate) => :reciprocal(estimate)
+      none => :top_words_equal
+    }
   } else {
     :knuth(knuth.estimate(width, window, divisor))
   }
@@ -367,6 +373,7 @@ fn shift_left(width: Width, words: [u64], shift: Int) -> List<u64> {
 
   proof big.power_of_two_is_monotonic(shift, width)
   var shifted = List<u64>(), carry = u64(0)
+  shifted.reserve(words.size + 1)
   for index, next in words {
     invariant shifted.size == index and are_words(width, shifted) and carry < power(2, shift)
     invariant value(width, shifted) + place(width, index) * carry

@@ -60,7 +60,8 @@ fn explain_shared(width: Width, trace: Trace, event: Event) -> Text? {
       at(step, "B - 1 is multiplied by word {index} of the normalized divisor, which is B - 1 too")
     }
     :borrow_ripples => {
-      step = try trace.steps.first_where(step => size >= 2 and step.subtraction.ripple == size - 1)
+      if size < 2 { return none }
+      step = try trace.steps.first_where(step => step.subtraction.ripple == size - 1)
       at(step, "word 0 borrows, and that ripples through {words_up_to(size - 1)}")
     }
     :subtrahend_wraps => {
@@ -69,18 +70,21 @@ fn explain_shared(width: Width, trace: Trace, event: Event) -> Text? {
       at(step, "word {index} of the product is B - 1, and with the borrow that makes B")
     }
 
-    :add_back => describe(width, try first_add_back(trace, _ => true))
-    :add_back_first =>
-      describe(width, try first_add_back(trace, step => step.position == trace.steps.size - 1))
-    :add_back_last => describe(width, try first_add_back(trace, step => step.position == 0))
-    :add_back_to_zero => describe(width, try first_add_back(trace, step => step.digit == 0))
+    :add_back => describe(width, try first_add_back(trace.steps))
+    :add_back_first => describe(width, try first_add_back(trace.steps.first_items(1)))
+    :add_back_last => describe(width, try first_add_back(trace.steps.last_items(1)))
+    :add_back_to_zero => {
+      step = try trace.steps.first_where(step => step.add_back is not none and step.digit == 0)
+      describe(width, step)
+    }
     :add_back_twice => {
       (higher, lower) = try first_double_add_back(trace)
       "digits {higher} and {lower} both need an add-back"
     }
     :add_back_ripples => {
+      if size < 3 { return none }
       step = try trace.steps.first_where(step => {
-        size >= 3 and step.add_back is some(chain) and chain.ripple >= size - 2
+        step.add_back is some(chain) and chain.ripple >= size - 2
       })
 
       at(step, "in the add-back, word 0 carries, and that ripples through {words_up_to(size - 2)}")
@@ -107,8 +111,8 @@ fn explain_shared(width: Width, trace: Trace, event: Event) -> Text? {
   }
 }
 
-fn first_add_back(trace: Trace, matches: fn(Step) -> Bool) -> read Step? {
-  trace.steps.first_where(step => step.add_back is not none and matches(step))
+fn first_add_back(steps: [Step]) -> read Step? {
+  steps.first_where(step => step.add_back is not none)
 }
 
 // Returns the positions of the first two digits in a row that both have an add-back.

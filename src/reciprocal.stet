@@ -44,7 +44,7 @@ pub spec fn Reciprocal.records(self, width: Width, divisor: Int, n: Int) -> Bool
     and if @wrong_v is some(v) { v == wrong_reciprocal(width, d) }
 }
 
-pub spec fn records(estimate: ReciprocalEstimate?, heads: Heads) -> Bool {
+spec fn records(estimate: ReciprocalEstimate?, heads: Heads) -> Bool {
   if estimate is some(found) { found.records(heads) } else { heads.are_equal() }
 }
 
@@ -141,11 +141,6 @@ pub fn Reciprocal.estimate(
   estimate_heads(width, @v, window[low..], divisor[low..])
 }
 
-// Returns what D4 multiplies by.
-pub fn digit(width: Width, estimate: ReciprocalEstimate?) -> i128 {
-  if estimate is some(found) { found.adjusted() } else { word.all_ones(width) }
-}
-
 // Returns whether a library that misses the tie in working out v would give D4 another digit.
 pub fn Reciprocal.tie_misleads(
   self,
@@ -161,7 +156,8 @@ pub fn Reciprocal.tie_misleads(
 
   wrong = Reciprocal { ..self, v: @wrong_v else return false }
   proof fits_in_words_with_wrong_v(heads)
-  digit(width, wrong.estimate(width, window, divisor)) != tried
+  estimate = wrong.estimate(width, window, divisor) else return false  // Step 1 doesn't use v.
+  estimate.adjusted() != tried
 }
 
 // Steps 1 to 4.

@@ -30,7 +30,7 @@ pub fn explain(width: Width, trace: Trace, event: Event) -> Text? {
     }
 
     :top_words_equal => {
-      step = try trace.steps.first_where(step => step.choice is :reciprocal(none))
+      step = try trace.steps.first_where(step => step.choice is :top_words_equal)
       digit = literal(width, step.digit)
       at(step, "the top two words and d are both {spell(width, d)}, so the digit is {digit}")
     }
@@ -72,9 +72,7 @@ pub fn explain(width: Width, trace: Trace, event: Event) -> Text? {
 
 // This passes over any step where the top words were equal, since that has no estimate.
 fn first_where(trace: Trace, matches: fn(Step, ReciprocalEstimate) -> Bool) -> read Step? {
-  trace.steps.first_where(
-    step => step.choice is :reciprocal(some(estimate)) and matches(step, estimate)
-  )
+  trace.steps.first_where(step => step.choice is :reciprocal(estimate) and matches(step, estimate))
 }
 
 // An add-back can hide a slip, so most events only count at a step that has none.
@@ -83,7 +81,7 @@ fn first_without_add_back(
   matches: fn(ReciprocalEstimate) -> Bool,
 ) -> (Step, ReciprocalEstimate)? {
   step = try first_where(trace, (step, estimate) => step.add_back is none and matches(estimate))
-  if step.choice is :reciprocal(some(estimate)) { (step, estimate) } else { none }
+  if step.choice is :reciprocal(estimate) { (step, estimate) } else { none }
 }
 
 // Returns the first step with no add-back whose estimate was adjusted in just this way.

@@ -24,13 +24,13 @@ fn describe_choice(width: Width, choice: Choice) -> Text {
       if estimate.corrections() > 0 { text.add(", lowered to {tried}") }
       text
     }
-    :reciprocal(some(estimate)) => {
+    :reciprocal(estimate) => {
       var text = describe_estimate(width, estimate.first())
       if estimate.lowered { text.add(", lowered to {literal(width, estimate.whole)}") }
       if estimate.raised { text.add(", raised to {tried}") }
       text
     }
-    :reciprocal(none) => "took {tried}"
+    :top_words_equal => "took {tried}"
   }
 }
 

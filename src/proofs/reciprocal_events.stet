@@ -12,11 +12,11 @@ spec fn reciprocal_shows(trace: Trace, reciprocal: Reciprocal, step: Step, event
     :reciprocal_drops_four => reciprocal.v + 4 == reciprocal.of_top_word
     :reciprocal_ties =>
       step.tie_misleads and step.add_back is none and reciprocal.wrong_v is not none
-    :top_words_equal => step.choice is :reciprocal(none)
-    :estimate_wraps => step.choice is :reciprocal(some(estimate)) and estimate.whole == base - 1
+    :top_words_equal => step.choice is :top_words_equal
+    :estimate_wraps => step.choice is :reciprocal(estimate) and estimate.whole == base - 1
     :add_back_raised =>
-      step.add_back is not none and step.choice is :reciprocal(some(estimate)) and estimate.raised
-    else => step.add_back is none and step.choice is :reciprocal(some(estimate)) and match event {
+      step.add_back is not none and step.choice is :reciprocal(estimate) and estimate.raised
+    else => step.add_back is none and step.choice is :reciprocal(estimate) and match event {
       :unadjusted => not estimate.lowered and not estimate.raised
       :lowered => estimate.lowered and not estimate.raised
       :raised => not estimate.lowered and estimate.raised
